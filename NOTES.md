@@ -1,0 +1,20 @@
+# Notes
+
+## Open questions about the spec
+- **Is a dead heat blocked?** The spec only clears a ball that's reached *after* the target. So a
+  ball that's reached at the same instant is a blocker, as it's a foul at the table.
+- **What is a difficulty?** Taken to be the three kinds of access: full is easy, partial is medium,
+  and none is hard.
+- **Can balls differ in size?** Taken to be no. It follows that every blocker hides an edge of the
+  target, so a cue ball position has at most one open lane.
+- **What if the cue ball starts out touching a ball?** That's allowed. Playing away from it isn't a
+  touch, but playing along their common tangent is a graze, and so it is one.
+
+## Rules that must always hold
+1. A shot is called open exactly when it reaches the target before it touches any other ball.
+2. A graze is a touch, and rounding never decides one.
+3. A ball is named as a blocker exactly when some shot at the target meets it no later than the
+   target. One that would only be reached afterward is never named.
+4. Access is full exactly when both edges can be struck, and none exactly when no shot can.
+5. Balls that overlap are refused, and balls that only touch aren't.
+6. The cue ball can really be put on each practice position, and has the listed access from there.
