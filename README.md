@@ -1,0 +1,3 @@
+# Is the Ball Snookered
+
+Decides which straight shots can reach a target ball among others.

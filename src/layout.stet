@@ -1,0 +1,81 @@
+// Where the balls are. A Layout is always one that could be set up on a real table.
+
+// A kilometer either way keeps a squared distance, in hundredths of a millimeter, inside an Int.
+pub type Coordinate = Int where -1_000_000 <= it <= 1_000_000
+pub type Length = Int where 1 <= it <= 1_000_000
+
+// In hundredths of a millimeter, since a snooker ball is 52.5 mm across and a pool ball 57.15 mm.
+pub type Diameter = Int where 1 <= it <= 100_000
+
+// In millimeters. Seen from above, x runs to the right and y runs up.
+pub data Point { x: Coordinate, y: Coordinate }
+
+pub data Ball { name: Text, center: Point }
+
+// The playing area inside the cushions, with one corner at (0, 0).
+pub data Table { length: Length, width: Length }
+
+pub type Misplaced = off_table | overlaps(Text)
+
+pub type Layout {
+  pub readonly diameter: Diameter,
+  pub readonly bounds: Table?,
+  pub readonly balls: List<Ball>,
+}
+  // No two balls overlap.
+  claim every i in 0..@balls.size {
+    every j in 0..i { are_apart(@balls[i].center, @balls[j].center, @diameter) }
+  }
+  // No ball is in a cushion or beyond it.
+  claim every ball in @balls { is_on_table(ball.center, @bounds, @diameter) }
+
+// The centers are at least a diameter apart.
+pub spec fn are_apart(a: Point, b: Point, diameter: Int) -> Bool {
+  across = 100 * a.x - 100 * b.x
+  up = 100 * a.y - 100 * b.y
+  across * across + up * up >= diameter * diameter
+}
+
+// The center is at least a radius inside each cushion, if there are any.
+pub spec fn is_on_table(center: Point, bounds: Table?, diameter: Int) -> Bool {
+  some(area) = bounds else return true
+  diameter <= 200 * center.x <= 200 * area.length - diameter
+    and diameter <= 200 * center.y <= 200 * area.width - diameter
+}
+
+pub fn Point.distance_squared(self, other: Point) -> Int {
+  (@x - other.x) * (@x - other.x) + (@y - other.y) * (@y - other.y)
+}
+
+pub fn Layout.new(diameter: Diameter, bounds: Table?) -> Layout {
+  Layout { diameter, bounds, balls: [] }
+}
+
+// Says why a ball can't be put at `center`, or returns none if it can.
+pub fn Layout.obstacle(self, center: Point) -> Misplaced? {
+  claim (result is none) == @has_room(center)
+
+  if @bounds is some(area) {
+    margin = min(min(center.x, area.length - center.x), min(center.y, area.width - center.y))
+    if 200 * margin < @diameter { return :off_table }
+  }
+
+  ball = try @balls.first_where(
+    other => 10_000 * center.distance_squared(other.center) < @diameter * @diameter
+  )
+  :overlaps(ball.name)
+}
+
+pub spec fn Layout.has_room(self, center: Point) -> Bool {
+  is_on_table(center, @bounds, @diameter)
+    and every ball in @balls { are_apart(center, ball.center, @diameter) }
+}
+
+pub fn Layout.place(edit self, take ball: Ball) {
+  // A ball is refused only if there's no room for it.
+  claim succeeds == (old self).has_room((old ball).center)
+  claim @balls == if succeeds { old @balls + [old ball] } else { old @balls }
+
+  if @obstacle(ball.center) is some(reason) { fail reason }
+  @balls.push(ball)
+}
