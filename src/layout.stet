@@ -79,3 +79,23 @@ pub fn Layout.place(edit self, take ball: Ball) {
   if @obstacle(ball.center) is some(reason) { fail reason }
   @balls.push(ball)
 }
+
+// A layout of object balls, with the cue ball somewhere that has room for it and a ball to aim at.
+pub type Position { pub readonly layout: Layout, pub readonly cue: Point, target_index: Size }
+  claim @layout.has_room(@cue)
+  claim @target_index < @layout.balls.size
+
+pub fn Position.new(take layout: Layout, cue: Point, target_index: Size) -> Position {
+  require target_index < layout.balls.size
+  claim succeeds == (old layout).has_room(cue)
+
+  if layout.obstacle(cue) is some(reason) { fail reason }
+  Position { layout, cue, target_index }
+}
+
+pub fn Position.target(self) -> read Ball { @layout.balls[@target_index] }
+
+// The balls that could be in the way.
+pub fn Position.others(self) -> List<Ball> {
+  @layout.balls[..@target_index] + @layout.balls[@target_index + 1..]
+}

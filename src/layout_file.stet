@@ -1,0 +1,96 @@
+// Reads the file in which a coach records a position. README.md describes it.
+import ./layout { Ball, Coordinate, Diameter, Layout, Length, Misplaced, Point, Position, Table }
+
+const snooker_diameter = 5250
+
+pub data Refusal { line_number: Int?, message: Text }
+
+type Millimeters = Decimal(2)
+data BallLine { line_number: Int, ball: Ball }
+
+// What the lines say. Nothing is placed until all are read, so they can come in any order.
+data Draft {
+  diameter: Diameter = snooker_diameter,
+  bounds: Table? = none,
+  cue: BallLine? = none,
+  balls: List<BallLine> = [],
+  first_words: Set<Text> = Set(),
+}
+
+pub fn parse(text: Str, target: Str) -> Position {
+  var draft = Draft {}
+  for index, line in text.trim_prefix("\u{feff}").lines() { draft.add_line(line, index + 1) }
+
+  cue = draft.cue else fail Refusal { line_number: none, message: "no ball is named cue" }
+  if target == "cue" {
+    fail Refusal { line_number: none, message: "the cue ball can't be the target" }
+  }
+
+  target_index = draft.balls.find_where(line => line.ball.name == target)
+    else fail Refusal { line_number: none, message: "no ball is named {target}" }
+
+  var objects = Layout(draft.diameter, draft.bounds)
+  for line in draft.balls {
+    objects.place(line.ball) catch reason { fail misplaced(line, reason) }
+  }
+
+  Position(objects, cue.ball.center, target_index) catch reason { fail misplaced(cue, reason) }
+}
+
+fn misplaced(line: BallLine, reason: Misplaced) -> Refusal {
+  message = match reason {
+    :off_table => "{line.ball.name} isn't inside the cushions"
+    :overlaps(other) => "{line.ball.name} overlaps {other}"
+  }
+
+  Refusal { line_number: line.line_number, message }
+}
+
+fn Draft.add_line(edit self, line: Str, line_number: Int) {
+  words = line.cut('#').0.words().list()
+  name = words.first() else return
+  if name.chars.any(c => c.is_unsafe_to_print()) {
+    fail Refusal { line_number, message: "a name can't have a control character" }
+  }
+
+  if @first_words.has(name) {
+    fail Refusal { line_number, message: "{name} is given twice" }
+  }
+
+  @first_words.add(name)
+
+  match name {
+    "diameter" => @diameter = parse_diameter(words[1..]) else fail Refusal {
+      line_number,
+      message: "expected `diameter MM`, from 0.01 to 1000 with at most two decimal places",
+    }
+    "table" => @bounds = parse_table(words[1..]) else fail Refusal {
+      line_number,
+      message: "expected `table LENGTH WIDTH`, in whole millimeters from 1 to 1000000",
+    }
+    else => {
+      center = parse_point(words[1..]) else fail Refusal {
+        line_number,
+        message: "expected `{name} X Y`, in whole millimeters from -1000000 to 1000000",
+      }
+
+      entry = BallLine { line_number, ball: Ball { name, center } }
+      if name == "cue" { @cue = entry } else { @balls.push(entry) }
+    }
+  }
+}
+
+fn parse_diameter(words: [Str]) -> Diameter? {
+  [word] = words else return none
+  Diameter.of((try Millimeters.read(word)).units)
+}
+
+fn parse_table(words: [Str]) -> Table? {
+  [length, width] = words else return none
+  Table { length: try Length.of(try length.to_int()), width: try Length.of(try width.to_int()) }
+}
+
+fn parse_point(words: [Str]) -> Point? {
+  [x, y] = words else return none
+  Point { x: try Coordinate.of(try x.to_int()), y: try Coordinate.of(try y.to_int()) }
+}

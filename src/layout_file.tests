@@ -1,0 +1,70 @@
+fn refusal(text: Str, target: Str = "red") -> Text {
+  _ = parse(text, target) catch e {
+    return if e.line_number is some(number) { "{number}: {e.message}" } else { e.message }
+  }
+
+  "accepted"
+}
+
+test "lines come in any order, with comments and blank lines between them" {
+  position = parse(
+    "\u{feff}# Frame 2\r\nblue 900 500\n\n  cue\t100 200 # in hand\nred 700 300\ndiameter 57.15\ntable 2540 1270",
+    "red",
+  )
+
+  expect position.layout.diameter == 5715
+  expect position.layout.bounds == Table { length: 2540, width: 1270 }
+  expect position.cue == Point { x: 100, y: 200 }
+  expect position.target() == Ball { name: "red", center: Point { x: 700, y: 300 } }
+  expect position.others() == [Ball { name: "blue", center: Point { x: 900, y: 500 } }]
+}
+
+test "the default is snooker balls with no cushions" {
+  position = parse("cue -1000000 0\nred 1000000 0", "red")
+  expect position.layout.diameter == 5250
+  expect position.layout.bounds is none
+}
+
+test "overlaps are refused, whichever balls they're between" {
+  expect refusal("cue 0 0\nred 52 0") == "1: cue overlaps red"
+  expect refusal("cue 0 0\nred 53 0") == "accepted"
+  expect refusal("cue 0 0\nred 53 0\ndiameter 57.15") == "1: cue overlaps red"
+  expect refusal("cue 0 0\nred 500 0\nblue 900 0\npink 900 52") == "4: pink overlaps blue"
+}
+
+test "a ball in a cushion is refused" {
+  expect refusal("table 900 900\ncue 26 99\nred 500 99") == "2: cue isn't inside the cushions"
+  expect refusal("table 900 900\ncue 27 99\nred 500 874") == "3: red isn't inside the cushions"
+}
+
+test "the cue ball and the target have to be there, once each" {
+  expect refusal("") == "no ball is named cue"
+  expect refusal("cue 0 0\nblue 500 0") == "no ball is named red"
+  expect refusal("cue 0 0\nred 500 0", "cue") == "the cue ball can't be the target"
+  expect refusal("cue 0 0\nred 500 0\nred 900 0") == "3: red is given twice"
+  expect refusal("cue 0 0\ncue 500 0") == "2: cue is given twice"
+}
+
+test "a number is never rounded, and has to be in range" {
+  point = each("1.5 0", "0", "0 0 0", "x 0", "1000001 0", "0 -1000001", "0 99999999999999999999")
+  expect refusal("cue {point}").starts_with("1: expected `cue X Y`")
+}
+
+test "a bad diameter is refused" {
+  diameter = each("", "0", "-52", "52.387", "1000.01", "52 5", "wide")
+  expect refusal("diameter {diameter}").starts_with("1: expected `diameter MM`")
+}
+
+test "a bad table is refused" {
+  expect refusal("table {each("900", "0 900", "900 1.5")}").starts_with("1: expected `table ")
+}
+
+test "a name can't send commands to the terminal" {
+  expect refusal("r\u{1b}[2J 0 0") == "1: a name can't have a control character"
+}
+
+test "damaged input is read or refused, and never panics" (place: u8, piece: Text) {
+  text = "diameter 52.5\ntable 900 900\ncue 99 99\nred 500 99\n"
+  at = Int(place) % text.size
+  _ = refusal("{text[..at]}{piece}{text[at + 1..]}")
+}
