@@ -1,0 +1,59 @@
+// Exact directions for a shot, measured from the line of centers: the line from the cue ball's
+// center to the target's.
+import big { Integer }
+import ./surd { Surd }
+
+pub data Vector { ahead: Integer, left: Integer }
+
+// The direction of base + scaled·√radicand. Every direction at which something changes for a shot
+// has this form.
+pub data Direction { base: Vector, scaled: Vector, radicand: Integer }
+
+pub fn Vector.new(ahead: i128, left: i128) -> Vector {
+  Vector { ahead: Integer.from_i128(ahead), left: Integer.from_i128(left) }
+}
+
+pub fn Direction.new(take base: Vector, take scaled: Vector, radicand: i128) -> Direction {
+  require radicand >= 0
+
+  Direction { base, scaled, radicand: Integer.from_i128(radicand) }
+}
+
+// Swaps left and right.
+pub fn Direction.mirrored(self) -> Direction {
+  Direction { ..self, base: @base.mirrored(), scaled: @scaled.mirrored() }
+}
+
+// Neither direction may point backward, though either may be square to the line of centers.
+pub fn Direction.is_left_of(self, other: Direction) -> Bool {
+  // This is the cross product of `other` with `self`.
+  turn = surd.sign_with_two_roots(
+    Surd { whole: other.base.cross(@base), scale: other.base.cross(@scaled) },
+    Surd { whole: other.scaled.cross(@base), scale: other.scaled.cross(@scaled) },
+    @radicand,
+    other.radicand,
+  )
+
+  // With no turn, they're the same direction, or else one is hard left and the other hard right.
+  if turn == 0 { @side() > other.side() } else { turn > 0 }
+}
+
+// Degrees to the left of the line of centers. This is rounded, so it's only for showing.
+pub fn Direction.degrees(self) -> F64 {
+  root = rounded(@radicand).sqrt()
+  ahead = rounded(@base.ahead) + rounded(@scaled.ahead) * root
+  left = rounded(@base.left) + rounded(@scaled.left) * root
+  left.atan2(ahead).to_degrees()
+}
+
+fn Direction.side(self) -> Int {
+  Surd { whole: @base.left, scale: @scaled.left }.sign(@radicand)
+}
+
+fn Vector.mirrored(self) -> Vector { Vector { ahead: @ahead, left: @left.neg() } }
+
+fn Vector.cross(self, other: Vector) -> Integer {
+  @ahead.mul(other.left).sub(@left.mul(other.ahead))
+}
+
+fn rounded(n: Integer) -> F64 { n.to_float() else panic("a direction is made of i128s") }
