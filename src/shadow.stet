@@ -1,0 +1,111 @@
+// What one ball hides of the target.
+//
+// The cue ball touches a ball when its center reaches the circle of one diameter around that ball,
+// its contact circle. So a shot is a ray from the cue ball's center, and the rays that touch a ball
+// form a cone. Where the two balls' cones overlap, the nearer ball is met first, unless their
+// contact circles cross at a point that the cue ball can see. That point is a dead heat, and each
+// ball takes the shots on its own side of it.
+//
+// The balls are all of one size, so the nearer one has the wider cone. It follows that a shadow
+// never sits in the middle of the target, but always runs inward from the edge on the ball's side.
+import big { Integer }
+import ./direction { Direction, Vector }
+import ./layout { Diameter, Point }
+
+// The shots at the target that a ball stops, from one edge up to and including a direction. A ball
+// on the line of centers is on both sides.
+pub data Shadow { from_left_to: Direction?, from_right_to: Direction? }
+
+// The cue ball, the target and another ball, in hundredths of a millimeter. With t and b as the
+// vectors from the cue ball to the other two, the ball is at (dot, cross)/|t| from the line of
+// centers. It's mirrored if need be, so that it's never on the right.
+data Triangle {
+  target_squared: i128,  // t·t
+  ball_squared: i128,    // b·b
+  dot: i128,             // t·b
+  cross: i128,           // |t × b|
+  diameter: i128,
+}
+
+// The shot that grazes the target's left edge.
+pub fn left_edge(cue: Point, target: Point, diameter: Diameter) -> Direction {
+  tangent_squared = 10_000 * cue.distance_squared(target) - diameter * diameter
+  Direction(Vector(0, diameter), Vector(1, 0), tangent_squared)
+}
+
+// Returns none if the ball stops no shot at the target. No two of the three balls may overlap.
+pub fn cast(cue: Point, target: Point, ball: Point, diameter: Diameter) -> Shadow? {
+  cross = (target.x - cue.x) * (ball.y - cue.y) - (target.y - cue.y) * (ball.x - cue.x)
+  dot = (target.x - cue.x) * (ball.x - cue.x) + (target.y - cue.y) * (ball.y - cue.y)
+  triangle = Triangle {
+    target_squared: 10_000 * cue.distance_squared(target),
+    ball_squared: 10_000 * cue.distance_squared(ball),
+    dot: 10_000 * dot,
+    cross: 10_000 * cross.abs(),
+    diameter,
+  }
+
+  limit = try triangle.shadow_limit()
+  Shadow {
+    from_left_to: if cross >= 0 { limit } else { none },
+    from_right_to: if cross <= 0 { limit.mirrored() } else { none },
+  }
+}
+
+fn Triangle.shadow_limit(self) -> Direction? {
+  if not @cones_meet() { return none }
+  if @sees_dead_heat() { return @dead_heat() }
+  if @ball_squared <= @target_squared { @ball_right_edge() } else { none }
+}
+
+// The angle between the balls is at most the sum of their cones' half angles. This compares the
+// cosines, times |t|·|b|.
+fn Triangle.cones_meet(self) -> Bool {
+  reach_squared = @diameter * @diameter
+  lean = @dot + reach_squared
+  lean >= 0 and lean * lean >= (@target_squared - reach_squared) * (@ball_squared - reach_squared)
+}
+
+// The contact circles cross at a point that's on the side of each that faces the cue ball.
+fn Triangle.sees_dead_heat(self) -> Bool {
+  chord_squared = @chord_squared()
+  if chord_squared < 0 { return false }
+
+  // A cue ball that touches both balls is on that point, so there's no direction to it. It's a dead
+  // heat wherever the cones overlap.
+  if @ball_squared == @diameter * @diameter { return false }
+
+  // The point is in sight from a wedge behind it, between the two circles' tangents there. This is
+  // how far the cue ball is from the line through the balls, against how far it needs to be.
+  needed = Integer.from_i128(chord_squared + (@target_squared - @ball_squared).abs())
+  Integer.from_i128(@cross * @cross)
+      .mul(Integer.from_i128(4 * chord_squared))
+      .compare(needed.mul(needed).mul(Integer.from_i128(@gap_squared())))
+    >= 0
+}
+
+// The direction to the nearer end of the contact circles' common chord, which is half a chord from
+// the middle of the two balls.
+fn Triangle.dead_heat(self) -> Direction {
+  gap_squared = @gap_squared()
+  Direction(
+    Vector(gap_squared * (@target_squared + @dot), gap_squared * @cross),
+    Vector(-@cross, @dot - @target_squared),
+    gap_squared * @chord_squared(),
+  )
+}
+
+// The direction to the ball, turned right by its cone's half angle.
+fn Triangle.ball_right_edge(self) -> Direction {
+  Direction(
+    Vector(@diameter * @cross, -@diameter * @dot),
+    Vector(@dot, @cross),
+    @ball_squared - @diameter * @diameter,
+  )
+}
+
+// Between the centers of the target and the ball.
+fn Triangle.gap_squared(self) -> i128 { @target_squared + @ball_squared - 2 * @dot }
+
+// This is negative if the contact circles don't meet.
+fn Triangle.chord_squared(self) -> i128 { 4 * @diameter * @diameter - @gap_squared() }
