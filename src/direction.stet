@@ -46,7 +46,8 @@ pub fn Direction.degrees(self) -> F64 {
   left.atan2(ahead).to_degrees()
 }
 
-fn Direction.side(self) -> Int {
+// Returns 1 for a shot to the left of the line of centers, -1 for one to its right, or else 0.
+pub fn Direction.side(self) -> Int {
   Surd { whole: @base.left, scale: @scaled.left }.sign(@radicand)
 }
 

@@ -30,6 +30,11 @@ test "a shadow that just reaches the far edge hides it" {
   expect verdict("red 1000 50; blue 500 51") == "partial blue:L"
 }
 
+test "a farther ball blocks if it's met at the same instant as the edge, and not if it's later" {
+  expect verdict("red 1000 -50; blue 1030 40") == "partial blue:L"
+  expect verdict("red 1000 -50; blue 1031 40") == "full"
+}
+
 test "a gap of exactly one ball's width is shut, and a wider one is a lane" {
   expect verdict("red 1000 0; pink 600 -50; blue 300 50") == "hidden blue:L pink:R"
   expect verdict("red 1000 0; pink 600 -51; blue 300 50") == "partial blue:L pink:R"

@@ -1,0 +1,74 @@
+// These tests run the real main on a simulated machine.
+import server/scenarios { CommandResult, run_command }
+
+const frame = "diameter 50\ncue 0 0\nred 1000 0\nblue 500 50\n"
+
+fn with_tool(scene: fn()) {
+  scenarios.run(main, autostart: false, files: [("frame", frame)], scene)
+}
+
+// What's printed about the red, with the cue ball at (0, 0). Semicolons separate the lines.
+fn output_for(balls: Str, options: Str = "") -> Text {
+  input = "diameter 50\ncue 0 0\n{balls.replace(";", "\n")}"
+  outcome = run_command("- red {options}".trim(), input: input)
+  expect outcome.exit_code == 0 and outcome.stderr == ""
+  outcome.stdout
+}
+
+test "each kind of access is reported, with its edges, blockers and lane" with scenarios {
+  with_tool(() => {
+    expect output_for("red 100 0").starts_with("""
+      red: full access, not snookered
+
+      Left edge:   open
+      Right edge:  open
+      Blockers:    none
+      Open lane:   30.000° left to 30.000° right, 100% of the target
+      """)
+
+    expect run_command("frame red").stdout.starts_with("""
+      red: partial access, snookered
+
+      Left edge:   blocked by blue
+      Right edge:  open
+      Blockers:    blue
+      Open lane:   center to 2.866° right, 50% of the target
+      """)
+
+    expect output_for("red 1000 0; pink 700 -40; blue 300 0; black 1100 0").starts_with("""
+      red: no access, fully snookered
+
+      Left edge:   blocked by blue
+      Right edge:  blocked by blue, pink
+      Blockers:    blue, pink
+      Open lane:   none
+      """)
+  })
+}
+
+test "partial access is never rounded to all or nothing" with scenarios {
+  with_tool(() => {
+    expect output_for("red 1000 -50; blue 400 50").contains("over 99% of the target")
+    expect output_for("red 1000 0; blue 501 25").contains("under 1% of the target")
+  })
+}
+
+test "a refused position prints no verdict, and exits with 1" with scenarios {
+  with_tool(() => {
+    expect run_command("- red", input: "cue 0 0\nred 500 0\nblue 500 52")
+      == CommandResult { exit_code: 1, stderr: "snookered: line 3: blue overlaps red\n" }
+    expect run_command("frame pink")
+      == CommandResult { exit_code: 1, stderr: "snookered: no ball is named pink\n" }
+    expect run_command("- red", input: [0xff])
+      == CommandResult { exit_code: 1, stderr: "snookered: the input isn't UTF-8 text\n" }
+  })
+}
+
+test "a missing file or a wrong command line exits with 2" with scenarios {
+  with_tool(() => {
+    expect run_command("x red")
+      == CommandResult { exit_code: 2, stderr: "snookered: \"x\": no such file or folder\n" }
+    expect run_command("frame").exit_code == 2
+    expect run_command("--help").stdout.contains("usage")
+  })
+}

@@ -1,0 +1,57 @@
+// Puts a view into words. The numbers here are rounded, but the verdicts were settled exactly.
+import ./direction { Direction }
+import ./view { Access, Blocker, Lane, View }
+
+pub table headline(access: Access) -> Str {
+  :full    => "full access, not snookered"
+  :partial => "partial access, snookered"
+  :hidden  => "no access, fully snookered"
+}
+
+pub fn verdict(target: Str, seen: View) -> Text {
+  lane = if seen.open is some(open) { describe_lane(open, seen) } else { "none" }
+  """
+    {target}: {headline(seen.access())}
+
+    Left edge:   {describe_edge(seen.blockers.filter(blocker => blocker.hides_left_edge))}
+    Right edge:  {describe_edge(seen.blockers.filter(blocker => blocker.hides_right_edge))}
+    Blockers:    {if seen.blockers.is_empty() { "none" } else { names(seen.blockers) }}
+    Open lane:   {lane}
+
+    """
+}
+
+// How much of the angle between the target's edges is open. Rounding never makes partial access
+// look like full access or none.
+pub fn open_share(seen: View) -> Text {
+  lane = seen.open else return "0%"
+  if seen.blockers.is_empty() { return "100%" }
+  percent = 100.0 * width(lane) / width(seen.whole)
+  if percent < 1.0 {
+    "under 1%"
+  } else if percent > 99.0 {
+    "over 99%"
+  } else {
+    "{percent.round()}%"
+  }
+}
+
+fn width(lane: Lane) -> F64 { lane.left.degrees() - lane.right.degrees() }
+fn names(blockers: [Blocker]) -> Text { blockers.map(blocker => blocker.ball.name).join(", ") }
+
+fn describe_edge(blockers: [Blocker]) -> Text {
+  if blockers.is_empty() { "open" } else { "blocked by {names(blockers)}" }
+}
+
+fn describe_lane(lane: Lane, seen: View) -> Text {
+  "{describe_aim(lane.left)} to {describe_aim(lane.right)}, {open_share(seen)} of the target"
+}
+
+fn describe_aim(aim: Direction) -> Text {
+  degrees = aim.degrees().abs().to_fixed(3)
+  match aim.side() {
+    0 => "center"
+    1 => "{degrees}° left"
+    else => "{degrees}° right"
+  }
+}
