@@ -99,3 +99,11 @@ pub fn Position.target(self) -> read Ball { @layout.balls[@target_index] }
 pub fn Position.others(self) -> List<Ball> {
   @layout.balls[..@target_index] + @layout.balls[@target_index + 1..]
 }
+
+// Returns none if there's no room for the cue ball there.
+pub fn Position.with_cue_at(self, cue: Point) -> Position? {
+  claim (result is not none) == @layout.has_room(cue)
+  claim if result is some(moved) { moved == Position { ..self, cue } }
+
+  if @layout.obstacle(cue) is none { Position { ..self, cue } } else { none }
+}

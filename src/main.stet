@@ -1,19 +1,29 @@
-// snookered FILE TARGET
+// snookered [OPTIONS] FILE TARGET
 import cli
 import io
 import system
 import ./layout_file { Refusal }
+import ./practice
 import ./report
 import ./view
 
 // Says which straight shots reach the ball named TARGET before they touch any other.
 // FILE has a line such as `red 1500 930` for each ball, in whole millimeters. One is named `cue`.
 data Options {
-  file: cli.FileOrDash,  // the recorded positions, or - for standard input
-  target: Text,          // the name of the ball to hit
+  file: cli.FileOrDash,             // the recorded positions, or - for standard input
+  target: Text,                     // the name of the ball to hit
+  count: practice.Count = 3,        // how many practice positions to list at each difficulty
+  within: practice.Distance = 300,  // how far from the cue ball to look for them
+  step: practice.Distance = 25,     // the spacing of the grid that they're on
 }
 
-Options is cli.Cli { file as "FILE", target as "TARGET" }
+Options is cli.Cli {
+  file as "FILE",
+  target as "TARGET",
+  count as "--count N",
+  within as "--within MM",
+  step as "--step MM"
+}
 
 type Failure = refused(Refusal) | read_failed(io.Error) | write_failed(io.Error)
 
@@ -24,7 +34,14 @@ fn run(options: Options) {
   position = layout_file.parse(text, options.target) catch e { fail Failure.refused(e) }
 
   seen = view.of(position)
-  output = report.verdict(options.target, seen)
+  search = practice.Search { within: options.within, step: options.step, count: options.count }
+  drills = practice.drills(position, search)
+
+  var output = report.verdict(options.target, seen)
+  if search.count > 0 {
+    output.add("\n{report.practice_list(drills, position.cue, search)}")
+  }
+
   io.with_stdout(add => add(output)) catch e { fail Failure.write_failed(e) }
 }
 

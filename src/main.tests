@@ -53,6 +53,24 @@ test "partial access is never rounded to all or nothing" with scenarios {
   })
 }
 
+test "practice positions are listed by difficulty" with scenarios {
+  with_tool(() => {
+    expect run_command("frame red --count 1 --step 30").stdout.ends_with("""
+      Practice positions within 300 mm, on a 30 mm grid:
+        Easy (full access)
+          cue 0 -60        60 mm away, 100% open
+        Medium (partial access)
+          cue -30 0        30 mm away, 50% open, blocked by blue
+        Hard (no access)
+          cue 0 60         60 mm away, 0% open, blocked by blue
+
+      """)
+
+    expect output_for("red 1000 0").ends_with("Hard (no access)\n    none found\n")
+    expect not output_for("red 1000 0", "--count 0").contains("Practice")
+  })
+}
+
 test "a refused position prints no verdict, and exits with 1" with scenarios {
   with_tool(() => {
     expect run_command("- red", input: "cue 0 0\nred 500 0\nblue 500 52")
@@ -68,7 +86,10 @@ test "a missing file or a wrong command line exits with 2" with scenarios {
   with_tool(() => {
     expect run_command("x red")
       == CommandResult { exit_code: 2, stderr: "snookered: \"x\": no such file or folder\n" }
-    expect run_command("frame").exit_code == 2
+    for arguments in ["", "red --step 0", "red --within 5001", "red --count=-1"] {
+      expect run_command("frame {arguments}".trim()).exit_code == 2
+    }
+
     expect run_command("--help").stdout.contains("usage")
   })
 }

@@ -1,11 +1,19 @@
 // Puts a view into words. The numbers here are rounded, but the verdicts were settled exactly.
 import ./direction { Direction }
+import ./layout { Point }
+import ./practice { Drill, Search }
 import ./view { Access, Blocker, Lane, View }
 
-pub table headline(access: Access) -> Str {
+table headline(access: Access) -> Str {
   :full    => "full access, not snookered"
   :partial => "partial access, snookered"
   :hidden  => "no access, fully snookered"
+}
+
+table difficulty(access: Access) -> Str {
+  :full    => "Easy (full access)"
+  :partial => "Medium (partial access)"
+  :hidden  => "Hard (no access)"
 }
 
 pub fn verdict(target: Str, seen: View) -> Text {
@@ -21,9 +29,28 @@ pub fn verdict(target: Str, seen: View) -> Text {
     """
 }
 
+pub fn practice_list(drills: [Drill], cue: Point, search: Search) -> Text {
+  var text = "Practice positions within {search.within} mm, on a {search.step} mm grid:\n"
+  for drill in drills {
+    text.add("  {difficulty(drill.access)}\n")
+    if drill.spots.is_empty() { text.add("    none found\n") }
+    for spot in drill.spots {
+      line = "cue {spot.center.x} {spot.center.y}"
+      distance = F64(spot.center.distance_squared(cue)).sqrt().to_fixed(0)
+      text.add(
+        "    {line.pad_end(14)} {distance.pad_start(4)} mm away, {open_share(spot.seen)} open"
+      )
+      if not spot.seen.blockers.is_empty() { text.add(", blocked by {names(spot.seen.blockers)}") }
+      text.add("\n")
+    }
+  }
+
+  text
+}
+
 // How much of the angle between the target's edges is open. Rounding never makes partial access
 // look like full access or none.
-pub fn open_share(seen: View) -> Text {
+fn open_share(seen: View) -> Text {
   lane = seen.open else return "0%"
   if seen.blockers.is_empty() { return "100%" }
   percent = 100.0 * width(lane) / width(seen.whole)

@@ -1,0 +1,46 @@
+import random
+import ./layout_file
+
+fn centers(drill: Drill) -> List<(Int, Int)> {
+  drill.spots.map(spot => (spot.center.x, spot.center.y))
+}
+
+test "each drill has its nearest spots, and never the cue ball's own" {
+  position = layout_file.parse("diameter 50\ncue 0 0\nred 1000 0\nblue 500 50", "red")
+  found = drills(position, Search { within: 300, step: 30, count: 1 })
+
+  // The blue is halfway, so it clears an edge at about y = -50, and covers both at about y = 50.
+  expect found.map(drill => centers(drill)) == [[(0, -60)], [(-30, 0)], [(0, 60)]]
+}
+
+test "matches trying every grid point in a file of its own" (seed: u64) {
+  var rng = random.new(seed)
+  balls = "table 400 250\nred 340 {30 + rng.below(190)}\nblue {150 + rng.below(130)} {30 + rng.below(190)}"
+  (x, y) = (27 + rng.below(70), 27 + rng.below(196))
+  search = Search { within: 1 + rng.below(150), step: 15 + rng.below(30), count: rng.below(12) }
+
+  var expected = List<(Access, Int, Int, Int)>()
+  for across in -10..=10 {
+    for up in -10..=10 {
+      distance_squared = (across * across + up * up) * search.step * search.step
+      if not (0 < distance_squared <= search.within * search.within) { continue }
+      (spot_x, spot_y) = (x + across * search.step, y + up * search.step)
+      moved = layout_file.parse("{balls}\ncue {spot_x} {spot_y}", "red") catch _ { continue }
+      expected.push((view.of(moved).access(), distance_squared, spot_x, spot_y))
+    }
+  }
+
+  expected.sort_by(row => (row.1, row.2, row.3))
+  found = drills(layout_file.parse("{balls}\ncue {x} {y}", "red"), search)
+  expect found.map(drill => drill.access) == [Access.full, Access.partial, Access.hidden]
+  for drill in found {
+    rows = expected.filter(row => row.0 == drill.access)
+    expect centers(drill) == rows.first_items(search.count).map(row => (row.2, row.3))
+  }
+}
+
+test "the search stays inside the range of coordinates" {
+  position = layout_file.parse("cue 1000000 1000000\nred 0 0", "red")
+  expect centers(drills(position, Search { within: 1, step: 1, count: 9 })[0])
+    == [(999_999, 1_000_000), (1_000_000, 999_999)]
+}
