@@ -5,6 +5,7 @@ import system
 import ./layout_file { Refusal }
 import ./practice
 import ./report
+import ./sketch
 import ./view
 
 // Says which straight shots reach the ball named TARGET before they touch any other.
@@ -38,6 +39,7 @@ fn run(options: Options) {
   drills = practice.drills(position, search)
 
   var output = report.verdict(options.target, seen)
+  output.add("\n{sketch.draw(position, seen)}")
   if search.count > 0 {
     output.add("\n{report.practice_list(drills, position.cue, search)}")
   }

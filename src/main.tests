@@ -46,6 +46,10 @@ test "each kind of access is reported, with its edges, blockers and lane" with s
   })
 }
 
+test "the lane is drawn below the verdict" with scenarios {
+  with_tool(() => { expect run_command("frame red").stdout.contains("CCC=====") })
+}
+
 test "partial access is never rounded to all or nothing" with scenarios {
   with_tool(() => {
     expect output_for("red 1000 -50; blue 400 50").contains("over 99% of the target")

@@ -1,0 +1,40 @@
+import ./layout_file
+
+fn sketch_of(text: Str) -> Text {
+  position = layout_file.parse(text, "red")
+  draw(position, view.of(position))
+}
+
+// Leaves out the key, which has every mark.
+fn picture_of(text: Str) -> Text { sketch_of(text).cut_text("C cue ball").0 }
+
+test "the shot runs across the page, whichever way it's played" {
+  balls = each("red 400 0\nblue 200 50\npink 400 -110", "red 0 -400\nblue 50 -200\npink -110 -400")
+  expect sketch_of("diameter 50\ncue 0 0\n{balls}") == """
+                                      BBB
+                                     BBBBB             ........
+                                      BBB..................
+              CCC      ...................................    TTT
+             CCCCC========================================   TTTTT
+              CCC      ===================================    TTT
+                                       ====================
+                                                       ========
+
+
+                                                             ooooo
+                                                             ooooo
+
+      C cue ball   T target   B blocker   o other   = open lane   . blocked
+
+    """
+}
+
+test "a lane is drawn if there is one, however thin" {
+  expect picture_of("diameter 50\ncue 0 0\nred 1000 0\nblue 501 25").contains("=")
+  expect not picture_of("diameter 50\ncue 0 0\nred 1000 0\nblue 500 25").contains("=")
+}
+
+test "no ball is squeezed out of a very long shot" {
+  picture = picture_of("cue -1000000 0\nred 1000000 0\nblue 900001 97")
+  expect picture.contains("C") and picture.contains("T") and picture.contains("B")
+}
