@@ -2,6 +2,7 @@
 import cli
 import io
 import system
+import ./diagram
 import ./layout_file { Refusal }
 import ./practice
 import ./report
@@ -16,6 +17,7 @@ data Options {
   count: practice.Count = 3,        // how many practice positions to list at each difficulty
   within: practice.Distance = 300,  // how far from the cue ball to look for them
   step: practice.Distance = 25,     // the spacing of the grid that they're on
+  svg: cli.File?,                   // also draw the whole position to scale, in this file
 }
 
 Options is cli.Cli {
@@ -26,9 +28,18 @@ Options is cli.Cli {
   step as "--step MM"
 }
 
-type Failure = refused(Refusal) | read_failed(io.Error) | write_failed(io.Error)
+type Failure =
+  | refused(Refusal)
+  | read_failed(io.Error)
+  | write_failed(io.Error)
+  | would_replace_input
 
 fn run(options: Options) {
+  if options.svg is some(picture) and options.file.path() is some(source) {
+    is_same = io.is_same_file(picture.path(), source) catch e { fail Failure.read_failed(e) }
+    if is_same { fail Failure.would_replace_input }
+  }
+
   input = io.reader_or_stdin(options.file.path()).read_all() catch e { fail Failure.read_failed(e) }
   text = input.utf8()
     else fail Failure.refused(Refusal { line_number: none, message: "the input isn't UTF-8 text" })
@@ -37,6 +48,11 @@ fn run(options: Options) {
   seen = view.of(position)
   search = practice.Search { within: options.within, step: options.step, count: options.count }
   drills = practice.drills(position, search)
+
+  if options.svg is some(file) {
+    picture = diagram.draw(position, seen, drills)
+    io.save_or_print(file.path(), add => add(picture)) catch e { fail Failure.write_failed(e) }
+  }
 
   var output = report.verdict(options.target, seen)
   output.add("\n{sketch.draw(position, seen)}")
@@ -59,6 +75,7 @@ fn main() -> u8 {
         complain(1, "line {line}: {message}")
       :refused(refusal) => complain(1, refusal.message)
       :read_failed(e) => complain(2, "{e}")
+      :would_replace_input => complain(2, "--svg names the input file")
       :write_failed(e) => complain(3, "couldn't write: {e}")
     }
   }

@@ -1,5 +1,5 @@
 // These tests run the real main on a simulated machine.
-import server/scenarios { CommandResult, run_command }
+import server/scenarios { CommandResult, read_file, run_command }
 
 const frame = "diameter 50\ncue 0 0\nred 1000 0\nblue 500 50\n"
 
@@ -72,6 +72,18 @@ test "practice positions are listed by difficulty" with scenarios {
 
     expect output_for("red 1000 0").ends_with("Hard (no access)\n    none found\n")
     expect not output_for("red 1000 0", "--count 0").contains("Practice")
+  })
+}
+
+test "--svg saves a picture as well, but never over the input" with scenarios {
+  with_tool(() => {
+    expect run_command("frame red --svg shot.svg") == run_command("frame red")
+    expect read_file("shot.svg") is some(svg) and svg.starts_with("<svg ")
+
+    expect run_command("frame red --svg ./frame")
+      == CommandResult { exit_code: 2, stderr: "snookered: --svg names the input file\n" }
+    expect read_file("frame") == frame
+    expect run_command("frame red --svg missing/shot.svg").exit_code == 3
   })
 }
 

@@ -1,0 +1,157 @@
+// Draws the whole position to scale, as an SVG whose unit is a millimeter. This only illustrates a
+// verdict, so it works in floats.
+import markup
+import ./layout { Ball, Point, Position }
+import ./practice { Drill }
+import ./view { Access, Lane, View }
+
+const target_color = "#ffd400"
+const blocker_color = "#e5352b"
+const open_color = "#f5eeb0"
+const blocked_color = "#0b3a21"
+
+// In the SVG, where y runs down.
+data Place { x: F64, y: F64 }
+data Frame { left: F64, top: F64, width: F64, height: F64 }
+
+table drill_style(access: Access) -> (Str, Str) {
+  :full    => ("easy", "#7ee0ff")
+  :partial => ("medium", "#ffb347")
+  :hidden  => ("hard", "#ff7ad9")
+}
+
+pub fn draw(position: Position, seen: View, drills: [Drill]) -> Text {
+  diameter = F64(position.layout.diameter) / 100.0
+  cloth = cloth_of(position, drills, diameter)
+  letter = max(cloth.width, cloth.height) / 80.0
+
+  var parts: List<Html> = [rectangle(cloth, "#17633a"), wedge(position, seen.whole, blocked_color)]
+  if seen.open is some(lane) { parts.push(wedge(position, lane, open_color)) }
+  parts.extend(balls(position, seen, diameter / 2.0))
+  for drill in drills {
+    for spot in drill.spots {
+      parts.push(disk(place_of(spot.center), diameter / 7.0, drill_style(drill.access).1))
+    }
+  }
+
+  // The rail around the cloth has room for the key below it.
+  rail = 2.0 * letter
+  page = Frame {
+    left: cloth.left - rail,
+    top: cloth.top - rail,
+    width: max(cloth.width, 60.0 * letter) + 2.0 * rail,
+    height: cloth.height + 3.0 * rail,
+  }
+
+  parts.extend(key(Place { x: cloth.left + letter, y: cloth.top + cloth.height + rail }, letter))
+  height = (1200.0 * page.height / page.width).round()
+  svg: Html = """
+    <svg xmlns="http://www.w3.org/2000/svg" width="1200" height="{height}" viewBox="{mm(page.left)} {mm(page.top)} {mm(page.width)} {mm(page.height)}" font-family="sans-serif" font-size="{mm(letter)}">
+    {rectangle(page, "#6b4226")}{parts}</svg>
+
+    """
+  svg.text()
+}
+
+// The table, or if there's none, enough to hold all that's drawn.
+fn cloth_of(position: Position, drills: [Drill], diameter: F64) -> Frame {
+  if position.layout.bounds is some(area) {
+    (width, height) = (F64(area.length), F64(area.width))
+    return Frame { left: 0.0, top: -height, width, height }
+  }
+
+  var low = place_of(position.cue), high = place_of(position.cue)
+  spots = drills.flat_map(drill => drill.spots.map(spot => spot.center))
+  for point in position.layout.balls.map(ball => ball.center) + spots {
+    at = place_of(point)
+    low = Place { x: min(low.x, at.x), y: min(low.y, at.y) }
+    high = Place { x: max(high.x, at.x), y: max(high.y, at.y) }
+  }
+
+  margin = 3.0 * diameter
+  Frame {
+    left: low.x - margin,
+    top: low.y - margin,
+    width: high.x - low.x + 2.0 * margin,
+    height: high.y - low.y + 2.0 * margin,
+  }
+}
+
+fn balls(position: Position, seen: View, radius: F64) -> List<Html> {
+  blockers = Set.of(seen.blockers.map(blocker => blocker.ball.name))
+  var disks = List<Html>(), labels = List<Html>()
+  for ball in position.layout.balls + [Ball { name: "cue", center: position.cue }] {
+    color = if ball.name == "cue" {
+      "#ffffff"
+    } else if ball.name == position.target().name {
+      target_color
+    } else if blockers.has(ball.name) {
+      blocker_color
+    } else {
+      "#9aa8a0"
+    }
+
+    at = place_of(ball.center)
+    disks.push(disk(at, radius, color))
+    labels.push(label(Place { x: at.x + radius, y: at.y - radius }, ball.name))
+  }
+
+  disks + labels
+}
+
+// The paths of the cue ball's center, as far as its contact with the target.
+fn wedge(position: Position, lane: Lane, color: Str) -> Html {
+  cue = place_of(position.cue)
+  target = place_of(position.target().center)
+  distance = (target.x - cue.x).hypot(target.y - cue.y)
+  bearing = (target.y - cue.y).atan2(target.x - cue.x)
+  reach = F64(position.layout.diameter) / 100.0
+  (right, left) = (lane.right.degrees(), lane.left.degrees())
+
+  var points = "{mm(cue.x)},{mm(cue.y)}"
+  for step in 0..=32 {
+    turn = (right + (left - right) * F64(step) / 32.0).to_radians()
+
+    // At an edge, rounding can take what's under the root just below 0.
+    roll = distance * turn.cos() - max(reach * reach - (distance * turn.sin()).powi(2), 0.0).sqrt()
+    x = cue.x + roll * (bearing - turn).cos()
+    y = cue.y + roll * (bearing - turn).sin()
+    points.add(" {mm(x)},{mm(y)}")
+  }
+
+  // The outline keeps the thinnest lane visible.
+  "<polygon points=\"{points}\" fill=\"{color}\" stroke=\"{color}\" stroke-width=\"{mm(reach / 30.0)}\"/>\n"
+}
+
+fn key(start: Place, letter: F64) -> List<Html> {
+  fixed: List<(Str, Str)> = [
+    ("target", target_color),
+    ("blocker", blocker_color),
+    ("open lane", open_color),
+    ("blocked", blocked_color),
+  ]
+
+  var parts = List<Html>()
+  for index, (name, color) in fixed + Access.all.map(access => drill_style(access)) {
+    x = start.x + F64(index) * 8.0 * letter
+    parts.push(disk(Place { x, y: start.y }, letter / 2.0, color))
+    parts.push(label(Place { x: x + letter, y: start.y + letter / 3.0 }, name))
+  }
+
+  parts
+}
+
+fn rectangle(frame: Frame, color: Str) -> Html {
+  "<rect x=\"{mm(frame.left)}\" y=\"{mm(frame.top)}\" width=\"{mm(frame.width)}\" height=\"{mm(frame.height)}\" fill=\"{color}\"/>\n"
+}
+
+fn disk(at: Place, radius: F64, color: Str) -> Html {
+  "<circle cx=\"{mm(at.x)}\" cy=\"{mm(at.y)}\" r=\"{mm(radius)}\" fill=\"{color}\"/>\n"
+}
+
+fn label(at: Place, text: Str) -> Html {
+  "<text x=\"{mm(at.x)}\" y=\"{mm(at.y)}\" fill=\"#ffffff\">{text}</text>\n"
+}
+
+fn place_of(point: Point) -> Place { Place { x: F64(point.x), y: F64(-point.y) } }
+fn mm(length: F64) -> Text { length.to_fixed(3).without_trailing_zeros() }

@@ -1,0 +1,34 @@
+import ./layout_file
+
+fn diagram_of(text: Str) -> Text {
+  position = layout_file.parse("diameter 50\n{text}", "red")
+  search = practice.Search { within: 300, step: 70, count: 1 }
+  draw(position, view.of(position), practice.drills(position, search))
+}
+
+test "balls and spots are to scale, with y up, and colored by their part in the shot" {
+  svg = diagram_of("table 2000 1000\ncue 100 200\nred 1100 200\nblue 600 250\npink 900 900")
+  expect svg.contains(`<rect x="0" y="-1000" width="2000" height="1000"`)
+  expect svg.contains(`<circle cx="100" cy="-200" r="25" fill="#ffffff"/>`)
+  expect svg.contains("<circle cx=\"1100\" cy=\"-200\" r=\"25\" fill=\"{target_color}\"/>")
+  expect svg.contains("<circle cx=\"600\" cy=\"-250\" r=\"25\" fill=\"{blocker_color}\"/>")
+  expect svg.contains(`<circle cx="900" cy="-900" r="25" fill="#9aa8a0"/>`)
+  expect svg.contains(
+    "<circle cx=\"100\" cy=\"-130\" r=\"7.143\" fill=\"{drill_style(:full).1}\"/>"
+  )
+}
+
+test "the open lane runs from the contact at the right edge to the one at the center" {
+  svg = diagram_of("cue 0 0\nred 1000 0\nblue 500 50")
+  lane = svg.lines().filter(line => line.starts_with("<polygon"))[1]
+  expect lane.starts_with(`<polygon points="0,0 997.5,49.937 `)
+  expect lane.contains(" 950,0\" fill=\"{open_color}\"")
+}
+
+test "with no access, only the blocked shots are drawn" {
+  expect diagram_of("cue 0 0\nred 1000 0\nblue 500 0").count("<polygon") == 1
+}
+
+test "a name can't add markup" {
+  expect diagram_of("cue 0 0\nred 50 0\n<b>& 0 50").contains(">&lt;b&gt;&amp;</text>")
+}
