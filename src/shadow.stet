@@ -8,9 +8,11 @@
 //
 // The balls are all of one size, so the nearer one has the wider cone. It follows that a shadow
 // never sits in the middle of the target, but always runs inward from the edge on the ball's side.
+part proofs/shadow
+
 import big { Integer }
 import ./direction { Direction, Vector }
-import ./layout { Diameter, Point }
+import ./layout { Diameter, Point, are_apart }
 
 // The shots at the target that a ball stops, from one edge up to and including a direction. A ball
 // on the line of centers is on both sides.
@@ -35,6 +37,21 @@ pub fn left_edge(cue: Point, target: Point, diameter: Diameter) -> Direction {
 
 // Returns none if the ball stops no shot at the target. No two of the three balls may overlap.
 pub fn cast(cue: Point, target: Point, ball: Point, diameter: Diameter) -> Shadow? {
+  // No ball is overlooked that's as near as the target and lies on some shot at it.
+  claim every aim_x: Int, aim_y: Int {
+    if are_apart(cue, ball, diameter)
+        and cue.distance_squared(ball) <= cue.distance_squared(target)
+        and touches(cue, target, diameter, aim_x, aim_y)
+        and touches(cue, ball, diameter, aim_x, aim_y) {
+      result is not none
+    }
+  } by {
+    shared_shot_means_cones_meet(cue, target, ball, diameter, aim_x, aim_y)
+  }
+
+  // A ball that's wholly behind the target is never blamed.
+  claim if is_behind(cue, target, ball, diameter) { result is none }
+
   cross = (target.x - cue.x) * (ball.y - cue.y) - (target.y - cue.y) * (ball.x - cue.x)
   dot = (target.x - cue.x) * (ball.x - cue.x) + (target.y - cue.y) * (ball.y - cue.y)
   triangle = Triangle {
@@ -45,6 +62,8 @@ pub fn cast(cue: Point, target: Point, ball: Point, diameter: Diameter) -> Shado
     diameter,
   }
 
+  prove triangle.is_real()
+  prove if is_behind(cue, target, ball, diameter) { triangle.has_ball_behind() }
   limit = try triangle.shadow_limit()
   Shadow {
     from_left_to: if cross >= 0 { limit } else { none },
@@ -52,7 +71,26 @@ pub fn cast(cue: Point, target: Point, ball: Point, diameter: Diameter) -> Shado
   }
 }
 
+// A shot along (aim_x, aim_y) heads for the ball, and passes within a diameter of its center.
+pub spec fn touches(cue: Point, ball: Point, diameter: Int, aim_x: Int, aim_y: Int) -> Bool {
+  (x, y) = (100 * (ball.x - cue.x), 100 * (ball.y - cue.y))
+  aim_squared = aim_x * aim_x + aim_y * aim_y
+  aside = aim_x * y - aim_y * x
+  aim_squared > 0
+    and aim_x * x + aim_y * y >= 0
+    and aside * aside <= diameter * diameter * aim_squared
+}
+
+// Along the line of centers, the ball is at least a diameter beyond the target.
+pub spec fn is_behind(cue: Point, target: Point, ball: Point, diameter: Int) -> Bool {
+  (x, y) = (100 * (target.x - cue.x), 100 * (target.y - cue.y))
+  beyond = x * 100 * (ball.x - target.x) + y * 100 * (ball.y - target.y)
+  beyond > 0 and beyond * beyond >= diameter * diameter * (x * x + y * y)
+}
+
 fn Triangle.shadow_limit(self) -> Direction? {
+  claim if @is_real() and @has_ball_behind() { result is none }
+
   if not @cones_meet() { return none }
   if @sees_dead_heat() { return @dead_heat() }
   if @ball_squared <= @target_squared { @ball_right_edge() } else { none }
@@ -68,6 +106,8 @@ fn Triangle.cones_meet(self) -> Bool {
 
 // The contact circles cross at a point that's on the side of each that faces the cue ball.
 fn Triangle.sees_dead_heat(self) -> Bool {
+  claim if @is_real() and @has_ball_behind() { not result } by { crossing_is_out_of_sight(self) }
+
   chord_squared = @chord_squared()
   if chord_squared < 0 { return false }
 

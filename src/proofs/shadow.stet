@@ -1,0 +1,132 @@
+part of shadow
+
+// In these lemmas, t and b run from the cue ball to the target and the ball, and r is a diameter
+// squared.
+
+proof fn shared_shot_means_cones_meet(
+  cue: Point,
+  target: Point,
+  ball: Point,
+  diameter: Int,
+  p: Int,
+  q: Int,
+) {
+  spec r = diameter * diameter
+  spec tt = 10_000 * cue.distance_squared(target)
+  spec bb = 10_000 * cue.distance_squared(ball)
+  spec dot =
+    10_000 * ((target.x - cue.x) * (ball.x - cue.x) + (target.y - cue.y) * (ball.y - cue.y))
+  claim if are_apart(cue, ball, diameter)
+      and bb <= tt
+      and touches(cue, target, diameter, p, q)
+      and touches(cue, ball, diameter, p, q) {
+    dot + r >= 0 and (dot + r) * (dot + r) >= (tt - r) * (bb - r)
+  }
+
+  if not (are_apart(cue, ball, diameter)
+      and bb <= tt
+      and touches(cue, target, diameter, p, q)
+      and touches(cue, ball, diameter, p, q)) {
+    return
+  }
+
+  (target_x, target_y) = (100 * (target.x - cue.x), 100 * (target.y - cue.y))
+  (ball_x, ball_y) = (100 * (ball.x - cue.x), 100 * (ball.y - cue.y))
+  cones_meet_along_shot(
+    p * p + q * q,
+    p * target_x + q * target_y,
+    p * target_y - q * target_x,
+    p * ball_x + q * ball_y,
+    p * ball_y - q * ball_x,
+    tt,
+    bb,
+    dot,
+    r,
+  )
+}
+
+// Splits t and b into their parts along a shot and aside from it. The aim's length squared is n.
+proof fn cones_meet_along_shot(
+  n: Int,
+  t_along: Int,
+  t_aside: Int,
+  b_along: Int,
+  b_aside: Int,
+  tt: Int,
+  bb: Int,
+  dot: Int,
+  r: Int,
+) {
+  require n > 0, t_along >= 0, b_along >= 0, r <= bb, r <= tt
+  require t_aside * t_aside <= r * n, b_aside * b_aside <= r * n
+  require t_along * t_along + t_aside * t_aside == n * tt
+  require b_along * b_along + b_aside * b_aside == n * bb
+  require t_along * b_along + t_aside * b_aside == n * dot
+  claim dot + r >= 0 and (dot + r) * (dot + r) >= (tt - r) * (bb - r)
+
+  square_is_not_negative(t_aside + b_aside)
+  mul_nonnegative(t_along, b_along)
+  prove t_along * b_along <= n * (dot + r)
+  products_keep_order(t_along * b_along, n * (dot + r), t_along * b_along, n * (dot + r))
+  mul_nonnegative(n, tt - r)
+  mul_nonnegative(n, bb - r)
+  products_keep_order(n * (tt - r), t_along * t_along, n * (bb - r), b_along * b_along)
+  cancel_factor((tt - r) * (bb - r), (dot + r) * (dot + r), n * n)
+}
+
+// The products come from actual vectors.
+spec fn Triangle.is_real(self) -> Bool {
+  @diameter > 0
+    and @target_squared >= 0
+    and @target_squared + @ball_squared >= 2 * @dot
+    and @cross * @cross + @dot * @dot == @target_squared * @ball_squared
+}
+
+spec fn Triangle.has_ball_behind(self) -> Bool {
+  beyond = @dot - @target_squared
+  beyond > 0 and beyond * beyond >= @diameter * @diameter * @target_squared
+}
+
+proof fn crossing_is_out_of_sight(triangle: Triangle) {
+  spec r = triangle.diameter * triangle.diameter
+  spec gap = triangle.target_squared + triangle.ball_squared - 2 * triangle.dot
+  spec beyond = triangle.dot - triangle.target_squared
+  spec cross = triangle.cross * triangle.cross
+  claim if triangle.is_real() and triangle.has_ball_behind() and gap <= 4 * r {
+    cross * (4 * (4 * r - gap)) < (4 * r + 2 * beyond) * (4 * r + 2 * beyond) * gap
+  }
+
+  if triangle.is_real() and triangle.has_ball_behind() and gap <= 4 * r {
+    square_is_not_negative(triangle.cross)
+    wedge_is_too_narrow(triangle.target_squared, gap, beyond, cross, r)
+  }
+}
+
+// The gap and the cross product are squared, and `beyond` is t·(b - t).
+proof fn wedge_is_too_narrow(tt: Int, gap: Int, beyond: Int, cross: Int, r: Int) {
+  require tt >= 0, r > 0, 0 <= gap <= 4 * r, beyond > 0, beyond * beyond >= r * tt
+  require cross >= 0, cross == tt * gap - beyond * beyond
+  claim cross * (4 * (4 * r - gap)) < (4 * r + 2 * beyond) * (4 * r + 2 * beyond) * gap
+
+  prove gap > 0
+
+  mul_monotonic(cross, tt * (gap - r), 4 * r - gap)
+  square_is_not_negative(gap - 2 * r)
+  mul_monotonic((gap - r) * (4 * r - gap), gap * r, tt)
+  mul_monotonic(r * tt, beyond * beyond, gap)
+  prove cross * (4 * r - gap) <= beyond * beyond * gap
+  mul_nonnegative(r, beyond)
+  mul_monotonic(4 * beyond * beyond + 1, (4 * r + 2 * beyond) * (4 * r + 2 * beyond), gap)
+}
+
+proof fn square_is_not_negative(x: Int) { claim x * x >= 0 }
+
+proof fn products_keep_order(a: Int, b: Int, c: Int, d: Int) {
+  require 0 <= a <= b, 0 <= c <= d
+  claim a * c <= b * d
+}
+
+proof fn cancel_factor(a: Int, b: Int, factor: Int) {
+  require factor > 0, a * factor <= b * factor
+  claim a <= b
+}
