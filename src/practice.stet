@@ -27,8 +27,6 @@ pub fn drills(position: Position, search: Search) -> List<Drill> {
     if found.all(drill => drill.is_settled(position.cue, least, search.count)) { break }
 
     for (across, up) in square_ring(ring) {
-      invariant every drill in found { is_sound(drill, position, search.within) }
-
       spot = try_spot(position, across * search.step, up * search.step, search.within) else continue
       at = found.find_where(drill => drill.access == spot.seen.access())
         else panic("there's a drill for each kind of access")

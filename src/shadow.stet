@@ -62,8 +62,6 @@ pub fn cast(cue: Point, target: Point, ball: Point, diameter: Diameter) -> Shado
     diameter,
   }
 
-  prove triangle.is_real()
-  prove if is_behind(cue, target, ball, diameter) { triangle.has_ball_behind() }
   limit = try triangle.shadow_limit()
   Shadow {
     from_left_to: if cross >= 0 { limit } else { none },

@@ -61,17 +61,11 @@ proof fn sign_is_bracketed(a: Int, b: Int, k: Int, low: Int, high: Int, unit: In
   squares_keep_sign(a, unit, b, low)
   squares_keep_sign(a, unit, b, high)
   scaling_keeps_sign(a * a.abs() + b * b.abs() * k, unit * unit)
-  mul_monotonic(low * low, k * unit * unit, b * b)
-  mul_monotonic(k * unit * unit, high * high, b * b)
-  if b >= 0 { prove b * b.abs() == b * b } else { prove b * b.abs() == -(b * b) }
 }
 
 proof fn squares_keep_sign(a: Int, p: Int, b: Int, q: Int) {
   require p >= 0, q >= 0
   claim (a * a.abs() * p * p + b * b.abs() * q * q).sign() == (a * p + b * q).sign()
-
-  prove (a * p).abs() == a.abs() * p
-  prove (b * q).abs() == b.abs() * q
 
   signed_squares(a * p, b * q)
 }

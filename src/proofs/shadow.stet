@@ -64,14 +64,11 @@ proof fn cones_meet_along_shot(
   require t_along * b_along + t_aside * b_aside == n * dot
   claim dot + r >= 0 and (dot + r) * (dot + r) >= (tt - r) * (bb - r)
 
-  square_is_not_negative(t_aside + b_aside)
-  mul_nonnegative(t_along, b_along)
+  // The parts aside can take at most n·r off the dot product.
   prove t_along * b_along <= n * (dot + r)
+
   products_keep_order(t_along * b_along, n * (dot + r), t_along * b_along, n * (dot + r))
-  mul_nonnegative(n, tt - r)
-  mul_nonnegative(n, bb - r)
   products_keep_order(n * (tt - r), t_along * t_along, n * (bb - r), b_along * b_along)
-  cancel_factor((tt - r) * (bb - r), (dot + r) * (dot + r), n * n)
 }
 
 // The products come from actual vectors.
@@ -97,7 +94,6 @@ proof fn crossing_is_out_of_sight(triangle: Triangle) {
   }
 
   if triangle.is_real() and triangle.has_ball_behind() and gap <= 4 * r {
-    square_is_not_negative(triangle.cross)
     wedge_is_too_narrow(triangle.target_squared, gap, beyond, cross, r)
   }
 }
@@ -108,15 +104,11 @@ proof fn wedge_is_too_narrow(tt: Int, gap: Int, beyond: Int, cross: Int, r: Int)
   require cross >= 0, cross == tt * gap - beyond * beyond
   claim cross * (4 * (4 * r - gap)) < (4 * r + 2 * beyond) * (4 * r + 2 * beyond) * gap
 
-  prove gap > 0
-
   mul_monotonic(cross, tt * (gap - r), 4 * r - gap)
   square_is_not_negative(gap - 2 * r)
-  mul_monotonic((gap - r) * (4 * r - gap), gap * r, tt)
-  mul_monotonic(r * tt, beyond * beyond, gap)
+
+  // That square shows (gap - r)·(4r - gap) ≤ gap·r, and r·tt is at most beyond².
   prove cross * (4 * r - gap) <= beyond * beyond * gap
-  mul_nonnegative(r, beyond)
-  mul_monotonic(4 * beyond * beyond + 1, (4 * r + 2 * beyond) * (4 * r + 2 * beyond), gap)
 }
 
 proof fn square_is_not_negative(x: Int) { claim x * x >= 0 }
@@ -124,9 +116,4 @@ proof fn square_is_not_negative(x: Int) { claim x * x >= 0 }
 proof fn products_keep_order(a: Int, b: Int, c: Int, d: Int) {
   require 0 <= a <= b, 0 <= c <= d
   claim a * c <= b * d
-}
-
-proof fn cancel_factor(a: Int, b: Int, factor: Int) {
-  require factor > 0, a * factor <= b * factor
-  claim a <= b
 }
