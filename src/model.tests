@@ -152,3 +152,11 @@ test "real balls, scattered along a shot and around the target" (seed: u64) {
 
   check_against_models(position_of(5000 + rng.below(1200), centers) else return)
 }
+
+test "the largest balls, from one corner of the range to the other" (seed: u64) {
+  var rng = random.new(seed), objects = Layout(100_000, none)
+  objects.place(Ball { name: "target", center: Point { x: 998_000, y: 998_000 } })
+  center = Point { x: 996_000 + rng.below(4001), y: 996_000 + rng.below(4001) }
+  if objects.obstacle(center) is none { objects.place(Ball { name: "other", center }) }
+  check_against_models(Position(objects, Point { x: -1_000_000, y: -1_000_000 + rng.below(9) }, 0))
+}

@@ -1,0 +1,62 @@
+#!/bin/sh
+# Runs the built program, $PROGRAM, in an empty folder.
+set -eu
+
+expect_exit() {
+  expected_code=$1
+  shift
+  code=0
+  "$@" > out 2> err || code=$?
+  if [ "$code" != "$expected_code" ]; then
+    echo "$*: expected exit code $expected_code, but got $code: $(cat err)"
+    exit 1
+  fi
+}
+
+expect_text() {
+  grep -qF -- "$2" "$1" || { echo "expected '$2' in $1, but got: $(head -c 2000 "$1")"; exit 1; }
+}
+
+# At the break in snooker, the brown, the blue and the pink are all in line with the first red.
+{
+  echo 'table 3569 1778'
+  printf '%s\n' 'cue 600 889' 'yellow 737 597' 'green 737 1181' 'brown 737 889' 'blue 1784 889'
+  printf '%s\n' 'pink 2676 889' 'black 3245 889'
+  awk 'BEGIN {
+    for (row = 0; row < 5; row++)
+      for (i = 0; i <= row; i++) print "red" ++n, 2730 + 46 * row, 889 + 27 * (2 * i - row)
+  }'
+} > break
+expect_exit 0 "$PROGRAM" break red1 --svg break.svg
+expect_text out 'red1: no access'
+expect_text out 'Blockers:    brown, blue, pink'
+expect_text break.svg '</svg>'
+
+# The whole table is searched, since nowhere has a view of a red in the middle of the pack.
+expect_exit 0 "$PROGRAM" break red5 --within 5000 --step 10
+[ "$(grep -c 'none found' out)" = 2 ]
+
+# A practice position can be pasted into the file, and then has the access that it was listed with.
+expect_exit 0 "$PROGRAM" break blue --count 1
+grep '^    cue ' out | awk '{ print $1, $2, $3 }' > spots
+for access in full partial no; do
+  read -r spot
+  sed "s/^cue .*/$spot/" break > moved
+  expect_exit 0 "$PROGRAM" - blue < moved
+  expect_text out "blue: $access access"
+done < spots
+
+# Ten thousand balls, at the ends of the range.
+{
+  printf '%s\n' 'cue -1000000 -1000000' 'red 1000000 1000000'
+  awk 'BEGIN { for (i = 0; i < 10000; i++) print "b" i, 60 * int(i / 100), 60 * (i % 100) }'
+} > crowd
+expect_exit 0 "$PROGRAM" crowd red --svg crowd.svg
+expect_text out 'red: no access'
+
+printf 'cue 0 0\nred 52 0\n' > overlap
+expect_exit 1 "$PROGRAM" overlap red
+expect_text err 'cue overlaps red'
+
+expect_exit 2 "$PROGRAM" missing red
+expect_text err 'no such file or folder'
