@@ -18,3 +18,16 @@
 4. Access is full exactly when both edges can be struck, and none exactly when no shot can.
 5. Balls that overlap are refused, and balls that only touch aren't.
 6. The cue ball can really be put on each practice position, and has the listed access from there.
+
+## Other rules
+- Cushions never block a shot, and shots off them aren't considered. A `table` line only limits
+  where balls and practice positions can be. Without one, the cloth has no end.
+- Every ball but the target can block, even another red.
+- A blocker is named even if it's behind another blocker. Blockers are listed nearest first.
+- A bound of the open lane is a blocked shot, unless it's an edge that's reported as open. So a gap
+  of exactly one ball's width is shut.
+- Partial access is never shown as 0% or 100%, but as "under 1%" or "over 99%".
+- Practice positions are listed nearest first, then by x and then by y. The cue ball's own position
+  is never one of them.
+- `cue`, `table` and `diameter` can't name an object ball, and names are case-sensitive.
+- `--svg` replaces its file, but refuses to replace the file that's named as the input.
