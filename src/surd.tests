@@ -1,5 +1,3 @@
-import arrays
-
 fn whole(n: Int) -> Integer { Integer.from_int(n) }
 fn surd(a: Int, b: Int) -> Surd { Surd { whole: whole(a), scale: whole(b) } }
 
@@ -27,7 +25,7 @@ test "every small sum with two roots has the sign that floats give" {
   for k in 0..=5 {
     for m in 0..=8 {
       for digits in 0..625 {
-        [a, b, c, d] = arrays.map([1, 5, 25, 125], place => digits / place % 5 - 2)
+        (a, b, c, d) = (digits % 5 - 2, digits / 5 % 5 - 2, digits / 25 % 5 - 2, digits / 125 - 2)
         sum = F64(a) + F64(b) * F64(k).sqrt() + (F64(c) + F64(d) * F64(k).sqrt()) * F64(m).sqrt()
         expected = if sum.abs() < 1e-9 { 0 } else if sum > 0.0 { 1 } else { -1 }
         expect sign_with_two_roots(surd(a, b), surd(c, d), whole(k), whole(m)) == expected
