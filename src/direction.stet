@@ -7,7 +7,7 @@ pub data Vector { ahead: Integer, left: Integer }
 
 // The direction of base + scaled·√radicand. Every direction at which something changes for a shot
 // has this form.
-pub data Direction { base: Vector, scaled: Vector, radicand: Integer }
+pub data Direction { base: Vector, scaled: Vector, radicand: Integer } where not radicand.negative
 
 pub fn Vector.new(ahead: i128, left: i128) -> Vector {
   Vector { ahead: Integer.from_i128(ahead), left: Integer.from_i128(left) }

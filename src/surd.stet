@@ -1,21 +1,27 @@
 // Exact signs of sums with square roots in them. No root is ever taken.
 import big { Integer }
+import ./exact { Bracket, Nested, Number }
 
 // The number whole + scale·√k. The radicand k is kept by whoever holds it, and isn't negative.
 pub data Surd { whole: Integer, scale: Integer }
 
+pub spec fn Surd.value(self, k: Integer) -> Number {
+  require k.value() >= 0
+
+  Number { whole: @whole.value(), scale: @scale.value(), radicand: k.value() }
+}
+
 // Returns -1, 0 or 1. Since x·|x| only grows with x, a + b has the sign of a·|a| + b·|b|.
 pub fn Surd.sign(self, k: Integer) -> Int {
-  // Take any fractions low/unit ≤ √k ≤ high/unit, which may be equal. If the sum has the same sign
-  // with each of them in place of √k, that's the result.
-  claim every low: Int, high: Int, unit: Int {
-    if brackets(low, high, unit, k.value()) {
-      with_low = (@whole.value() * unit + @scale.value() * low).sign()
-      with_high = (@whole.value() * unit + @scale.value() * high).sign()
-      if with_low == with_high { result == with_low }
-    }
+  proved require k.value() >= 0
+  claim result == @value(k).sign() by { unfold @value(k).sign() }
+
+  // Take any fractions on either side of √k, which may be equal. If the sum has the same sign with
+  // each of them in place of √k, that's the result.
+  claim every bracket: Bracket, sign: Int {
+    if @value(k).has_sign_across(bracket, sign) { result == sign }
   } by {
-    sign_is_bracketed(@whole.value(), @scale.value(), k.value(), low, high, unit)
+    exact.sign_is_bracketed(@value(k), bracket, sign)
   }
 
   signed_square(@whole).add(signed_square(@scale).mul(k)).sign()
@@ -23,6 +29,10 @@ pub fn Surd.sign(self, k: Integer) -> Int {
 
 // Returns the sign of a + b·√m, where a and b both have the radicand k.
 pub fn sign_with_two_roots(a: Surd, b: Surd, k: Integer, m: Integer) -> Int {
+  proved require k.value() >= 0 and m.value() >= 0
+  spec sum = Nested { whole: a.value(k), scale: b.value(k), radicand: m.value() }
+  claim result == sum.sign() by { exact.larger_term_wins(sum) }
+
   a_sign = a.sign(k)
   b_sign = b.sign(k) * m.sign()
   if a_sign * b_sign >= 0 { return (a_sign + b_sign).sign() }
@@ -39,6 +49,8 @@ pub fn sign_with_two_roots(a: Surd, b: Surd, k: Integer, m: Integer) -> Int {
 }
 
 fn Surd.squared(self, k: Integer) -> Surd {
+  claim if k.value() >= 0 { result.value(k) == @value(k).times(@value(k)) }
+
   Surd {
     whole: @whole.mul(@whole).add(@scale.mul(@scale).mul(k)),
     scale: @whole.mul(@scale).mul_int(2),
@@ -46,35 +58,3 @@ fn Surd.squared(self, k: Integer) -> Surd {
 }
 
 fn signed_square(n: Integer) -> Integer { n.mul(n.abs()) }
-
-pub spec fn brackets(low: Int, high: Int, unit: Int, k: Int) -> Bool {
-  unit > 0 and low >= 0 and high >= 0 and low * low <= k * unit * unit <= high * high
-}
-
-proof fn sign_is_bracketed(a: Int, b: Int, k: Int, low: Int, high: Int, unit: Int) {
-  claim if brackets(low, high, unit, k)
-      and (a * unit + b * low).sign() == (a * unit + b * high).sign() {
-    (a * a.abs() + b * b.abs() * k).sign() == (a * unit + b * low).sign()
-  }
-
-  if not brackets(low, high, unit, k) { return }
-  squares_keep_sign(a, unit, b, low)
-  squares_keep_sign(a, unit, b, high)
-  scaling_keeps_sign(a * a.abs() + b * b.abs() * k, unit * unit)
-}
-
-proof fn squares_keep_sign(a: Int, p: Int, b: Int, q: Int) {
-  require p >= 0, q >= 0
-  claim (a * a.abs() * p * p + b * b.abs() * q * q).sign() == (a * p + b * q).sign()
-
-  signed_squares(a * p, b * q)
-}
-
-proof fn signed_squares(x: Int, y: Int) {
-  claim (x * x.abs() + y * y.abs()).sign() == (x + y).sign()
-}
-
-proof fn scaling_keeps_sign(x: Int, factor: Int) {
-  require factor > 0
-  claim (x * factor).sign() == x.sign()
-}
