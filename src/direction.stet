@@ -1,6 +1,8 @@
 // Exact directions for a shot, measured from the line of centers: the line from the cue ball's
 // center to the target's.
 import big { Integer }
+import ./exact { Number }
+import ./ray { Aim, Ray }
 import ./surd { Surd }
 
 pub data Vector { ahead: Integer, left: Integer }
@@ -19,6 +21,14 @@ pub fn Direction.new(take base: Vector, take scaled: Vector, radicand: i128) -> 
   Direction { base, scaled, radicand: Integer.from_i128(radicand) }
 }
 
+pub spec fn Direction.ray(self) -> Ray {
+  radicand = @radicand.value()
+  Ray {
+    ahead: Number { whole: @base.ahead.value(), scale: @scaled.ahead.value(), radicand },
+    left: Number { whole: @base.left.value(), scale: @scaled.left.value(), radicand },
+  }
+}
+
 // Swaps left and right.
 pub fn Direction.mirrored(self) -> Direction {
   Direction { ..self, base: @base.mirrored(), scaled: @scaled.mirrored() }
@@ -26,6 +36,15 @@ pub fn Direction.mirrored(self) -> Direction {
 
 // Neither direction may point backward, though either may be square to the line of centers.
 pub fn Direction.is_left_of(self, other: Direction) -> Bool {
+  claim result == @ray().is_left_of(other.ray()) by { unfold @ray().is_left_of(other.ray()) }
+
+  // It's exact, however near the two are: it's true just when some shot fits between them.
+  claim if @ray().is_forward() and other.ray().is_forward() {
+    result == any aim: Aim { aim.is_between(@ray(), other.ray()) }
+  } by {
+    ray.order_is_exact(@ray(), other.ray())
+  }
+
   // This is the cross product of `other` with `self`.
   turn = surd.sign_with_two_roots(
     Surd { whole: other.base.cross(@base), scale: other.base.cross(@scaled) },
@@ -48,6 +67,8 @@ pub fn Direction.degrees(self) -> F64 {
 
 // Returns 1 for a shot to the left of the line of centers, -1 for one to its right, or else 0.
 pub fn Direction.side(self) -> Int {
+  claim result == @ray().left.sign()
+
   Surd { whole: @base.left, scale: @scaled.left }.sign(@radicand)
 }
 
