@@ -57,6 +57,10 @@ pub spec fn Number.plus(self, other: Number) -> Number {
   Number { whole: @whole + other.whole, scale: @scale + other.scale, radicand: @radicand }
 }
 
+pub spec fn Number.plus_whole(self, n: Int) -> Number {
+  @plus(Number { ..self, whole: n, scale: 0 })
+}
+
 pub spec fn Number.scaled(self, factor: Int) -> Number {
   claim result.sign() == product_sign(@sign(), factor) by { sign_of_multiple(self, factor) }
 
@@ -77,6 +81,15 @@ pub spec fn Number.times(self, other: Number) -> Number {
 // The real number whole + scale·√radicand, where `whole` and `scale` share a root of their own.
 pub spec data Nested { whole: Number, scale: Number, radicand: Int }
   where radicand >= 0 and whole.radicand == scale.radicand
+
+// The two may have different roots.
+pub spec fn Number.minus(self, other: Number) -> Nested {
+  Nested {
+    whole: @plus_whole(-other.whole),
+    scale: Number { ..self, whole: -other.scale, scale: 0 },
+    radicand: other.radicand,
+  }
+}
 
 // The number with root/unit in place of its outer root, times unit.
 pub spec fn Nested.at(self, root: Int, unit: Int) -> Number {

@@ -13,6 +13,7 @@ part proofs/shadow
 import big { Integer }
 import ./direction { Direction, Vector }
 import ./layout { Diameter, Point, are_apart }
+import ./shot { Shot }
 
 // The shots at the target that a ball stops, from one edge up to and including a direction. A ball
 // on the line of centers is on both sides.
@@ -38,15 +39,15 @@ pub fn left_edge(cue: Point, target: Point, diameter: Diameter) -> Direction {
 // Returns none if the ball stops no shot at the target. No two of the three balls may overlap.
 pub fn cast(cue: Point, target: Point, ball: Point, diameter: Diameter) -> Shadow? {
   // No ball is overlooked that's as near as the target and lies on some shot at it.
-  claim every aim_x: Int, aim_y: Int {
+  claim every x: Int, y: Int {
     if are_apart(cue, ball, diameter)
         and cue.distance_squared(ball) <= cue.distance_squared(target)
-        and touches(cue, target, diameter, aim_x, aim_y)
-        and touches(cue, ball, diameter, aim_x, aim_y) {
+        and Shot { cue, x, y, diameter }.touches(target)
+        and Shot { cue, x, y, diameter }.touches(ball) {
       result is not none
     }
   } by {
-    shared_shot_means_cones_meet(cue, target, ball, diameter, aim_x, aim_y)
+    shared_shot_means_cones_meet(cue, target, ball, diameter, x, y)
   }
 
   // A ball that's wholly behind the target is never blamed.
@@ -67,16 +68,6 @@ pub fn cast(cue: Point, target: Point, ball: Point, diameter: Diameter) -> Shado
     from_left_to: if cross >= 0 { limit } else { none },
     from_right_to: if cross <= 0 { limit.mirrored() } else { none },
   }
-}
-
-// A shot along (aim_x, aim_y) heads for the ball, and passes within a diameter of its center.
-pub spec fn touches(cue: Point, ball: Point, diameter: Int, aim_x: Int, aim_y: Int) -> Bool {
-  (x, y) = (100 * (ball.x - cue.x), 100 * (ball.y - cue.y))
-  aim_squared = aim_x * aim_x + aim_y * aim_y
-  aside = aim_x * y - aim_y * x
-  aim_squared > 0
-    and aim_x * x + aim_y * y >= 0
-    and aside * aside <= diameter * diameter * aim_squared
 }
 
 // Along the line of centers, the ball is at least a diameter beyond the target.

@@ -35,7 +35,7 @@ proof fn squares_keep_sign(a: Int, p: Int, b: Int, q: Int) {
   signed_squares(a * p, b * q)
 }
 
-proof fn signed_squares(x: Int, y: Int) {
+pub proof fn signed_squares(x: Int, y: Int) {
   claim (x * x.abs() + y * y.abs()).sign() == (x + y).sign()
 }
 

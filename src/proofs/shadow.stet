@@ -11,6 +11,7 @@ proof fn shared_shot_means_cones_meet(
   p: Int,
   q: Int,
 ) {
+  spec shot = Shot { cue, x: p, y: q, diameter }
   spec r = diameter * diameter
   spec tt = 10_000 * cue.distance_squared(target)
   spec bb = 10_000 * cue.distance_squared(ball)
@@ -18,15 +19,15 @@ proof fn shared_shot_means_cones_meet(
     10_000 * ((target.x - cue.x) * (ball.x - cue.x) + (target.y - cue.y) * (ball.y - cue.y))
   claim if are_apart(cue, ball, diameter)
       and bb <= tt
-      and touches(cue, target, diameter, p, q)
-      and touches(cue, ball, diameter, p, q) {
+      and shot.touches(target)
+      and shot.touches(ball) {
     dot + r >= 0 and (dot + r) * (dot + r) >= (tt - r) * (bb - r)
   }
 
   if not (are_apart(cue, ball, diameter)
       and bb <= tt
-      and touches(cue, target, diameter, p, q)
-      and touches(cue, ball, diameter, p, q)) {
+      and shot.touches(target)
+      and shot.touches(ball)) {
     return
   }
 

@@ -1,0 +1,125 @@
+// What happens when a single shot is played, for claims. It knows nothing of shadows or lanes, and
+// none of it is built into the program. Lengths are in hundredths of a millimeter.
+import ./exact { Number }
+import ./layout { Point, are_apart }
+import ./ray { Aim }
+
+// The cue ball's center rolls from `cue` in the direction (x, y), which has any size.
+pub spec data Shot { cue: Point, x: Int, y: Int, diameter: Int }
+
+// How far the ball is along the shot, and to the left of it, times the length of (x, y).
+pub spec fn Shot.along(self, ball: Point) -> Int {
+  @x * 100 * (ball.x - @cue.x) + @y * 100 * (ball.y - @cue.y)
+}
+
+pub spec fn Shot.aside(self, ball: Point) -> Int {
+  @x * 100 * (ball.y - @cue.y) - @y * 100 * (ball.x - @cue.x)
+}
+
+// This is 0 if the shot's line grazes the ball, and negative if it misses.
+pub spec fn Shot.slack(self, ball: Point) -> Int {
+  @diameter * @diameter * (@x * @x + @y * @y) - @aside(ball) * @aside(ball)
+}
+
+// The shot heads for the ball, and passes within a diameter of its center.
+pub spec fn Shot.touches(self, ball: Point) -> Bool {
+  (@x != 0 or @y != 0) and @along(ball) >= 0 and @slack(ball) >= 0
+}
+
+// How far the cue ball rolls before it touches the ball, times the length of (x, y).
+pub spec fn Shot.roll(self, ball: Point) -> Number {
+  require @slack(ball) >= 0
+
+  Number { whole: @along(ball), scale: -1, radicand: @slack(ball) }
+}
+
+// With its center at (x, y)·steps/unit from its start, the cue ball touches or overlaps the ball.
+pub spec fn Shot.is_in_contact(self, ball: Point, steps: Int, unit: Int) -> Bool {
+  across = @x * steps - 100 * (ball.x - @cue.x) * unit
+  up = @y * steps - 100 * (ball.y - @cue.y) * unit
+  across * across + up * up <= @diameter * @diameter * unit * unit
+}
+
+// A check on `touches` and `roll`, by plain distances: anywhere on its way, the cue ball is in
+// contact just if it's between its roll and the same distance on the far side of the ball.
+pub proof fn roll_is_first_contact(shot: Shot, ball: Point, steps: Int, unit: Int) {
+  require are_apart(shot.cue, ball, shot.diameter), shot.x != 0 or shot.y != 0, steps > 0, unit > 0
+
+  spec size_squared = shot.x * shot.x + shot.y * shot.y
+  spec rolled = steps * size_squared
+  claim shot.is_in_contact(ball, steps, unit)
+    == (shot.touches(ball)
+      and shot.roll(ball).scaled(unit).plus_whole(-rolled).sign() <= 0
+      and shot.roll(ball).scaled(unit).plus_whole(rolled - 2 * shot.along(ball) * unit).sign() <= 0)
+
+  spec (x, y) = (100 * (ball.x - shot.cue.x), 100 * (ball.y - shot.cue.y))
+  spec (across, up) = (shot.x * steps - x * unit, shot.y * steps - y * unit)
+  spec reach_squared = shot.diameter * shot.diameter
+  spec past = rolled - shot.along(ball) * unit
+  prove size_squared > 0
+  exact.sign_multiplies(size_squared, across * across + up * up - reach_squared * unit * unit)
+  prove shot.is_in_contact(ball, steps, unit) == (past * past <= shot.slack(ball) * unit * unit)
+  mul_nonnegative(size_squared, x * x + y * y - reach_squared)
+  stretch_of_contact(shot.along(ball), shot.slack(ball), rolled, unit)
+}
+
+proof fn stretch_of_contact(along: Int, slack: Int, rolled: Int, unit: Int) {
+  require slack <= along * along, rolled > 0, unit > 0
+
+  spec past = rolled - along * unit
+  claim (past * past <= slack * unit * unit)
+    == (along >= 0
+      and slack >= 0
+      and Number { whole: -past, scale: -unit, radicand: slack }.sign() <= 0
+      and Number { whole: past, scale: -unit, radicand: slack }.sign() <= 0)
+
+  exact.sign_multiplies(slack, unit * unit)
+  if slack < 0 { return }
+  unfold Number { whole: -past, scale: -unit, radicand: slack }.sign()
+  unfold Number { whole: past, scale: -unit, radicand: slack }.sign()
+  mul_monotonic(slack, along * along, unit * unit)
+  if along < 0 {
+    prove along * unit < 0
+    exact.signed_squares(past, along * unit)
+  }
+}
+
+// The cue ball and the ball that it's to hit.
+pub spec data Setup { cue: Point, target: Point, diameter: Int }
+
+// An aim is measured from the line of centers, so this turns it onto the table.
+pub spec fn Setup.shot(self, aim: Aim) -> Shot {
+  (x, y) = (100 * (@target.x - @cue.x), 100 * (@target.y - @cue.y))
+  Shot {
+    cue: @cue,
+    x: aim.ahead * x - aim.left * y,
+    y: aim.ahead * y + aim.left * x,
+    diameter: @diameter,
+  }
+}
+
+// So a claim about every aim covers every whole-number direction on the table.
+pub proof fn every_shot_has_an_aim(setup: Setup, x: Int, y: Int) {
+  spec shot = Shot { cue: setup.cue, x, y, diameter: setup.diameter }
+  spec factor = 10_000 * setup.cue.distance_squared(setup.target)
+  claim setup.shot(Aim { ahead: shot.along(setup.target), left: -shot.aside(setup.target) })
+    == Shot { ..shot, x: x * factor, y: y * factor }
+}
+
+// The shot would touch the target if there were no other balls.
+pub spec fn Setup.is_on_target(self, aim: Aim) -> Bool {
+  opaque
+  @shot(aim).touches(@target)
+}
+
+// The shot is on target, but it touches the ball first, or at the same instant.
+pub spec fn Setup.is_stopped(self, aim: Aim, ball: Point) -> Bool {
+  opaque
+
+  claim if result { @is_on_target(aim) }
+
+  shot = @shot(aim)
+  shot.touches(@target)
+    and shot.touches(ball)
+    and shot.roll(@target).minus(shot.roll(ball)).sign() >= 0
+}
