@@ -12,6 +12,7 @@ part proofs/shadow
 
 import big { Integer }
 import ./direction { Direction, Vector }
+import ./exact
 import ./layout { Diameter, Point, are_apart }
 import ./shot { Shot }
 

@@ -403,3 +403,8 @@ pub proof fn larger_term_wins(x: Nested) {
     prove x.squares_at(x.radicand, 1) == squares.scaled(whole_sign)
   }
 }
+
+pub proof fn products_keep_order(a: Int, b: Int, c: Int, d: Int) {
+  require 0 <= a <= b, 0 <= c <= d
+  claim a * c <= b * d
+}

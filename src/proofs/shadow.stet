@@ -68,8 +68,8 @@ proof fn cones_meet_along_shot(
   // The parts aside can take at most n·r off the dot product.
   prove t_along * b_along <= n * (dot + r)
 
-  products_keep_order(t_along * b_along, n * (dot + r), t_along * b_along, n * (dot + r))
-  products_keep_order(n * (tt - r), t_along * t_along, n * (bb - r), b_along * b_along)
+  exact.products_keep_order(t_along * b_along, n * (dot + r), t_along * b_along, n * (dot + r))
+  exact.products_keep_order(n * (tt - r), t_along * t_along, n * (bb - r), b_along * b_along)
 }
 
 // The products come from actual vectors.
@@ -113,8 +113,3 @@ proof fn wedge_is_too_narrow(tt: Int, gap: Int, beyond: Int, cross: Int, r: Int)
 }
 
 proof fn square_is_not_negative(x: Int) { claim x * x >= 0 }
-
-proof fn products_keep_order(a: Int, b: Int, c: Int, d: Int) {
-  require 0 <= a <= b, 0 <= c <= d
-  claim a * c <= b * d
-}
