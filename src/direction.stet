@@ -22,6 +22,7 @@ pub fn Direction.new(take base: Vector, take scaled: Vector, radicand: i128) -> 
 }
 
 pub spec fn Direction.ray(self) -> Ray {
+  opaque
   radicand = @radicand.value()
   Ray {
     ahead: Number { whole: @base.ahead.value(), scale: @scaled.ahead.value(), radicand },
@@ -31,6 +32,8 @@ pub spec fn Direction.ray(self) -> Ray {
 
 // Swaps left and right.
 pub fn Direction.mirrored(self) -> Direction {
+  claim result.ray() == @ray().mirrored()
+
   Direction { ..self, base: @base.mirrored(), scaled: @scaled.mirrored() }
 }
 

@@ -105,3 +105,65 @@ pub proof fn nearer_ball_is_first(pair: Pair) {
     farther_ball_is_first_only_past_dead_heat(lens.swapped())
   }
 }
+
+// The shot is along the ball's right edge, or left of it. A shot that's hard right is never left of
+// anything, and it isn't along an edge that's hard left.
+pub spec fn Pair.is_past_edge(self) -> Bool {
+  opaque
+  @t * @t.abs() * (@ball_squared() - @r) <= @r * @b * @b.abs()
+    and not (@a == 0 and @s > 0 and @t <= 0)
+}
+
+// A nearer ball's cone runs past the target's left edge. The one exception is a cue ball that's
+// between two touching balls, where the shot that's hard right grazes both.
+pub proof fn edge_divides_shots(pair: Pair) {
+  require pair.is_legal(), pair.touches_target(), pair.dot() + pair.r >= 0
+  require pair.ball_squared() <= pair.target_squared()
+  claim if pair.is_past_edge() { pair.touches_ball() }
+  claim if pair.touches_ball() { pair.is_past_edge() or (pair.cross() == 0 and pair.s > 0) }
+
+  spec (a, s, b, t, r) = (pair.a, pair.s, pair.b, pair.t, pair.r)
+  unfold pair.is_past_edge()
+  exact.sign_multiplies(pair.ball_squared(), t * t - r)
+  mul_nonnegative(t * t, pair.ball_squared() - r)
+  exact.sign_multiplies(r, b * b)
+  exact.sign_multiplies(s, b)
+  exact.sign_multiplies(a, t)
+  if t < 0 and b >= 0 and not (a == 0 and s > 0) {
+    nearer_ball_is_less_aside(pair)
+  } else if t < 0 and b < 0 and t * t >= r {
+    only_hard_right_is_that_far_round(pair)
+  }
+}
+
+proof fn nearer_ball_is_less_aside(pair: Pair) {
+  require pair.is_legal(), pair.a >= 0, pair.t < 0, pair.b >= 0
+  require pair.ball_squared() <= pair.target_squared()
+  claim pair.t * pair.t <= pair.s * pair.s
+
+  spec (a, s, b, t) = (pair.a, pair.s, pair.b, pair.t)
+  mul_nonnegative(a, -t)
+  exact.products_keep_order(-a * t, -s * b, -a * t, -s * b)
+  mul_monotonic(pair.ball_squared(), pair.target_squared(), s * s)
+  exact.sign_multiplies(t * t - s * s, pair.target_squared())
+}
+
+proof fn only_hard_right_is_that_far_round(pair: Pair) {
+  require pair.is_legal(), pair.touches_target(), pair.dot() + pair.r >= 0
+  require pair.t < 0, pair.b < 0, pair.t * pair.t >= pair.r
+  claim pair.a == 0 and pair.s > 0
+
+  spec (a, s, b, t, r) = (pair.a, pair.s, pair.b, pair.t, pair.r)
+  mul_nonnegative(a, -t)
+  exact.sign_multiplies(s, b)
+  prove s >= 0
+  exact.signed_squares(s, t)
+  mul_nonnegative(s, pair.dot() + r)
+  mul_nonnegative(a, pair.cross())
+  prove -t * pair.target_squared() <= s * r
+  mul_monotonic(r, pair.target_squared(), -t)
+  exact.sign_multiplies(r, s + t)
+  prove s == -t
+  exact.sign_multiplies(-t, pair.target_squared() - r)
+  prove a * a <= 0
+}

@@ -122,3 +122,14 @@ pub proof fn aims_keep_order(a: Aim, b: Aim, ray: Ray) {
 pub spec fn chains(a_to_b: Int, b_to_c: Int, a_to_c: Int) -> Bool {
   if exact.product_sign(a_to_b, b_to_c) >= 0 { a_to_c == (a_to_b + b_to_c).sign() }
 }
+
+pub spec fn Aim.mirrored(self) -> Aim { Aim { ..self, left: -@left } }
+pub spec fn Ray.mirrored(self) -> Ray { Ray { ..self, left: @left.scaled(-1) } }
+
+pub proof fn mirror_swaps_sides(aim: Aim, ray: Ray) {
+  claim aim.versus(ray.mirrored()) == -aim.mirrored().versus(ray)
+
+  unfold aim.versus(ray.mirrored())
+  unfold aim.mirrored().versus(ray)
+  prove ray.mirrored().turn_to(aim) == ray.turn_to(aim.mirrored()).scaled(-1)
+}

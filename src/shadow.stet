@@ -8,17 +8,29 @@
 //
 // The balls are all of one size, so the nearer one has the wider cone. It follows that a shadow
 // never sits in the middle of the target, but always runs inward from the edge on the ball's side.
-part proofs/shadow
+part proofs/limit, proofs/shadow
 
 import big { Integer }
 import ./direction { Direction, Vector }
-import ./exact
+import ./exact { Number }
 import ./layout { Diameter, Point, are_apart }
-import ./shot { Shot }
+import ./pair { Lens, Pair }
+import ./ray { Aim, Ray }
+import ./shot { Setup, Shot }
 
 // The shots at the target that a ball stops, from one edge up to and including a direction. A ball
 // on the line of centers is on both sides.
 pub data Shadow { from_left_to: Direction?, from_right_to: Direction? }
+
+pub spec fn Shadow.covers(self, aim: Aim) -> Bool {
+  (@from_left_to is some(limit) and aim.versus(limit.ray()) >= 0)
+    or (@from_right_to is some(limit) and aim.versus(limit.ray()) <= 0)
+}
+
+pub spec fn Shadow.is_forward(self) -> Bool {
+  (if @from_left_to is some(limit) { limit.ray().is_forward() })
+    and (if @from_right_to is some(limit) { limit.ray().is_forward() })
+}
 
 // The cue ball, the target and another ball, in hundredths of a millimeter. With t and b as the
 // vectors from the cue ball to the other two, the ball is at (dot, cross)/|t| from the line of
@@ -39,6 +51,22 @@ pub fn left_edge(cue: Point, target: Point, diameter: Diameter) -> Direction {
 
 // Returns none if the ball stops no shot at the target. No two of the three balls may overlap.
 pub fn cast(cue: Point, target: Point, ball: Point, diameter: Diameter) -> Shadow? {
+  spec setup = Setup { cue, target, diameter }
+
+  // The shadow covers just the shots that the ball stops.
+  claim every aim: Aim {
+    if setup.has_room_for(ball) and setup.is_on_target(aim) {
+      setup.is_stopped(aim, ball) == (result is some(shadow) and shadow.covers(aim))
+    }
+  } by {
+    shadow_is_exact(setup, ball, aim, result)
+  }
+
+  // Its limits can be compared with other directions.
+  claim if setup.has_room_for(ball) and result is some(shadow) { shadow.is_forward() } by {
+    if triangle_of(setup, ball).has_limit() { limit_is_forward(triangle_of(setup, ball)) }
+  }
+
   // No ball is overlooked that's as near as the target and lies on some shot at it.
   claim every x: Int, y: Int {
     if are_apart(cue, ball, diameter)
@@ -64,6 +92,8 @@ pub fn cast(cue: Point, target: Point, ball: Point, diameter: Diameter) -> Shado
     diameter,
   }
 
+  proof if setup.has_room_for(ball) { triangle_is_legal(setup, ball) }
+  prove triangle == triangle_of(setup, ball) by { unfold triangle_of(setup, ball) }
   limit = try triangle.shadow_limit()
   Shadow {
     from_left_to: if cross >= 0 { limit } else { none },
@@ -80,6 +110,8 @@ pub spec fn is_behind(cue: Point, target: Point, ball: Point, diameter: Int) -> 
 
 fn Triangle.shadow_limit(self) -> Direction? {
   claim if @is_real() and @has_ball_behind() { result is none }
+  claim if @is_legal() { (result is not none) == @has_limit() }
+  claim if @is_legal() and result is some(limit) { limit.ray() == @limit() } by { unfold @limit() }
 
   if not @cones_meet() { return none }
   if @sees_dead_heat() { return @dead_heat() }
@@ -89,6 +121,8 @@ fn Triangle.shadow_limit(self) -> Direction? {
 // The angle between the balls is at most the sum of their cones' half angles. This compares the
 // cosines, times |t|·|b|.
 fn Triangle.cones_meet(self) -> Bool {
+  claim result == @has_shared_shot() by { unfold @has_shared_shot() }
+
   reach_squared = @diameter * @diameter
   lean = @dot + reach_squared
   lean >= 0 and lean * lean >= (@target_squared - reach_squared) * (@ball_squared - reach_squared)
@@ -97,6 +131,7 @@ fn Triangle.cones_meet(self) -> Bool {
 // The contact circles cross at a point that's on the side of each that faces the cue ball.
 fn Triangle.sees_dead_heat(self) -> Bool {
   claim if @is_real() and @has_ball_behind() { not result } by { crossing_is_out_of_sight(self) }
+  claim if @is_legal() { result == @is_dead_heat() } by { unfold @has_crossing_in_sight() }
 
   chord_squared = @chord_squared()
   if chord_squared < 0 { return false }
@@ -117,6 +152,8 @@ fn Triangle.sees_dead_heat(self) -> Bool {
 // The direction to the nearer end of the contact circles' common chord, which is half a chord from
 // the middle of the two balls.
 fn Triangle.dead_heat(self) -> Direction {
+  claim result.ray() == @crossing_ray()
+
   gap_squared = @gap_squared()
   Direction(
     Vector(gap_squared * (@target_squared + @dot), gap_squared * @cross),
@@ -127,6 +164,8 @@ fn Triangle.dead_heat(self) -> Direction {
 
 // The direction to the ball, turned right by its cone's half angle.
 fn Triangle.ball_right_edge(self) -> Direction {
+  claim result.ray() == @edge_ray()
+
   Direction(
     Vector(@diameter * @cross, -@diameter * @dot),
     Vector(@dot, @cross),

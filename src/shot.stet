@@ -1,7 +1,7 @@
 // What happens when a single shot is played, for claims. It knows nothing of shadows or lanes, and
 // none of it is built into the program. Lengths are in hundredths of a millimeter.
 import ./exact { Number }
-import ./layout { Point, are_apart }
+import ./layout { Diameter, Point, are_apart }
 import ./ray { Aim }
 
 // The cue ball's center rolls from `cue` in the direction (x, y), which has any size.
@@ -85,7 +85,13 @@ proof fn stretch_of_contact(along: Int, slack: Int, rolled: Int, unit: Int) {
 }
 
 // The cue ball and the ball that it's to hit.
-pub spec data Setup { cue: Point, target: Point, diameter: Int }
+pub spec data Setup { cue: Point, target: Point, diameter: Diameter }
+
+pub spec fn Setup.is_legal(self) -> Bool { are_apart(@cue, @target, @diameter) }
+
+pub spec fn Setup.has_room_for(self, ball: Point) -> Bool {
+  @is_legal() and are_apart(@cue, ball, @diameter) and are_apart(@target, ball, @diameter)
+}
 
 // An aim is measured from the line of centers, so this turns it onto the table.
 pub spec fn Setup.shot(self, aim: Aim) -> Shot {

@@ -167,19 +167,7 @@ proof fn sign_of_number(lens: Lens, whole: Int, scale: Int) {
     == (whole * whole.abs() * lens.gap() + scale * scale.abs() * lens.chord).sign()
 
   mul_nonnegative(lens.gap(), lens.chord)
-  sign_with_factor(whole, scale, lens.gap(), lens.chord)
-}
-
-proof fn sign_with_factor(whole: Int, scale: Int, gap: Int, chord: Int) {
-  require gap > 0, chord >= 0
-
-  spec number = Number { whole: whole * gap, scale, radicand: gap * chord }
-  spec squares = whole * whole.abs() * gap + scale * scale.abs() * chord
-  claim number.sign() == squares.sign()
-
-  unfold number.sign()
-  prove (whole * gap).abs() == whole.abs() * gap
-  exact.sign_multiplies(squares, gap)
+  exact.sign_with_factor(whole, scale, lens.gap(), lens.chord)
 }
 
 proof fn covered_shot_shows_crossing(lens: Lens) {

@@ -408,3 +408,15 @@ pub proof fn products_keep_order(a: Int, b: Int, c: Int, d: Int) {
   require 0 <= a <= b, 0 <= c <= d
   claim a * c <= b * d
 }
+
+pub proof fn sign_with_factor(whole: Int, scale: Int, gap: Int, chord: Int) {
+  require gap > 0, chord >= 0
+
+  spec number = Number { whole: whole * gap, scale, radicand: gap * chord }
+  spec squares = whole * whole.abs() * gap + scale * scale.abs() * chord
+  claim number.sign() == squares.sign()
+
+  unfold number.sign()
+  prove (whole * gap).abs() == whole.abs() * gap
+  sign_multiplies(squares, gap)
+}
