@@ -167,3 +167,11 @@ proof fn only_hard_right_is_that_far_round(pair: Pair) {
   exact.sign_multiplies(-t, pair.target_squared() - r)
   prove a * a <= 0
 }
+
+// Of two balls that are equally far to each side of a shot, it meets the one that's less far along.
+pub proof fn level_ball_is_first(pair: Pair) {
+  require pair.touches_target(), pair.t == -pair.s, 0 <= pair.b <= pair.a
+  claim pair.is_stopped()
+
+  stopped_without_roots(pair)
+}

@@ -8,7 +8,7 @@
 //
 // The balls are all of one size, so the nearer one has the wider cone. It follows that a shadow
 // never sits in the middle of the target, but always runs inward from the edge on the ball's side.
-part proofs/limit, proofs/shadow
+part proofs/limit, proofs/shadow, proofs/witness
 
 import big { Integer }
 import ./direction { Direction, Vector }
@@ -25,6 +25,17 @@ pub data Shadow { from_left_to: Direction?, from_right_to: Direction? }
 pub spec fn Shadow.covers(self, aim: Aim) -> Bool {
   (@from_left_to is some(limit) and aim.versus(limit.ray()) >= 0)
     or (@from_right_to is some(limit) and aim.versus(limit.ray()) <= 0)
+}
+
+// It's on at least one side, and covers a shot at the target on each side that it's on.
+pub spec fn Shadow.has_shots(self, setup: Setup) -> Bool {
+  (@from_left_to is not none or @from_right_to is not none)
+    and (if @from_left_to is some(limit) {
+      any aim: Aim { setup.is_on_target(aim) and aim.versus(limit.ray()) >= 0 }
+    })
+    and (if @from_right_to is some(limit) {
+      any aim: Aim { setup.is_on_target(aim) and aim.versus(limit.ray()) <= 0 }
+    })
 }
 
 pub spec fn Shadow.is_forward(self) -> Bool {
@@ -60,6 +71,11 @@ pub fn cast(cue: Point, target: Point, ball: Point, diameter: Diameter) -> Shado
     }
   } by {
     shadow_is_exact(setup, ball, aim, result)
+  }
+
+  // A ball has a shadow only if it stops some shot.
+  claim if setup.has_room_for(ball) and result is some(shadow) { shadow.has_shots(setup) } by {
+    shadow_has_shots(setup, ball, result)
   }
 
   // Its limits can be compared with other directions.

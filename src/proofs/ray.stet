@@ -2,7 +2,7 @@ part of ray
 
 // A ray's corners are the two aims that it becomes with the ends of a bracket in place of its root.
 // They're on either side of it, and if the bracket is fine enough, they can stand in for it.
-spec fn Ray.at(self, root: Int, unit: Int) -> Aim {
+pub spec fn Ray.at(self, root: Int, unit: Int) -> Aim {
   Aim { ahead: @ahead.at(root, unit), left: @left.at(root, unit) }
 }
 
@@ -223,4 +223,19 @@ proof fn near_left_is_between(left: Ray, right: Aim) {
   ray_is_shown(left, left.turn_to(right).precision())
   exact.precise_enough(left.turn_to(right), left.ahead.precision() * left.left.precision())
   corner_stands_in(right, left, left.bracket(left.turn_to(right).precision()))
+}
+
+// If a ray's root is the fraction root/unit, there's an aim along it.
+pub proof fn exact_root_gives_aim(along: Ray, root: Int, unit: Int) {
+  spec error = Number { ..along.ahead, whole: root, scale: -unit }
+
+  require unit > 0, error.sign() == 0, along.ahead.sign() > 0
+
+  claim along.at(root, unit).ahead > 0 and along.turn_to(along.at(root, unit)).sign() == 0
+
+  spec aim = along.at(root, unit)
+  spec bend = along.ahead.whole * along.left.scale - along.left.whole * along.ahead.scale
+  prove along.turn_to(aim) == error.scaled(bend)
+  prove Number { ..error, whole: aim.ahead, scale: 0 }
+    == along.ahead.scaled(unit).plus(error.scaled(along.ahead.scale))
 }
