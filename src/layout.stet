@@ -95,8 +95,16 @@ pub fn Position.new(take layout: Layout, cue: Point, target_index: Size) -> Posi
 
 pub fn Position.target(self) -> read Ball { @layout.balls[@target_index] }
 
+// The ball is on the table, and isn't the target.
+pub spec fn Position.is_other(self, ball: Ball) -> Bool {
+  @layout.balls.has(ball) and ball.center != @target().center
+}
+
 // The balls that could be in the way.
 pub fn Position.others(self) -> List<Ball> {
+  claim every ball: Ball { result.has(ball) == @is_other(ball) }
+  claim every ball in result { are_apart(@target().center, ball.center, @layout.diameter) }
+
   @layout.balls[..@target_index] + @layout.balls[@target_index + 1..]
 }
 

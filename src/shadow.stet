@@ -56,8 +56,21 @@ data Triangle {
 
 // The shot that grazes the target's left edge.
 pub fn left_edge(cue: Point, target: Point, diameter: Diameter) -> Direction {
+  spec setup = Setup { cue, target, diameter }
+  claim if setup.is_legal() { are_edges(result.ray(), result.ray().mirrored(), setup) } by {
+    edges_are_exact(setup)
+  }
+
   tangent_squared = 10_000 * cue.distance_squared(target) - diameter * diameter
   Direction(Vector(0, diameter), Vector(1, 0), tangent_squared)
+}
+
+// The shots at the target are just those from one ray to the other.
+pub spec fn are_edges(left: Ray, right: Ray, setup: Setup) -> Bool {
+  left.is_forward() and right.is_forward() and left.is_left_of(right) and every aim: Aim {
+    setup.is_on_target(aim)
+      == (aim.is_forward() and aim.versus(left) <= 0 and aim.versus(right) >= 0)
+  }
 }
 
 // Returns none if the ball stops no shot at the target. No two of the three balls may overlap.

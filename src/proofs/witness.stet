@@ -284,3 +284,44 @@ proof fn shadow_has_shots(setup: Setup, ball: Point, shadow: Shadow?) {
     prove setup.is_on_target(aim.mirrored())
   }
 }
+
+proof fn edges_are_exact(setup: Setup) {
+  require setup.is_legal()
+
+  spec (diameter, tt) = (setup.diameter, 10_000 * setup.cue.distance_squared(setup.target))
+  spec edge = edge_of(diameter, tt)
+  claim are_edges(edge, edge.mirrored(), setup)
+
+  spec center = Aim { ahead: 1, left: 0 }
+  edge_of_is_forward(diameter, tt)
+  prove center.versus(edge) < 0 by { unfold center.versus(edge) }
+  ray.mirror_swaps_sides(center, edge)
+  ray.order_agrees(center, edge, edge.mirrored())
+  prove every aim: Aim {
+    setup.is_on_target(aim)
+      == (aim.is_forward() and aim.versus(edge) <= 0 and aim.versus(edge.mirrored()) >= 0)
+  } by {
+    on_target_is_near_enough(setup, aim)
+    if aim.is_forward() { edges_bound_aims(aim, diameter, tt) }
+  }
+}
+
+proof fn on_target_is_near_enough(setup: Setup, aim: Aim) {
+  require setup.is_legal()
+
+  spec (diameter, tt) = (setup.diameter, 10_000 * setup.cue.distance_squared(setup.target))
+  claim setup.is_on_target(aim) == (aim.is_forward() and is_near_enough(aim, diameter, tt))
+
+  spec played = setup.shot(aim)
+  spec room =
+    aim.ahead * aim.ahead * diameter * diameter - aim.left * aim.left * (tt - diameter * diameter)
+  unfold setup.is_on_target(aim)
+  unfold is_near_enough(aim, diameter, tt)
+  prove tt > 0
+  prove played.along(setup.target) == aim.ahead * tt
+    and played.aside(setup.target) == -aim.left * tt
+  prove played.slack(setup.target) == room * tt
+  exact.sign_multiplies(aim.ahead, tt)
+  exact.sign_multiplies(aim.left, tt)
+  exact.sign_multiplies(room, tt)
+}

@@ -1,0 +1,185 @@
+part of view
+
+spec fn gets_past(aim: Aim, setup: Setup, balls: [Ball]) -> Bool {
+  opaque
+  setup.is_on_target(aim) and every ball in balls { not setup.is_stopped(aim, ball.center) }
+}
+
+spec fn Lane.is_whole(self, setup: Setup) -> Bool {
+  opaque
+  shadow.are_edges(@left.ray(), @right.ray(), setup)
+}
+
+spec fn is_left_shut(blockers: [Blocker]) -> Bool {
+  blockers.any(each_one => each_one.hides_left_edge)
+}
+
+spec fn is_right_shut(blockers: [Blocker]) -> Bool {
+  blockers.any(each_one => each_one.hides_right_edge)
+}
+
+// Each bound is still the target's edge, until a blocker hides that.
+spec fn Lane.is_part_of(self, whole: Lane, blockers: [Blocker]) -> Bool {
+  @left.ray().is_forward()
+    and @right.ray().is_forward()
+    and (is_left_shut(blockers) or @left.ray() == whole.left.ray())
+    and (is_right_shut(blockers) or @right.ray() == whole.right.ray())
+}
+
+// All that `shadow.cast` claims of its result.
+spec fn is_shadow_of(cast: Shadow, setup: Setup, ball: Point) -> Bool {
+  opaque
+  cast.is_forward() and cast.has_shots(setup) and every aim: Aim {
+    if setup.is_on_target(aim) { setup.is_stopped(aim, ball) == cast.covers(aim) }
+  }
+}
+
+spec fn Lane.is_narrowed_from(self, before: Lane, cast: Shadow) -> Bool {
+  (left, right) = (before.left.ray(), before.right.ray())
+  @left.ray()
+      == (if cast.from_left_to is some(limit) and left.is_left_of(limit.ray()) {
+        limit.ray()
+      } else {
+        left
+      })
+    and @right.ray()
+      == (if cast.from_right_to is some(limit) and limit.ray().is_left_of(right) {
+        limit.ray()
+      } else {
+        right
+      })
+}
+
+spec fn Blocker.has_edges_of(self, cast: Shadow, whole: Lane) -> Bool {
+  spans_from_left =
+    cast.from_left_to is some(limit) and not limit.ray().is_left_of(whole.right.ray())
+  spans_from_right =
+    cast.from_right_to is some(limit) and not whole.left.ray().is_left_of(limit.ray())
+  @hides_left_edge == (cast.from_left_to is not none or spans_from_right)
+    and @hides_right_edge == (cast.from_right_to is not none or spans_from_left)
+}
+
+proof fn nothing_is_shut_at_first(whole: Lane, setup: Setup) {
+  require whole.is_whole(setup)
+  claim whole.is_part_of(whole, [])
+  claim every aim: Aim { whole.admits(aim, []) == gets_past(aim, setup, []) }
+
+  unfold whole.is_whole(setup)
+}
+
+proof fn one_more_ball(aim: Aim, setup: Setup, balls: [Ball], at: Int) {
+  require 0 <= at < balls.size
+  claim gets_past(aim, setup, balls[..at + 1])
+    == (gets_past(aim, setup, balls[..at]) and not setup.is_stopped(aim, balls[at].center))
+}
+
+// A shadow that has a shot in it can't end beyond the edge that it starts from.
+proof fn shadow_starts_inside(aim: Aim, cast: Shadow, whole: Lane, setup: Setup) {
+  require whole.is_whole(setup), cast.is_forward(), cast.has_shots(setup), aim.is_forward()
+  claim if cast.from_left_to is some(limit) and aim.versus(whole.left.ray()) >= 0 {
+    aim.versus(limit.ray()) >= 0
+  }
+
+  claim if cast.from_right_to is some(limit) and aim.versus(whole.right.ray()) <= 0 {
+    aim.versus(limit.ray()) <= 0
+  }
+
+  unfold whole.is_whole(setup)
+  if cast.from_left_to is some(limit) {
+    prove every inside: Aim {
+      if setup.is_on_target(inside) and inside.versus(limit.ray()) >= 0 {
+        not limit.ray().is_left_of(whole.left.ray())
+      }
+    } by {
+      ray.order_agrees(inside, limit.ray(), whole.left.ray())
+    }
+
+    ray.order_agrees(aim, limit.ray(), whole.left.ray())
+  }
+
+  if cast.from_right_to is some(limit) {
+    prove every inside: Aim {
+      if setup.is_on_target(inside) and inside.versus(limit.ray()) <= 0 {
+        not whole.right.ray().is_left_of(limit.ray())
+      }
+    } by {
+      ray.order_agrees(inside, whole.right.ray(), limit.ray())
+    }
+
+    ray.order_agrees(aim, whole.right.ray(), limit.ray())
+  }
+}
+
+proof fn narrowing_is_exact(
+  before: Lane,
+  after: Lane,
+  earlier: [Blocker],
+  blockers: [Blocker],
+  cast: Shadow,
+  whole: Lane,
+  setup: Setup,
+  ball: Point,
+) {
+  require whole.is_whole(setup), is_shadow_of(cast, setup, ball)
+  require before.is_part_of(whole, earlier), after.is_narrowed_from(before, cast)
+  require blockers.size == earlier.size + 1, blockers[..earlier.size] == earlier
+  require blockers[earlier.size].has_edges_of(cast, whole)
+  require every aim: Aim {
+    if before.admits(aim, earlier) { setup.is_on_target(aim) }
+  }
+
+  claim after.is_part_of(whole, blockers)
+  claim every aim: Aim {
+    after.admits(aim, blockers) == (before.admits(aim, earlier) and not setup.is_stopped(aim, ball))
+  }
+
+  unfold is_shadow_of(cast, setup, ball)
+  prove is_left_shut(blockers) == (is_left_shut(earlier) or blockers[earlier.size].hides_left_edge)
+  prove is_right_shut(blockers)
+    == (is_right_shut(earlier) or blockers[earlier.size].hides_right_edge)
+  prove every aim: Aim {
+    after.admits(aim, blockers) == (before.admits(aim, earlier) and not setup.is_stopped(aim, ball))
+  } by {
+    if aim.is_forward() {
+      shadow_starts_inside(aim, cast, whole, setup)
+      prove whole.left.ray().is_forward() and whole.right.ray().is_forward() by {
+        unfold whole.is_whole(setup)
+      }
+
+      prove if setup.is_on_target(aim) {
+        aim.versus(whole.left.ray()) <= 0 and aim.versus(whole.right.ray()) >= 0
+      } by {
+        unfold whole.is_whole(setup)
+      }
+
+      if cast.from_left_to is some(limit) {
+        ray.order_agrees(aim, before.left.ray(), limit.ray())
+        ray.order_agrees(aim, limit.ray(), whole.right.ray())
+      }
+
+      if cast.from_right_to is some(limit) {
+        ray.order_agrees(aim, limit.ray(), before.right.ray())
+        ray.order_agrees(aim, whole.left.ray(), limit.ray())
+      }
+    }
+  }
+}
+
+proof fn order_is_ignored(a: [Blocker], b: [Blocker]) {
+  require is_permutation(a, b)
+  claim is_left_shut(a) == is_left_shut(b) and is_right_shut(a) == is_right_shut(b)
+}
+
+proof fn empty_lane_admits_nothing(open: Lane, whole: Lane, blockers: [Blocker], setup: Setup) {
+  require whole.is_whole(setup), open.is_part_of(whole, blockers)
+  claim open.left.ray().is_left_of(open.right.ray()) == any aim: Aim { open.admits(aim, blockers) }
+
+  unfold whole.is_whole(setup)
+  if open.left.ray().is_left_of(open.right.ray()) {
+    prove open.admits(ray.aim_between(open.left.ray(), open.right.ray()), blockers)
+  } else {
+    prove every aim: Aim { not open.admits(aim, blockers) } by {
+      if aim.is_forward() { ray.order_agrees(aim, open.left.ray(), open.right.ray()) }
+    }
+  }
+}
