@@ -129,3 +129,23 @@ pub spec fn Setup.is_stopped(self, aim: Aim, ball: Point) -> Bool {
     and shot.touches(ball)
     and shot.roll(@target).minus(shot.roll(ball)).sign() >= 0
 }
+
+// The ball stops some shot at the target.
+pub spec fn Setup.is_blocked_by(self, ball: Point) -> Bool {
+  opaque
+  any aim: Aim { @is_stopped(aim, ball) }
+}
+
+// The ball stops some shot, and every one from there out to the target's left edge (1) or right
+// edge (-1). An edge itself is seldom a whole-number direction.
+pub spec fn Setup.has_edge_hidden_by(self, ball: Point, side: Int) -> Bool {
+  opaque
+  any aim: Aim { @is_stopped_from(aim, ball, side) }
+}
+
+pub spec fn Setup.is_stopped_from(self, aim: Aim, ball: Point, side: Int) -> Bool {
+  opaque
+  @is_stopped(aim, ball) and every outer: Aim {
+    if @is_on_target(outer) and outer.versus_aim(aim) == side { @is_stopped(outer, ball) }
+  }
+}

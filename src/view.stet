@@ -3,7 +3,7 @@ part proofs/view
 
 import ./direction { Direction }
 import ./layout { Ball, Point, Position }
-import ./ray { Aim }
+import ./ray { Aim, Ray }
 import ./shadow { Shadow }
 import ./shot { Setup }
 
@@ -28,6 +28,15 @@ pub spec fn is_open(aim: Aim, position: Position) -> Bool {
   }
 }
 
+pub spec fn has_both_edges_open(position: Position) -> Bool {
+  every ball in position.layout.balls {
+    if position.is_other(ball) {
+      not setup_of(position).has_edge_hidden_by(ball.center, 1)
+        and not setup_of(position).has_edge_hidden_by(ball.center, -1)
+    }
+  }
+}
+
 pub spec fn setup_of(position: Position) -> Setup {
   Setup { cue: position.cue, target: position.target().center, diameter: position.layout.diameter }
 }
@@ -45,12 +54,41 @@ pub spec fn Lane.admits(self, aim: Aim, blockers: [Blocker]) -> Bool {
       or (to_right == 0 and not blockers.any(each_one => each_one.hides_right_edge)))
 }
 
+// The ball is in the way, and hides just the edges that it's said to, which is at least one.
+pub spec fn Blocker.is_right(self, setup: Setup) -> Bool {
+  setup.is_blocked_by(@ball.center)
+    and @hides_left_edge == setup.has_edge_hidden_by(@ball.center, 1)
+    and @hides_right_edge == setup.has_edge_hidden_by(@ball.center, -1)
+    and (@hides_left_edge or @hides_right_edge)
+}
+
 pub fn of(position: Position) -> View {
   spec setup = setup_of(position)
   claim shadow.are_edges(result.whole.left.ray(), result.whole.right.ray(), setup)
 
   // Rule 1: a shot is called open exactly when it is.
   claim every aim: Aim { result.calls_open(aim) == is_open(aim, position) }
+
+  // Rule 3: a ball is named exactly when some shot at the target meets it no later than the target.
+  claim every named in result.blockers { position.is_other(named.ball) and named.is_right(setup) }
+  claim every ball in position.layout.balls {
+    if position.is_other(ball) and setup.is_blocked_by(ball.center) {
+      result.blockers.any(named => named.ball == ball)
+    }
+  }
+
+  // They're named nearest first.
+  claim every i in 1..result.blockers.size {
+    position.cue.distance_squared(result.blockers[i - 1].ball.center)
+      <= position.cue.distance_squared(result.blockers[i].ball.center)
+  }
+
+  // Rule 4: access is full exactly when neither edge is hidden, and then every shot at the target
+  // is open. It's none exactly when no shot is.
+  claim (result.access() == :full) == has_both_edges_open(position)
+  claim (result.access() == :full)
+    == every aim: Aim { is_open(aim, position) == setup.is_on_target(aim) }
+  claim (result.access() == :hidden) == every aim: Aim { not is_open(aim, position) }
 
   target = position.target().center
   diameter = position.layout.diameter
@@ -76,12 +114,19 @@ pub fn of(position: Position) -> View {
       one_more_ball(aim, setup, others, at)
     }
 
-    cast = shadow.cast(position.cue, target, ball.center, diameter) else continue
+    cast = shadow.cast(position.cue, target, ball.center, diameter) else {
+      prove not setup.is_blocked_by(ball.center) by { unfold setup.is_blocked_by(ball.center) }
+      proof clear_ball_is_left_out(blockers, others, at, setup)
+      continue
+    }
+
     spec (before, earlier) = (open, blockers)
     prove is_shadow_of(cast, setup, ball.center)
     open.narrow(cast)
     blockers.push(blocker(ball, cast, whole))
     proof narrowing_is_exact(before, open, earlier, blockers, cast, whole, setup, ball.center)
+    proof blocker_is_right(blockers[earlier.size], cast, whole, setup)
+    proof blocker_is_added(earlier, blockers, others, at, setup)
   }
 
   spec unsorted = blockers
@@ -91,6 +136,10 @@ pub fn of(position: Position) -> View {
   prove every aim: Aim { gets_past(aim, setup, others) == is_open(aim, position) } by {
     unfold gets_past(aim, setup, others)
   }
+
+  proof blockers_are_named(unsorted, blockers, others, position)
+  proof blockers_settle_access(blockers, position)
+  proof some_shot_is_on_target(whole, setup)
 
   View { whole, open: if open.left.is_left_of(open.right) { open } else { none }, blockers }
 }

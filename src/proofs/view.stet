@@ -183,3 +183,195 @@ proof fn empty_lane_admits_nothing(open: Lane, whole: Lane, blockers: [Blocker],
     }
   }
 }
+
+spec fn are_blockers_among(blockers: [Blocker], balls: [Ball], setup: Setup) -> Bool {
+  opaque
+  (every named in blockers { balls.has(named.ball) and named.is_right(setup) })
+    and every ball in balls {
+      if setup.is_blocked_by(ball.center) { blockers.any(named => named.ball == ball) }
+    }
+}
+
+proof fn clear_ball_is_left_out(blockers: [Blocker], balls: [Ball], at: Int, setup: Setup) {
+  require 0 <= at < balls.size, are_blockers_among(blockers, balls[..at], setup)
+  require not setup.is_blocked_by(balls[at].center)
+  claim are_blockers_among(blockers, balls[..at + 1], setup)
+}
+
+proof fn blocker_is_added(
+  earlier: [Blocker],
+  blockers: [Blocker],
+  balls: [Ball],
+  at: Int,
+  setup: Setup,
+) {
+  require 0 <= at < balls.size, are_blockers_among(earlier, balls[..at], setup)
+  require blockers.size == earlier.size + 1, blockers[..earlier.size] == earlier
+  require blockers[earlier.size].ball == balls[at], blockers[earlier.size].is_right(setup)
+  claim are_blockers_among(blockers, balls[..at + 1], setup)
+}
+
+spec fn are_blockers_of(blockers: [Blocker], position: Position) -> Bool {
+  setup = setup_of(position)
+  (every named in blockers { position.is_other(named.ball) and named.is_right(setup) })
+    and every ball in position.layout.balls {
+      if position.is_other(ball) and setup.is_blocked_by(ball.center) {
+        blockers.any(named => named.ball == ball)
+      }
+    }
+}
+
+proof fn blockers_are_named(
+  unsorted: [Blocker],
+  blockers: [Blocker],
+  others: [Ball],
+  position: Position,
+) {
+  require are_blockers_among(unsorted, others, setup_of(position)),
+    is_permutation(blockers, unsorted)
+  require every ball: Ball { others.has(ball) == position.is_other(ball) }
+  claim are_blockers_of(blockers, position)
+
+  unfold are_blockers_among(unsorted, others, setup_of(position))
+}
+
+proof fn blockers_settle_access(blockers: [Blocker], position: Position) {
+  spec setup = setup_of(position)
+
+  require are_blockers_of(blockers, position)
+
+  claim blockers.is_empty() == has_both_edges_open(position)
+  claim blockers.is_empty() == every aim: Aim { is_open(aim, position) == setup.is_on_target(aim) }
+
+  if blockers.is_empty() {
+    prove every ball in position.layout.balls {
+      if position.is_other(ball) {
+        not setup.has_edge_hidden_by(ball.center, 1)
+          and not setup.has_edge_hidden_by(ball.center, -1)
+          and every aim: Aim { not setup.is_stopped(aim, ball.center) }
+      }
+    } by {
+      clear_ball_stops_nothing(setup, ball.center)
+    }
+  } else {
+    prove position.is_other(blockers[0].ball) and blockers[0].is_right(setup)
+    unfold setup.is_blocked_by(blockers[0].ball.center)
+    prove every aim: Aim {
+      if setup.is_stopped(aim, blockers[0].ball.center) {
+        setup.is_on_target(aim) and not is_open(aim, position)
+      }
+    }
+  }
+}
+
+proof fn clear_ball_stops_nothing(setup: Setup, ball: Point) {
+  require not setup.is_blocked_by(ball)
+  claim not setup.has_edge_hidden_by(ball, 1) and not setup.has_edge_hidden_by(ball, -1)
+  claim every aim: Aim { not setup.is_stopped(aim, ball) }
+}
+
+proof fn some_shot_is_on_target(whole: Lane, setup: Setup) {
+  require whole.is_whole(setup)
+  claim setup.is_on_target(ray.aim_between(whole.left.ray(), whole.right.ray()))
+
+  unfold whole.is_whole(setup)
+}
+
+proof fn blocker_is_right(named: Blocker, cast: Shadow, whole: Lane, setup: Setup) {
+  spec ball = named.ball.center
+
+  require whole.is_whole(setup), is_shadow_of(cast, setup, ball), named.has_edges_of(cast, whole)
+
+  claim named.is_right(setup)
+
+  unfold is_shadow_of(cast, setup, ball)
+  unfold whole.is_whole(setup)
+  if cast.from_left_to is some(limit) {
+    shadow_hides_its_own_edge(limit.ray(), setup, ball, 1)
+    if cast.from_right_to is none { shadow_may_hide_far_edge(limit.ray(), whole, setup, ball, 1) }
+  }
+
+  if cast.from_right_to is some(limit) {
+    shadow_hides_its_own_edge(limit.ray(), setup, ball, -1)
+    if cast.from_left_to is none {
+      shadow_may_hide_far_edge(limit.ray(), whole, setup, ball, -1)
+    }
+  }
+}
+
+// The aim is along the limit, or on this side of it.
+spec fn is_outside(aim: Aim, limit: Ray, side: Int) -> Bool {
+  aim.versus(limit) == 0 or aim.versus(limit) == side
+}
+
+proof fn shadow_hides_its_own_edge(limit: Ray, setup: Setup, ball: Point, side: Int) {
+  require side == 1 or side == -1, limit.is_forward()
+  require any aim: Aim { setup.is_on_target(aim) and is_outside(aim, limit, side) }
+  require every aim: Aim {
+    if setup.is_on_target(aim) {
+      aim.is_forward() and if is_outside(aim, limit, side) { setup.is_stopped(aim, ball) }
+    }
+  }
+
+  claim setup.is_blocked_by(ball) and setup.has_edge_hidden_by(ball, side)
+
+  prove every aim: Aim {
+    if setup.is_on_target(aim) and is_outside(aim, limit, side) {
+      setup.is_stopped_from(aim, ball, side)
+    }
+  } by {
+    prove every outer: Aim {
+      if setup.is_on_target(outer) and outer.versus_aim(aim) == side {
+        setup.is_stopped(outer, ball)
+      }
+    } by {
+      ray.aims_keep_order(outer, aim, limit)
+    }
+  }
+}
+
+proof fn shadow_may_hide_far_edge(limit: Ray, whole: Lane, setup: Setup, ball: Point, side: Int) {
+  spec (left, right) = (whole.left.ray(), whole.right.ray())
+  spec stops_short = if side == 1 { limit.is_left_of(right) } else { left.is_left_of(limit) }
+
+  require side == 1 or side == -1, limit.is_forward(), whole.is_whole(setup)
+  require any aim: Aim { setup.is_on_target(aim) and is_outside(aim, limit, side) }
+  require every aim: Aim {
+    if setup.is_on_target(aim) { setup.is_stopped(aim, ball) == is_outside(aim, limit, side) }
+  }
+
+  claim setup.has_edge_hidden_by(ball, -side) == not stops_short
+
+  unfold whole.is_whole(setup)
+  if stops_short {
+    spec clear = if side == 1 {
+      ray.aim_between(limit, right)
+    } else {
+      ray.aim_between(left, limit)
+    }
+
+    prove every aim: Aim { not setup.is_stopped_from(aim, ball, -side) } by {
+      unfold setup.is_stopped_from(aim, ball, -side)
+      if setup.is_stopped(aim, ball) {
+        ray.aims_keep_order(clear, aim, limit)
+        prove clear.versus_aim(aim) == -side
+        ray.aims_keep_order(clear, aim, if side == 1 { left } else { right })
+        prove setup.is_on_target(clear)
+      }
+    }
+  } else {
+    prove every aim: Aim {
+      if setup.is_on_target(aim) { setup.is_stopped(aim, ball) }
+    } by {
+      if side == 1 {
+        ray.order_agrees(aim, limit, right)
+      } else {
+        ray.order_agrees(aim, left, limit)
+      }
+    }
+
+    prove every aim: Aim {
+      if setup.is_on_target(aim) { setup.is_stopped_from(aim, ball, -side) }
+    }
+  }
+}
