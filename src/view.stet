@@ -37,6 +37,13 @@ pub spec fn has_both_edges_open(position: Position) -> Bool {
   }
 }
 
+// The access that the shots themselves give.
+pub spec fn true_access(position: Position) -> Access {
+  opaque
+  if every aim: Aim { not is_open(aim, position) } { return :hidden }
+  if has_both_edges_open(position) { :full } else { :partial }
+}
+
 pub spec fn setup_of(position: Position) -> Setup {
   Setup { cue: position.cue, target: position.target().center, diameter: position.layout.diameter }
 }
@@ -89,6 +96,7 @@ pub fn of(position: Position) -> View {
   claim (result.access() == :full)
     == every aim: Aim { is_open(aim, position) == setup.is_on_target(aim) }
   claim (result.access() == :hidden) == every aim: Aim { not is_open(aim, position) }
+  claim result.access() == true_access(position) by { unfold true_access(position) }
 
   target = position.target().center
   diameter = position.layout.diameter
