@@ -1,0 +1,126 @@
+// A plain model that plays single shots, and positions to try it on. It knows nothing of shadows,
+// and uses none of the program's code, so that one slip can't be in both.
+import big { Integer }
+import random { Rng }
+
+pub data Disk { name: Text, x: Int, y: Int }
+
+// The diameter is in hundredths of a millimeter.
+pub data Scene { diameter: Int, cue: Disk, target: Disk, others: List<Disk> }
+
+// A coach's file, with the target in the middle of the other balls.
+pub fn Scene.file(self) -> Text {
+  half = @others.size / 2
+  var text = "diameter {@diameter / 100}.{(@diameter % 100).zero_pad(2)}\n"
+  for ball in @others[..half] + [@target, @cue] + @others[half..] {
+    text.add("{ball.name} {ball.x} {ball.y}\n")
+  }
+
+  text
+}
+
+pub fn Disk.distance_squared(self, other: Disk) -> Int {
+  (@x - other.x).pow(2) + (@y - other.y).pow(2)
+}
+
+// Returns √n, times 2^bits and rounded down.
+pub fn fixed_root(n: Integer, bits: Size) -> Integer {
+  n.magnitude.shl(2 * bits).sqrt().to_integer()
+}
+
+// How far the cue ball rolls along `aim` before it touches the ball, by the quadratic formula. The
+// unit depends only on `aim`, and is fine enough that only a true dead heat comes out equal.
+fn Scene.roll(self, ball: Disk, aim: (Int, Int)) -> Integer? {
+  x = i128(100 * (ball.x - @cue.x))
+  y = i128(100 * (ball.y - @cue.y))
+  along = x * aim.0 + y * aim.1
+  aside = x * aim.1 - y * aim.0
+  slack = (i128(aim.0) * aim.0 + i128(aim.1) * aim.1) * @diameter * @diameter - aside * aside
+  if along < 0 or slack < 0 { return none }
+  Integer.from_i128(along).shl(200).sub(fixed_root(Integer.from_i128(slack), 200))
+}
+
+// The balls that the shot meets no later than the target, or none if it misses the target.
+pub fn Scene.balls_in_the_way(self, aim: (Int, Int)) -> List<Disk>? {
+  to_target = try @roll(@target, aim)
+  @others.filter(ball => @roll(ball, aim) is some(to_ball) and to_ball.compare(to_target) <= 0)
+}
+
+pub fn Scene.is_open(self, aim: (Int, Int)) -> Bool {
+  @balls_in_the_way(aim) is some(balls) and balls.is_empty()
+}
+
+// Rolls the cue ball to the target's left edge (1) or right edge (-1), in floats, and measures how
+// near it comes to the ball.
+pub fn Scene.stops_edge_shot(self, ball: Disk, side: F64) -> Bool {
+  length = @roll_to_edge()
+  angle = @bearing() + side * @edge_degrees().to_radians()
+  (x, y) = (F64(ball.x - @cue.x), F64(ball.y - @cue.y))
+  along = x * angle.cos() + y * angle.sin()
+  nearest = min(along, length)
+  along > -1e-9 and (x - nearest * angle.cos()).hypot(y - nearest * angle.sin()) < @reach() + 1e-9
+}
+
+// A diameter, in millimeters.
+pub fn Scene.reach(self) -> F64 { F64(@diameter) / 100.0 }
+
+pub fn Scene.edge_degrees(self) -> F64 { @reach().atan2(@roll_to_edge()).to_degrees() }
+
+fn Scene.roll_to_edge(self) -> F64 {
+  F64(10_000 * @cue.distance_squared(@target) - @diameter * @diameter).sqrt() / 100.0
+}
+
+pub fn Scene.bearing(self) -> F64 { F64(@target.y - @cue.y).atan2(F64(@target.x - @cue.x)) }
+
+// The shot that's this far to the player's left of the target's center. As y runs up, left is
+// counterclockwise.
+pub fn Scene.aim(self, degrees: F64) -> (Int, Int) {
+  angle = @bearing() + degrees.to_radians()
+  (nanos(angle.cos()), nanos(angle.sin()))
+}
+
+fn nanos(x: F64) -> Int { (x * 1e9).round().to_int() else panic("a sine is small") }
+
+// The first center is the target's, and all are measured from the cue ball. Other balls that have
+// no room are left out.
+pub fn scene_of(diameter: Int, centers: [(Int, Int)], cue: (Int, Int) = (0, 0)) -> Scene? {
+  var placed: List<Disk> = [Disk { name: "cue", x: cue.0, y: cue.1 }]
+  for index, (x, y) in centers {
+    ball = Disk { name: if index == 0 { "red" } else { "ball{index}" }, x: cue.0 + x, y: cue.1 + y }
+    if placed.all(other => 10_000 * ball.distance_squared(other) >= diameter * diameter) {
+      placed.push(ball)
+    } else if index == 0 {
+      return none
+    }
+  }
+
+  Scene { diameter, cue: placed[0], target: placed[1], others: placed[2..] }
+}
+
+// Balls of a few millimeters touch and graze in many ways on a grid.
+pub fn tiny_crowd(seed: u64) -> Scene {
+  var rng = random.new(seed)
+  loop {
+    centers = List.filled_by(2 + rng.below(6), _ => (up_to(edit rng, 16), up_to(edit rng, 16)))
+    if scene_of(100 * (1 + rng.below(5)), centers) is some(scene) { return scene }
+  }
+}
+
+// Real balls, scattered along a shot and around the target.
+pub fn real_shot(seed: u64) -> Scene {
+  var rng = random.new(seed)
+  loop {
+    (x, y) = (up_to(edit rng, 2000), up_to(edit rng, 1000))
+    var centers: List<(Int, Int)> = [(x, y)]
+    for _ in 0..1 + rng.below(4) {
+      tenths = min(rng.below(16), 10)
+      centers.push((x * tenths / 10 + up_to(edit rng, 120), y * tenths / 10 + up_to(edit rng, 120)))
+    }
+
+    cue = (up_to(edit rng, 3000), up_to(edit rng, 3000))
+    if scene_of(5000 + rng.below(1200), centers, cue) is some(scene) { return scene }
+  }
+}
+
+// From -limit to limit.
+fn up_to(edit rng: Rng, limit: Int) -> Int { rng.below(2 * limit + 1) - limit }
