@@ -81,6 +81,39 @@ pub fn Scene.aim(self, degrees: F64) -> (Int, Int) {
 
 fn nanos(x: F64) -> Int { (x * 1e9).round().to_int() else panic("a sine is small") }
 
+// The balls that stop an edge shot on any of these sides, nearest first.
+pub fn Scene.blockers(self, sides: [F64] = [1.0, -1.0]) -> List<Disk> {
+  @others
+    .filter(ball => sides.any(side => @stops_edge_shot(ball, side)))
+    .sorted_by(ball => ball.distance_squared(@cue))
+}
+
+// In degrees to the left of the target's center, to within `blur`.
+pub data Span { left: F64, right: F64 }
+pub const blur = 1e-6
+
+// Finds the open shots by playing them: each blocker's last shot is found by halving.
+pub fn Scene.lane(self) -> Span? {
+  edge = @edge_degrees()
+  var lane = Span { left: edge, right: -edge }
+  for ball in @blockers() {
+    is_on_left = @stops_edge_shot(ball, 1.0)
+    if is_on_left and @stops_edge_shot(ball, -1.0) { return none }
+
+    alone = Scene { ..self, others: [ball] }
+    var stopped = if is_on_left { edge } else { -edge }
+    var clear = -stopped
+    while (stopped - clear).abs() > blur / 4.0 {
+      middle = (stopped + clear) / 2.0
+      if alone.is_open(@aim(middle)) { clear = middle } else { stopped = middle }
+    }
+
+    if is_on_left { lane.left = min(lane.left, clear) } else { lane.right = max(lane.right, clear) }
+  }
+
+  if lane.left - lane.right > blur { lane } else { none }
+}
+
 // The first center is the target's, and all are measured from the cue ball. Other balls that have
 // no room are left out.
 pub fn scene_of(diameter: Int, centers: [(Int, Int)], cue: (Int, Int) = (0, 0)) -> Scene? {
@@ -119,6 +152,15 @@ pub fn real_shot(seed: u64) -> Scene {
 
     cue = (up_to(edit rng, 3000), up_to(edit rng, 3000))
     if scene_of(5000 + rng.below(1200), centers, cue) is some(scene) { return scene }
+  }
+}
+
+// Real balls, with the target close enough that a drawing is to scale.
+pub fn short_shot(seed: u64) -> Scene {
+  var rng = random.new(seed)
+  loop {
+    centers = List.filled_by(2 + rng.below(6), _ => (up_to(edit rng, 200), up_to(edit rng, 200)))
+    if scene_of(5250, centers, (900, 400)) is some(scene) { return scene }
   }
 }
 

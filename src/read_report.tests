@@ -1,0 +1,88 @@
+// Reads the report's words and numbers as a coach would, and checks them against the referee.
+import ./referee { Disk, Scene, blur }
+
+pub fn check_verdict(scene: Scene, headline: Str, verdict: Str) {
+  expect headline.starts_with("red: {access(scene)} access, ")
+  [left_edge, right_edge, blockers, lane] = verdict.lines() else panic("a verdict has four lines")
+  expect left_edge == "Left edge:   {edge_words(scene.blockers([1.0]))}"
+  expect right_edge == "Right edge:  {edge_words(scene.blockers([-1.0]))}"
+  expect blockers
+    == "Blockers:    {if access(scene) == "full" { "none" } else { names(scene.blockers()) }}"
+  check_lane(scene, after(lane, "Open lane:   "))
+}
+
+// Each line has to be true of the cue ball at the place that it gives.
+pub fn check_practice(scene: Scene, list: Str) {
+  var heading = ""
+  for line in list.lines()[1..] {
+    ["cue", x, y, distance, ..] = line.words().list() else {
+      if line != "    none found" { heading = line }
+      continue
+    }
+
+    moved = Scene { ..scene, cue: Disk { name: "cue", x: whole(x), y: whole(y) } }
+    expect heading.ends_with(" ({access(moved)} access)")
+    expect (number(distance) - F64(moved.cue.distance_squared(scene.cue)).sqrt()).abs() <= 0.5
+    (share, blockers) = after(line, " mm away, ").cut_text(" open")
+    check_share(moved, share)
+    expect blockers
+      == if access(moved) == "full" { "" } else { ", blocked by {names(moved.blockers())}" }
+  }
+}
+
+fn check_lane(scene: Scene, text: Str) {
+  lane = scene.lane() else {
+    expect text == "none"
+    return
+  }
+
+  (left, right) = (degrees(text.cut_text(" to ").0), degrees(after(text, " to ").cut(',').0))
+  expect (left - lane.left).abs() <= 0.0005 + blur and (right - lane.right).abs() <= 0.0005 + blur
+  check_share(scene, after(text, ", ").trim_suffix(" of the target"))
+
+  // A player who trusts the printed angles isn't misled, once clear of their last digit.
+  expect not scene.is_open(scene.aim(left + 0.001)) and not scene.is_open(scene.aim(right - 0.001))
+  if left - right > 0.002 {
+    for step in 0..=8 {
+      expect scene.is_open(scene.aim(right + 0.001 + (left - right - 0.002) * F64(step) / 8.0))
+    }
+  }
+}
+
+fn check_share(scene: Scene, text: Str) {
+  percent =
+    scene.lane().map(lane => 50.0 * (lane.left - lane.right) / scene.edge_degrees()) else 0.0
+  slack = 100.0 * blur / scene.edge_degrees()
+  match access(scene) {
+    "full" => expect text == "100%"
+    "no" => expect text == "0%"
+    else => match text {
+      "under 1%" => expect percent < 1.0 + slack
+      "over 99%" => expect percent > 99.0 - slack
+      else => {
+        expect 1.0 - slack <= percent <= 99.0 + slack
+        expect (F64(whole(text.trim_suffix("%"))) - percent).abs() <= 0.5 + slack
+      }
+    }
+  }
+}
+
+fn access(scene: Scene) -> Str {
+  if scene.blockers().is_empty() { "full" } else if scene.lane() is none { "no" } else { "partial" }
+}
+
+// Reads "1.250° left" as 1.25, and "1.250° right" as -1.25.
+fn degrees(text: Str) -> F64 {
+  if text == "center" { return 0.0 }
+  if text.strip_suffix("° left") is some(size) { return number(size) }
+  -number(text.strip_suffix("° right") else panic("an angle has a side"))
+}
+
+fn edge_words(balls: [Disk]) -> Text {
+  if balls.is_empty() { "open" } else { "blocked by {names(balls)}" }
+}
+
+fn names(balls: [Disk]) -> Text { balls.map(ball => ball.name).join(", ") }
+fn after(text: Str, start: Str) -> Str { text.cut_text(start).1 else panic("a line is cut short") }
+fn number(text: Str) -> F64 { text.to_float() else panic("expected a number") }
+fn whole(text: Str) -> Int { text.to_int() else panic("expected a whole number") }
