@@ -1,6 +1,7 @@
 // These tests run the real main on a simulated machine.
 import server/scenarios { CommandResult, read_file, run_command }
 import ./read_report
+import ./read_sketch
 import ./referee { Scene }
 
 const frame = "diameter 50\ncue 0 0\nred 1000 0\nblue 500 50\n"
@@ -116,10 +117,11 @@ test "a missing file or a wrong command line exits with 2" with scenarios {
 fn check_output(scene: Scene) {
   outcome = run_command("- red --count 2 --step 40 --within 80", input: scene.file())
   expect outcome.exit_code == 0 and outcome.stderr == ""
-  [headline, verdict, .., practice] =
-    outcome.stdout.split_text("\n\n").list() else panic("no report")
+  parts = outcome.stdout.split_text("\n\n").list()
+  [headline, verdict, .., _key, practice] = parts else panic("there's no report")
   read_report.check_verdict(scene, headline, verdict)
   read_report.check_practice(scene, practice)
+  read_sketch.check(scene, parts[2..parts.size - 2].join("\n\n"))
 }
 
 test "what's shown agrees with the shots, on generated positions" (seed: u64) with scenarios {
