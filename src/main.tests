@@ -1,5 +1,6 @@
 // These tests run the real main on a simulated machine.
 import server/scenarios { CommandResult, read_file, run_command }
+import ./read_diagram
 import ./read_report
 import ./read_sketch
 import ./referee { Scene }
@@ -115,13 +116,14 @@ test "a missing file or a wrong command line exits with 2" with scenarios {
 
 // Everything that a user reads is checked against the referee's shots.
 fn check_output(scene: Scene) {
-  outcome = run_command("- red --count 2 --step 40 --within 80", input: scene.file())
+  outcome = run_command("- red --count 2 --step 40 --within 80 --svg shot.svg", input: scene.file())
   expect outcome.exit_code == 0 and outcome.stderr == ""
   parts = outcome.stdout.split_text("\n\n").list()
   [headline, verdict, .., _key, practice] = parts else panic("there's no report")
   read_report.check_verdict(scene, headline, verdict)
-  read_report.check_practice(scene, practice)
+  spots = read_report.check_practice(scene, practice)
   read_sketch.check(scene, parts[2..parts.size - 2].join("\n\n"))
+  read_diagram.check(scene, read_file("shot.svg") else panic("there's no picture"), spots)
 }
 
 test "what's shown agrees with the shots, on generated positions" (seed: u64) with scenarios {

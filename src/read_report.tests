@@ -11,9 +11,10 @@ pub fn check_verdict(scene: Scene, headline: Str, verdict: Str) {
   check_lane(scene, after(lane, "Open lane:   "))
 }
 
-// Each line has to be true of the cue ball at the place that it gives.
-pub fn check_practice(scene: Scene, list: Str) {
-  var heading = ""
+// Each line has to be true of the cue ball at the place that it gives. Returns those places, each
+// with the name of its difficulty.
+pub fn check_practice(scene: Scene, list: Str) -> List<(Disk, Text)> {
+  var heading = "", spots = List<(Disk, Text)>()
   for line in list.lines()[1..] {
     ["cue", x, y, distance, ..] = line.words().list() else {
       if line != "    none found" { heading = line }
@@ -27,7 +28,10 @@ pub fn check_practice(scene: Scene, list: Str) {
     check_share(moved, share)
     expect blockers
       == if access(moved) == "full" { "" } else { ", blocked by {names(moved.blockers())}" }
+    spots.push((moved.cue, heading.trim().cut(' ').0.lower_ascii()))
   }
+
+  spots
 }
 
 fn check_lane(scene: Scene, text: Str) {

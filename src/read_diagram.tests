@@ -1,0 +1,84 @@
+// Measures the SVG's shapes, and checks them against the referee. Colors are taken from its own
+// key.
+import ./referee { Disk, Scene, Span, blur }
+
+// The SVG gives lengths to a thousandth of a millimeter.
+const rounding = 0.002
+
+// On the table, where y runs up.
+data Place { x: F64, y: F64 }
+
+// `spots` has each practice position that's printed, and the name of its difficulty.
+pub fn check(scene: Scene, svg: Str, spots: [(Disk, Text)]) {
+  shapes = svg.lines()
+  wedges = shapes.filter(shape => shape.starts_with("<polygon"))
+  edge = scene.edge_degrees()
+  expect wedges.size == if scene.lane() is none { 1 } else { 2 }
+  expect attribute(wedges[0], "fill") == key_color(shapes, "blocked")
+  check_wedge(scene, wedges[0], Span { left: edge, right: -edge })
+  if scene.lane() is some(lane) {
+    expect attribute(wedges[1], "fill") == key_color(shapes, "open lane")
+    check_wedge(scene, wedges[1], lane)
+  }
+
+  for ball in scene.others + [scene.cue, scene.target] {
+    color = color_at(shapes, ball, scene.reach() / 2.0)
+    expect color is not none
+    expect (color == key_color(shapes, "target")) == (ball == scene.target)
+    expect (color == key_color(shapes, "blocker")) == scene.blockers().has(ball)
+  }
+
+  for (spot, difficulty) in spots {
+    expect color_at(shapes, spot, scene.reach() / 7.0) == key_color(shapes, difficulty)
+  }
+}
+
+// A wedge runs from the cue ball's center to where it is at each contact with the target, from the
+// right bound round to the left one.
+fn check_wedge(scene: Scene, polygon: Str, span: Span) {
+  corners = attribute(polygon, "points")
+    .words()
+    .map(pair => place(pair.cut(',').0, pair.cut(',').1 else ""))
+  expect corners[0] == center(scene.cue)
+  contacts = corners[1..]
+  for index, contact in contacts {
+    degrees = span.right + (span.left - span.right) * F64(index) / F64(contacts.size - 1)
+    (along, aside) = from_shot(scene, degrees, contact)
+    expect aside.abs() <= rounding + along.abs() * blur.to_radians()
+    expect -rounding <= along <= from_shot(scene, degrees, center(scene.target)).0 + rounding
+    gap = (contact.x - F64(scene.target.x)).hypot(contact.y - F64(scene.target.y))
+    expect (gap - scene.reach()).abs() <= rounding
+  }
+}
+
+// How far a place is along a shot, and to the left of it.
+fn from_shot(scene: Scene, degrees: F64, at: Place) -> (F64, F64) {
+  angle = scene.bearing() + degrees.to_radians()
+  (x, y) = (at.x - F64(scene.cue.x), at.y - F64(scene.cue.y))
+  (x * angle.cos() + y * angle.sin(), y * angle.cos() - x * angle.sin())
+}
+
+fn color_at(shapes: [Str], ball: Disk, radius: F64) -> Text? {
+  circle = try shapes.first_where(shape => {
+    shape.starts_with("<circle")
+      and place(attribute(shape, "cx"), attribute(shape, "cy")) == center(ball)
+      and (number(attribute(shape, "r")) - radius).abs() <= rounding
+  })
+
+  attribute(circle, "fill")
+}
+
+// In the key, each name follows a dot of its color.
+fn key_color(shapes: [Str], name: Str) -> Text {
+  at = shapes.find_last_where(shape => shape.ends_with(">{name}</text>"))
+    else panic("it's not in the key")
+  attribute(shapes[at - 1], "fill")
+}
+
+fn attribute(shape: Str, name: Str) -> Text {
+  (shape.cut_text(" {name}=\"").1 else panic("a shape lacks an attribute")).cut('"').0
+}
+
+fn place(x: Str, y: Str) -> Place { Place { x: number(x), y: -number(y) } }
+fn center(ball: Disk) -> Place { Place { x: F64(ball.x), y: F64(ball.y) } }
+fn number(text: Str) -> F64 { text.to_float() else panic("expected a number") }
