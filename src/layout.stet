@@ -48,6 +48,8 @@ pub fn Point.distance_squared(self, other: Point) -> Int {
 }
 
 pub fn Layout.new(diameter: Diameter, bounds: Table?) -> Layout {
+  claim result.diameter == diameter and result.bounds == bounds and result.balls.is_empty()
+
   Layout { diameter, bounds, balls: [] }
 }
 
@@ -75,6 +77,7 @@ pub fn Layout.place(edit self, take ball: Ball) {
   // A ball is refused only if there's no room for it.
   claim succeeds == (old self).has_room((old ball).center)
   claim @balls == if succeeds { old @balls + [old ball] } else { old @balls }
+  claim @diameter == old @diameter and @bounds == old @bounds
 
   if @obstacle(ball.center) is some(reason) { fail reason }
   @balls.push(ball)
@@ -88,6 +91,11 @@ pub type Position { pub readonly layout: Layout, pub readonly cue: Point, target
 pub fn Position.new(take layout: Layout, cue: Point, target_index: Size) -> Position {
   require target_index < layout.balls.size
   claim succeeds == (old layout).has_room(cue)
+  claim if succeeds {
+    result.layout == old layout
+      and result.cue == cue
+      and result.target() == (old layout).balls[target_index]
+  }
 
   if layout.obstacle(cue) is some(reason) { fail reason }
   Position { layout, cue, target_index }

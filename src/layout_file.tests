@@ -1,3 +1,5 @@
+import random
+
 fn refusal(text: Str, target: Str = "red") -> Text {
   _ = parse(text, target) catch e {
     return if e.line_number is some(number) { "{number}: {e.message}" } else { e.message }
@@ -30,6 +32,35 @@ test "overlaps are refused, whichever balls they're between" {
   expect refusal("cue 0 0\nred 53 0") == "accepted"
   expect refusal("cue 0 0\nred 53 0\ndiameter 57.15") == "1: cue overlaps red"
   expect refusal("cue 0 0\nred 500 0\nblue 900 0\npink 900 52") == "4: pink overlaps blue"
+}
+
+// On so small a table, balls often touch each other or a cushion exactly, or miss by a hair.
+test "a file is refused just if a ball has no room, and otherwise every ball is kept" (seed: u64) {
+  var rng = random.new(seed)
+  diameter = 100 * (2 + rng.below(4)) + rng.below(3) - 1
+  names = ["cue", "red", "blue", "pink"].first_items(2 + rng.below(3))
+  balls =
+    names.map(name => Ball { name, center: Point { x: 1 + rng.below(15), y: 1 + rng.below(11) } })
+  var lines = balls.map(ball => "{ball.name} {ball.center.x} {ball.center.y}")
+  lines.extend(["table 16 12", "diameter {diameter / 100}.{(diameter % 100).zero_pad(2)}"])
+  rng.shuffle(edit lines)
+
+  var has_room = true
+  for index, ball in balls {
+    (x, y) = (ball.center.x, ball.center.y)
+    if [x, 16 - x, y, 12 - y].any(margin => 200 * margin < diameter) { has_room = false }
+    for other in balls[..index] {
+      (across, up) = (100 * (x - other.center.x), 100 * (y - other.center.y))
+      if across * across + up * up < diameter * diameter { has_room = false }
+    }
+  }
+
+  expect (refusal(lines.join("\n")) == "accepted") == has_room
+  if not has_room { return }
+  position = parse(lines.join("\n"), "red")
+  expect position.layout.diameter == diameter
+  expect position.cue == balls[0].center and position.target() == balls[1]
+  expect position.others().sorted_by(ball => ball.name[..]) == balls[2..]
 }
 
 test "a ball in a cushion is refused" {
