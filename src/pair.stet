@@ -122,30 +122,11 @@ pub proof fn edge_divides_shots(pair: Pair) {
   claim if pair.is_past_edge() { pair.touches_ball() }
   claim if pair.touches_ball() { pair.is_past_edge() or (pair.cross() == 0 and pair.s > 0) }
 
-  spec (a, s, b, t, r) = (pair.a, pair.s, pair.b, pair.t, pair.r)
   unfold pair.is_past_edge()
-  exact.sign_multiplies(pair.ball_squared(), t * t - r)
-  mul_nonnegative(t * t, pair.ball_squared() - r)
-  exact.sign_multiplies(r, b * b)
-  exact.sign_multiplies(s, b)
-  exact.sign_multiplies(a, t)
-  if t < 0 and b >= 0 and not (a == 0 and s > 0) {
-    nearer_ball_is_less_aside(pair)
-  } else if t < 0 and b < 0 and t * t >= r {
+  exact.sign_multiplies(pair.s, pair.b)
+  if pair.t < 0 and pair.b < 0 and pair.t * pair.t >= pair.r {
     only_hard_right_is_that_far_round(pair)
   }
-}
-
-proof fn nearer_ball_is_less_aside(pair: Pair) {
-  require pair.is_legal(), pair.a >= 0, pair.t < 0, pair.b >= 0
-  require pair.ball_squared() <= pair.target_squared()
-  claim pair.t * pair.t <= pair.s * pair.s
-
-  spec (a, s, b, t) = (pair.a, pair.s, pair.b, pair.t)
-  mul_nonnegative(a, -t)
-  exact.products_keep_order(-a * t, -s * b, -a * t, -s * b)
-  mul_monotonic(pair.ball_squared(), pair.target_squared(), s * s)
-  exact.sign_multiplies(t * t - s * s, pair.target_squared())
 }
 
 proof fn only_hard_right_is_that_far_round(pair: Pair) {
@@ -159,13 +140,9 @@ proof fn only_hard_right_is_that_far_round(pair: Pair) {
   prove s >= 0
   exact.signed_squares(s, t)
   mul_nonnegative(s, pair.dot() + r)
-  mul_nonnegative(a, pair.cross())
+
+  // So |t|·(a² + s²) ≤ s·r, where s ≤ |t| and r ≤ a² + s², and both of those are equalities.
   prove -t * pair.target_squared() <= s * r
-  mul_monotonic(r, pair.target_squared(), -t)
-  exact.sign_multiplies(r, s + t)
-  prove s == -t
-  exact.sign_multiplies(-t, pair.target_squared() - r)
-  prove a * a <= 0
 }
 
 // Of two balls that are equally far to each side of a shot, it meets the one that's less far along.

@@ -23,7 +23,6 @@ pub fn drills(position: Position, search: Search) -> List<Drill> {
   claim every drill in result { drill.is_nearest(position, search) }
 
   var found = Access.all.map(access => Drill { access, spots: [] })
-  proof nothing_is_tried_at_first(position, search)
   for ring in 1..search.within / search.step + 1 {
     invariant every drill in found { is_sound(drill, position, search.within) }
     invariant are_nearest_tried(found, ring, [], position, search)
@@ -41,6 +40,8 @@ pub fn drills(position: Position, search: Search) -> List<Drill> {
     cells = square_ring(ring)
     for index, (across, up) in cells {
       invariant every drill in found { is_sound(drill, position, search.within) }
+
+      // Each drill is right for the inner rings, and for the cells of this one that were tried.
       invariant are_nearest_tried(found, ring, cells[..index], position, search)
 
       tried = try_spot(position, across * search.step, up * search.step, search.within)
@@ -148,8 +149,9 @@ fn square_ring(ring: Int) -> List<(Int, Int)> {
 
   var points = List<(Int, Int)>()
   for i in -ring..ring {
+    // The four sides take turns, so a point's index says where it is.
     invariant points.size == 4 * (i + ring)
-    invariant every at, point in points { point == ring_cell(ring, at) }
+      and every at, point in points { point == ring_cell(ring, at) }
 
     points.extend([(i, -ring), (ring, i), (-i, ring), (-ring, -i)])
   }

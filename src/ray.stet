@@ -129,7 +129,5 @@ pub spec fn Ray.mirrored(self) -> Ray { Ray { ..self, left: @left.scaled(-1) } }
 pub proof fn mirror_swaps_sides(aim: Aim, ray: Ray) {
   claim aim.versus(ray.mirrored()) == -aim.mirrored().versus(ray)
 
-  unfold aim.versus(ray.mirrored())
-  unfold aim.mirrored().versus(ray)
   prove ray.mirrored().turn_to(aim) == ray.turn_to(aim.mirrored()).scaled(-1)
 }

@@ -122,7 +122,7 @@ pub fn cast(cue: Point, target: Point, ball: Point, diameter: Diameter) -> Shado
   }
 
   proof if setup.has_room_for(ball) { triangle_is_legal(setup, ball) }
-  prove triangle == triangle_of(setup, ball) by { unfold triangle_of(setup, ball) }
+  prove triangle == triangle_of(setup, ball)
   limit = try triangle.shadow_limit()
   Shadow {
     from_left_to: if cross >= 0 { limit } else { none },
@@ -140,7 +140,7 @@ pub spec fn is_behind(cue: Point, target: Point, ball: Point, diameter: Int) -> 
 fn Triangle.shadow_limit(self) -> Direction? {
   claim if @is_real() and @has_ball_behind() { result is none }
   claim if @is_legal() { (result is not none) == @has_limit() }
-  claim if @is_legal() and result is some(limit) { limit.ray() == @limit() } by { unfold @limit() }
+  claim if @is_legal() and result is some(limit) { limit.ray() == @limit() }
 
   if not @cones_meet() { return none }
   if @sees_dead_heat() { return @dead_heat() }
@@ -150,7 +150,7 @@ fn Triangle.shadow_limit(self) -> Direction? {
 // The angle between the balls is at most the sum of their cones' half angles. This compares the
 // cosines, times |t|·|b|.
 fn Triangle.cones_meet(self) -> Bool {
-  claim result == @has_shared_shot() by { unfold @has_shared_shot() }
+  claim result == @has_shared_shot()
 
   reach_squared = @diameter * @diameter
   lean = @dot + reach_squared

@@ -56,7 +56,6 @@ pub proof fn roll_is_first_contact(shot: Shot, ball: Point, steps: Int, unit: In
   spec (across, up) = (shot.x * steps - x * unit, shot.y * steps - y * unit)
   spec reach_squared = shot.diameter * shot.diameter
   spec past = rolled - shot.along(ball) * unit
-  prove size_squared > 0
   exact.sign_multiplies(size_squared, across * across + up * up - reach_squared * unit * unit)
   prove shot.is_in_contact(ball, steps, unit) == (past * past <= shot.slack(ball) * unit * unit)
   mul_nonnegative(size_squared, x * x + y * y - reach_squared)
@@ -72,16 +71,6 @@ proof fn stretch_of_contact(along: Int, slack: Int, rolled: Int, unit: Int) {
       and slack >= 0
       and Number { whole: -past, scale: -unit, radicand: slack }.sign() <= 0
       and Number { whole: past, scale: -unit, radicand: slack }.sign() <= 0)
-
-  exact.sign_multiplies(slack, unit * unit)
-  if slack < 0 { return }
-  unfold Number { whole: -past, scale: -unit, radicand: slack }.sign()
-  unfold Number { whole: past, scale: -unit, radicand: slack }.sign()
-  mul_monotonic(slack, along * along, unit * unit)
-  if along < 0 {
-    prove along * unit < 0
-    exact.signed_squares(past, along * unit)
-  }
 }
 
 // The cue ball and the ball that it's to hit.

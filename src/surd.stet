@@ -14,7 +14,7 @@ pub spec fn Surd.value(self, k: Integer) -> Number {
 // Returns -1, 0 or 1. Since x·|x| only grows with x, a + b has the sign of a·|a| + b·|b|.
 pub fn Surd.sign(self, k: Integer) -> Int {
   proved require k.value() >= 0
-  claim result == @value(k).sign() by { unfold @value(k).sign() }
+  claim result == @value(k).sign()
 
   // Take any fractions on either side of √k, which may be equal. If the sum has the same sign with
   // each of them in place of √k, that's the result.

@@ -62,7 +62,7 @@ pub spec fn Lane.admits(self, aim: Aim, blockers: [Blocker]) -> Bool {
 }
 
 // The ball is in the way, and hides just the edges that it's said to, which is at least one.
-pub spec fn Blocker.is_right(self, setup: Setup) -> Bool {
+pub spec fn Blocker.is_correct(self, setup: Setup) -> Bool {
   setup.is_blocked_by(@ball.center)
     and @hides_left_edge == setup.has_edge_hidden_by(@ball.center, 1)
     and @hides_right_edge == setup.has_edge_hidden_by(@ball.center, -1)
@@ -77,7 +77,7 @@ pub fn of(position: Position) -> View {
   claim every aim: Aim { result.calls_open(aim) == is_open(aim, position) }
 
   // Rule 3: a ball is named exactly when some shot at the target meets it no later than the target.
-  claim every named in result.blockers { position.is_other(named.ball) and named.is_right(setup) }
+  claim every named in result.blockers { position.is_other(named.ball) and named.is_correct(setup) }
   claim every ball in position.layout.balls {
     if position.is_other(ball) and setup.is_blocked_by(ball.center) {
       result.blockers.any(named => named.ball == ball)
@@ -96,7 +96,7 @@ pub fn of(position: Position) -> View {
   claim (result.access() == :full)
     == every aim: Aim { is_open(aim, position) == setup.is_on_target(aim) }
   claim (result.access() == :hidden) == every aim: Aim { not is_open(aim, position) }
-  claim result.access() == true_access(position) by { unfold true_access(position) }
+  claim result.access() == true_access(position)
 
   target = position.target().center
   diameter = position.layout.diameter
@@ -106,34 +106,29 @@ pub fn of(position: Position) -> View {
   var open = copy whole, blockers = List<Blocker>()
   others = position.others()
   prove setup.is_legal()
-  prove whole.is_whole(setup)
-  proof nothing_is_shut_at_first(whole, setup)
   for at, ball in others {
-    invariant open.is_part_of(whole, blockers)
+    // The lane and the blockers are exact for the balls so far.
     invariant every aim: Aim {
       open.admits(aim, blockers) == gets_past(aim, setup, others[..at])
     }
 
-    prove setup.has_room_for(ball.center)
-    prove every aim: Aim {
-      gets_past(aim, setup, others[..at + 1])
-        == (gets_past(aim, setup, others[..at]) and not setup.is_stopped(aim, ball.center))
-    } by {
-      one_more_ball(aim, setup, others, at)
-    }
+    invariant are_blockers_among(blockers, others[..at], setup)
 
+    // A bound moves only when a blocker hides its edge.
+    invariant open.is_part_of(whole, blockers)
+
+    prove setup.has_room_for(ball.center)
+    proof one_more_ball(setup, others, at)
     cast = shadow.cast(position.cue, target, ball.center, diameter) else {
       prove not setup.is_blocked_by(ball.center) by { unfold setup.is_blocked_by(ball.center) }
-      proof clear_ball_is_left_out(blockers, others, at, setup)
       continue
     }
 
     spec (before, earlier) = (open, blockers)
-    prove is_shadow_of(cast, setup, ball.center)
     open.narrow(cast)
     blockers.push(blocker(ball, cast, whole))
     proof narrowing_is_exact(before, open, earlier, blockers, cast, whole, setup, ball.center)
-    proof blocker_is_right(blockers[earlier.size], cast, whole, setup)
+    proof blocker_is_correct(blockers[earlier.size], cast, whole, setup)
     proof blocker_is_added(earlier, blockers, others, at, setup)
   }
 
@@ -141,13 +136,9 @@ pub fn of(position: Position) -> View {
   blockers.sort_by(each_one => position.cue.distance_squared(each_one.ball.center))
   proof order_is_ignored(unsorted, blockers)
   proof empty_lane_admits_nothing(open, whole, blockers, setup)
-  prove every aim: Aim { gets_past(aim, setup, others) == is_open(aim, position) } by {
-    unfold gets_past(aim, setup, others)
-  }
-
+  proof open_shots_get_past_all(others, position)
   proof blockers_are_named(unsorted, blockers, others, position)
   proof blockers_settle_access(blockers, position)
-  proof some_shot_is_on_target(whole, setup)
 
   View { whole, open: if open.left.is_left_of(open.right) { open } else { none }, blockers }
 }

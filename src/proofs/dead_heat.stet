@@ -26,18 +26,12 @@ spec fn Lens.meets_target_first(self) -> Bool {
 proof fn swap_changes_sides(lens: Lens) {
   claim lens.swapped().side() == -lens.side()
   claim lens.swapped().is_in_sight() == lens.is_in_sight()
-
-  unfold lens.side()
-  unfold lens.swapped().side()
-  unfold lens.is_in_sight()
-  unfold lens.swapped().is_in_sight()
 }
 
 proof fn stopped_without_roots(pair: Pair) {
   claim pair.is_stopped()
     == (pair.touches_target() and pair.touches_ball() and not pair.lens().meets_target_first())
 
-  unfold pair.is_stopped()
   if pair.touches_target() and pair.touches_ball() {
     compare_rolls(pair.a, pair.r - pair.s * pair.s, pair.b, pair.r - pair.t * pair.t)
   }
@@ -61,9 +55,6 @@ proof fn compare_rolls(a: Int, alpha: Int, b: Int, beta: Int) {
   spec squares = Number { whole: e * e + alpha - beta, scale: 2 * e, radicand: alpha }
   exact.larger_term_wins(lead)
   prove lead.whole.times(lead.whole).plus(lead.scale.times(lead.scale).scaled(-beta)) == squares
-  prove (lead.whole.sign() >= 0) == (e <= 0 and alpha <= e * e) by { unfold lead.whole.sign() }
-  prove if beta == 0 and lead.whole.sign() < 0 { squares.sign() > 0 }
-  prove (lead.sign() >= 0) == (lead.whole.sign() >= 0 or squares.sign() <= 0)
   sign_of_squares(e, alpha, beta)
 }
 
@@ -74,12 +65,6 @@ proof fn sign_of_squares(e: Int, alpha: Int, beta: Int) {
   spec miss = squares.whole * squares.whole - 4 * e * e * alpha
   claim ((e <= 0 and alpha <= e * e) or squares.sign() <= 0)
     == if e > 0 { e * e + alpha <= beta and miss >= 0 } else { alpha - beta <= e * e or miss <= 0 }
-
-  unfold squares.sign()
-  mul_nonnegative(e * e, alpha)
-  if e <= 0 and e * e < alpha <= e * e + beta and squares.whole > 0 {
-    exact.products_keep_order(squares.whole, 2 * e * e, squares.whole, 2 * alpha)
-  }
 }
 
 proof fn touching_ball_is_first(pair: Pair) {
@@ -96,7 +81,6 @@ proof fn touching_ball_is_first(pair: Pair) {
         - 4 * lens.e * lens.e * (pair.r - pair.s * pair.s)
   } else if lens.f * lens.w > lens.e * lens.e {
     spec excess = lens.f * lens.w - lens.e * lens.e
-    prove excess <= -2 * pair.b * lens.e
     exact.products_keep_order(excess, -2 * pair.b * lens.e, excess, -2 * pair.b * lens.e)
     exact.equals_multiply(pair.r - pair.t * pair.t, pair.b * pair.b, lens.e * lens.e)
     prove lens.miss() == excess * excess - 4 * lens.e * lens.e * (pair.r - pair.t * pair.t)
@@ -119,14 +103,7 @@ proof fn farther_ball_is_first_only_past_dead_heat(lens: Lens) {
   }
 
   prove lens.is_covered() and lens.e > 0
-  prove lens.e * lens.e > 0
-  prove lens.v >= 0
-  exact.sign_multiplies(lens.f, lens.w)
-  exact.sign_multiplies(lens.v, lens.f)
-  exact.sign_multiplies(lens.w, lens.e)
-  prove lens.f > 0 and lens.w < 0
   covered_shot_shows_crossing(lens)
-  unfold lens.side()
 }
 
 proof fn farther_ball_that_is_less_far_along_is_later(lens: Lens) {
@@ -139,10 +116,7 @@ proof fn farther_ball_that_is_less_far_along_is_later(lens: Lens) {
   spec along = lens.v + lens.e
   spec slack = lens.gap() + lens.chord - (lens.w + lens.f) * (lens.w + lens.f)
   mul_nonnegative(along, -lens.e)
-  prove excess == lens.farther() - along * lens.e
-  prove slack <= along * along
   mul_monotonic(slack, along * along, lens.e * lens.e)
-  prove lens.miss() == excess * excess - lens.e * lens.e * slack
   exact.signed_squares(excess, along * lens.e)
 }
 
@@ -166,7 +140,6 @@ proof fn sign_of_number(lens: Lens, whole: Int, scale: Int) {
   claim lens.number(whole * lens.gap(), scale).sign()
     == (whole * whole.abs() * lens.gap() + scale * scale.abs() * lens.chord).sign()
 
-  mul_nonnegative(lens.gap(), lens.chord)
   exact.sign_with_factor(whole, scale, lens.gap(), lens.chord)
 }
 
@@ -201,7 +174,6 @@ proof fn target_is_past_crossing(w: Int, e: Int, f: Int, chord: Int) {
   claim chord >= 0 and f * f * chord >= e * e * (e * e + f * f)
 
   mul_monotonic(w * w + e * e, chord, f * f)
-  exact.products_keep_order(e * e, -f * w, e * e, -f * w)
 }
 
 proof fn crossing_faces_cue_ball(lens: Lens) {
@@ -211,19 +183,14 @@ proof fn crossing_faces_cue_ball(lens: Lens) {
   claim if lens.farther() < 0 { lens.facing().sign() > 0 }
 
   spec needed = lens.chord + lens.farther()
-  unfold lens.is_in_sight()
-  mul_nonnegative(lens.gap(), lens.chord)
   prove lens.standoff().sign() > 0 by {
     mul_monotonic(1, lens.v * lens.v + lens.w * lens.w - lens.chord, lens.gap())
-    prove lens.cross() * lens.cross() + lens.farther() * lens.farther()
-      == lens.gap() * (lens.v * lens.v + lens.w * lens.w)
     cue_ball_is_beyond_crossing(
       lens.cross() * lens.cross(),
       lens.chord,
       lens.farther().abs(),
       lens.gap(),
     )
-    unfold lens.standoff().sign()
   }
 
   sign_of_number(lens, -needed, lens.cross())
@@ -235,19 +202,11 @@ proof fn cue_ball_is_beyond_crossing(cross: Int, chord: Int, farther: Int, gap: 
   require cross * chord >= (chord + farther) * (chord + farther) * gap
   require cross + farther * farther > gap * chord
   claim cross > gap * chord
-
-  if farther > 0 and cross <= gap * chord {
-    mul_monotonic(cross, gap * chord, chord)
-    exact.sign_multiplies(farther * (2 * chord + farther), gap)
-  }
 }
 
 proof fn less_is_needed(less: Int, more: Int, gap: Int) {
   require less <= more, more >= 0, gap > 0
   claim (more * more * gap - less * less.abs() * gap).sign() == (more - less).sign()
-
-  exact.signed_squares(more, -less)
-  exact.sign_multiplies(more * more - less * less.abs(), gap)
 }
 
 // A shot on target never heads out of the target's circle at a point that faces the cue ball.
@@ -273,23 +232,14 @@ proof fn ball_is_left_of_target(lens: Lens) {
   crossing_faces_cue_ball(lens)
   mul_nonnegative(gap, lens.chord)
   shot_heads_into_circle(lens)
-  prove lens.offset().sign() == lens.side() by {
-    sign_of_number(lens, lens.w, e)
-    unfold lens.side()
-  }
+  prove lens.offset().sign() == lens.side() by { sign_of_number(lens, lens.w, e) }
 
   if f > 0 { return }
   offset_by_parts(lens)
   prove lens.depth().sign() == 0 and (f == 0 or lens.facing().sign() == 0)
   sign_of_number(lens, -e, f)
-  prove f < 0 and lens.farther() >= 0
-  prove e <= 0 by {
-    prove f * f * lens.chord >= 0
-    exact.sign_multiplies(e * e, gap)
-  }
 
   mul_nonnegative(lens.farther(), -e)
-  mul_nonnegative(lens.v - e, gap)
   prove lens.number((lens.v - e) * gap, 0)
     == lens.standoff().scaled(f).plus(lens.depth()).plus_whole(lens.farther() * e)
 }
@@ -317,9 +267,6 @@ proof fn left_of_dead_heat_is_covered(lens: Lens) {
   prove lens.number((f * w + e * e) * gap, 0)
     == lens.offset().scaled(f).plus(lens.depth().scaled(-e))
   exact.sign_multiplies(f * w + e * e, gap)
-  prove f * w + e * e <= 0 and (lens.side() == 0 or f * w + e * e < 0)
-  prove w <= 0
-  unfold lens.side()
 }
 
 proof fn left_of_dead_heat_touches_ball(lens: Lens) {
@@ -327,7 +274,6 @@ proof fn left_of_dead_heat_touches_ball(lens: Lens) {
   claim lens.touches_ball()
 
   spec (w, e, f) = (lens.w, lens.e, lens.f)
-  crossing_faces_cue_ball(lens)
   ball_is_left_of_target(lens)
   if e < 0 {
     if lens.farther() >= 0 {
@@ -348,10 +294,8 @@ proof fn nearer_ball_is_ahead(lens: Lens) {
   spec (other, gap) = (lens.swapped(), lens.gap())
   swap_changes_sides(lens)
   crossing_faces_cue_ball(other)
-  mul_nonnegative(gap, lens.chord)
   offset_by_parts(other)
   prove other.offset() == lens.offset().scaled(-1)
-  prove other.depth().sign() >= 0
   mul_nonnegative(-lens.farther(), -lens.e)
   prove lens.number((lens.v + lens.e) * gap, 0)
     == other.standoff().scaled(lens.f).plus(other.depth()).plus_whole(lens.farther() * lens.e)
@@ -365,11 +309,6 @@ proof fn shot_through_chord_touches_ball(lens: Lens) {
   claim slack >= 0
 
   spec excess = lens.f * lens.w - lens.e * lens.e
-  unfold lens.side()
-  exact.sign_multiplies(lens.w * lens.w, lens.gap())
-  mul_nonnegative(lens.e * lens.e, lens.chord)
-  prove lens.e < 0 and lens.miss() <= 0
   prove lens.miss() == excess * excess - lens.e * lens.e * slack
   prove excess * excess >= 0
-  exact.sign_multiplies(lens.e * lens.e, slack)
 }

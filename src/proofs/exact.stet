@@ -14,18 +14,11 @@ pub proof fn sign_is_bracketed(x: Number, bracket: Bracket, sign: Int) {
     x.radicand * bracket.unit * bracket.unit,
     bracket.high * bracket.high,
   )
-  sign_multiplies(
-    x.whole * x.whole.abs() + x.scale * x.scale.abs() * x.radicand,
-    bracket.unit * bracket.unit,
-  )
 }
 
 proof fn sign_between(a: Int, b: Int, low: Int, middle: Int, high: Int) {
   require low <= middle <= high, (a + b * low).sign() == (a + b * high).sign()
   claim (a + b * middle).sign() == (a + b * low).sign()
-
-  sign_multiplies(b, middle - low)
-  sign_multiplies(b, high - middle)
 }
 
 proof fn squares_keep_sign(a: Int, p: Int, b: Int, q: Int) {
@@ -71,9 +64,6 @@ proof fn bracket_is_tight(k: Int, unit: Int) {
 
   spec bracket = bracket_of(k, unit)
   claim bracket.high * bracket.high - bracket.low * bracket.low <= (2 * k + 1) * unit
-
-  prove k * unit * unit <= (k * unit) * (k * unit)
-  prove bracket.low <= k * unit
 }
 
 // A bracket shows the number's sign if its unit is a multiple of this.
@@ -91,13 +81,9 @@ pub proof fn precise_enough(x: Number, factor: Int) {
 
   spec unit = x.precision() * factor
   spec least = x.scale * x.scale * (2 * x.radicand + 1) + 1
-  prove x.precision() == max(x.scale.abs(), 1) * least by { unfold x.precision() }
   if x.sign() != 0 {
-    prove x.precision() >= least
-    prove unit >= least
     fine_bracket_shows_sign(x, unit)
   } else if x.scale != 0 {
-    prove least * factor > 0
     bracket_closes_on_fraction(x, least * factor)
   }
 }
@@ -110,7 +96,6 @@ proof fn fine_bracket_shows_sign(x: Number, unit: Int) {
   spec weight = x.scale * x.scale.abs()
   spec signed = x.whole * x.whole.abs() + weight * x.radicand
   spec square = x.radicand * unit * unit
-  unfold x.sign()
   bracket_is_tight(x.radicand, unit)
   squares_keep_sign(x.whole, unit, x.scale, bracket.low)
   squares_keep_sign(x.whole, unit, x.scale, bracket.high)
@@ -135,20 +120,12 @@ proof fn bracket_closes_on_fraction(x: Number, factor: Int) {
   require x.sign() == 0, x.scale != 0, factor > 0
   claim x.has_sign_across(bracket_of(x.radicand, x.scale.abs() * factor), 0)
 
-  prove x.whole * x.whole.abs() + x.scale * x.scale.abs() * x.radicand == 0 by { unfold x.sign() }
-  prove product_sign(x.whole, x.scale) <= 0
-  prove x.whole * x.whole == x.scale * x.scale * x.radicand
-
-  equals_multiply(x.whole * x.whole, x.scale * x.scale * x.radicand, factor * factor)
   bracket_of_square(x.radicand, x.scale.abs() * factor, x.whole.abs() * factor)
 }
 
 proof fn bracket_of_square(k: Int, unit: Int, root: Int) {
   require k >= 0, unit > 0, root >= 0, root * root == k * unit * unit
   claim bracket_of(k, unit).low == root and bracket_of(k, unit).high == root
-
-  signed_squares(root, -bracket_of(k, unit).low)
-  signed_squares(root, -bracket_of(k, unit).high)
 }
 
 pub proof fn equals_multiply(a: Int, b: Int, factor: Int) {
@@ -159,9 +136,6 @@ pub proof fn equals_multiply(a: Int, b: Int, factor: Int) {
 proof fn small_error_keeps_sign(x: Int, y: Int, unit: Int, error: Int, bound: Int) {
   require x != 0, bound > 0, unit > y.abs() * bound, error.abs() <= bound * unit
   claim (x * unit * unit + y * error).sign() == x.sign()
-
-  prove (y * error).abs() <= y.abs() * bound * unit
-  prove y.abs() * bound * unit < unit * unit
 }
 
 proof fn sign_of_sum(x: Number, y: Number) {
@@ -205,38 +179,22 @@ proof fn sign_of_product(x: Number, y: Number) {
   sign_of_simple_product(conjugate, product(x, y))
   sign_of_multiple(y, norm)
   prove product(conjugate, product(x, y)) == multiple(y, norm)
-  prove conjugate.sign() == x.whole.sign() by { unfold conjugate.sign() }
-  prove x.sign() == product_sign(x.whole, norm) by { unfold x.sign() }
+  prove conjugate.sign() == x.whole.sign()
+  prove x.sign() == product_sign(x.whole, norm)
 }
 
 proof fn sign_of_simple_product(x: Number, y: Number) {
   require x.radicand == y.radicand, product_sign(x.whole, x.scale) >= 0
   claim product(x, y).sign() == product_sign(x.sign(), y.sign())
 
-  if x.radicand == 0 {
-    sign_multiplies(x.whole, y.whole)
-    return
-  }
+  if x.radicand == 0 { return }
 
   spec times_root = Number { ..y, whole: y.scale * y.radicand, scale: y.whole }
-  prove times_root.sign() == y.sign() by { root_keeps_sign(y) }
-  prove x.sign() == (x.whole + x.scale).sign() by { unfold x.sign() }
+  prove times_root.sign() == y.sign()
+  prove x.sign() == (x.whole + x.scale).sign()
   sign_of_multiple(y, x.whole)
   sign_of_multiple(times_root, x.scale)
   sign_of_sum(multiple(y, x.whole), multiple(times_root, x.scale))
-  prove product(x, y) == sum(multiple(y, x.whole), multiple(times_root, x.scale))
-}
-
-proof fn root_keeps_sign(x: Number) {
-  require x.radicand > 0
-
-  spec times_root = Number { ..x, whole: x.scale * x.radicand, scale: x.whole }
-  claim times_root.sign() == x.sign()
-
-  unfold x.sign()
-  unfold times_root.sign()
-  sign_multiplies(x.whole * x.whole.abs() + x.scale * x.scale.abs() * x.radicand, x.radicand)
-  prove (x.scale * x.radicand).abs() == x.scale.abs() * x.radicand
 }
 
 spec fn sum(x: Number, y: Number) -> Number {
@@ -277,7 +235,6 @@ proof fn nested_sign_scales(x: Nested, unit: Int, square: Int) {
   require unit > 0, square == x.radicand * unit * unit
   claim x.squares_at(square, unit).sign() == x.sign()
 
-  unfold x.sign()
   prove unit * unit > 0
   prove x.squares_at(square, unit) == x.squares_at(x.radicand, 1).scaled(unit * unit)
 }
@@ -296,15 +253,12 @@ proof fn nested_squares_keep_sign(x: Nested, root: Int, unit: Int) {
   claim x.squares_at(root * root, unit).sign() == x.at(root, unit).sign()
 
   signed_square_scales(x.whole, unit)
-  signed_square_scales(x.scale, root)
   signed_squares_of_numbers(x.whole.scaled(unit), x.scale.scaled(root))
 }
 
 proof fn signed_square_scales(x: Number, factor: Int) {
   require factor >= 0
   claim x.scaled(factor).signed_square() == x.signed_square().scaled(factor * factor)
-
-  if factor > 0 { prove x.scaled(factor).sign() == x.sign() }
 }
 
 pub proof fn signed_squares_of_numbers(x: Number, y: Number) {
@@ -314,7 +268,6 @@ pub proof fn signed_squares_of_numbers(x: Number, y: Number) {
   if product_sign(x.sign(), y.sign()) < 0 {
     spec sizes = x.scaled(x.sign()).plus(y.scaled(y.sign()))
     prove y.sign() == -x.sign()
-    prove sizes.sign() == 1
     prove x.signed_square().plus(y.signed_square()) == x.plus(y).times(sizes)
   }
 }
@@ -365,7 +318,6 @@ pub proof fn nested_precise_enough(x: Nested, factor: Int) {
   claim x.has_sign_across(bracket_of(x.radicand, x.precision() * factor), x.sign())
 
   spec unit = x.precision() * factor
-  prove unit >= x.precision()
   bracket_is_tight(x.radicand, unit)
   near_root_shows_sign(x, bracket_of(x.radicand, unit).low, unit)
   near_root_shows_sign(x, bracket_of(x.radicand, unit).high, unit)
@@ -380,7 +332,6 @@ proof fn near_root_shows_sign(x: Nested, root: Int, unit: Int) {
   claim x.at(root, unit).sign() == x.sign()
 
   spec (exact, scale) = (x.squares_at(x.radicand, 1), x.scale.signed_square())
-  unfold x.precision()
   nested_sign_scales(x, 1, x.radicand)
   nested_squares_keep_sign(x, root, unit)
   error_is_outweighed(exact, scale, unit, error, 2 * x.radicand + 1)
@@ -397,7 +348,6 @@ pub proof fn larger_term_wins(x: Nested) {
       product_sign(whole_sign, squares.sign())
     }
 
-  unfold x.sign()
   if product_sign(whole_sign, scale_sign) < 0 {
     prove x.scale.sign() == -whole_sign
     prove x.squares_at(x.radicand, 1) == squares.scaled(whole_sign)
@@ -417,6 +367,4 @@ pub proof fn sign_with_factor(whole: Int, scale: Int, gap: Int, chord: Int) {
   claim number.sign() == squares.sign()
 
   unfold number.sign()
-  prove (whole * gap).abs() == whole.abs() * gap
-  sign_multiplies(squares, gap)
 }

@@ -83,15 +83,6 @@ spec fn Triangle.is_like(self, seen: Pair, n: Int) -> Bool {
 proof fn pair_is_like_triangle(triangle: Triangle, aim: Aim) {
   require triangle.is_legal(), aim.is_forward()
   claim triangle.is_like(triangle.pair(aim), triangle.size_squared(aim))
-
-  spec size = aim.ahead * aim.ahead + aim.left * aim.left
-  unfold triangle.pair(aim)
-  prove size > 0 and triangle.target_squared > 0
-  exact.equals_multiply(
-    triangle.cross * triangle.cross + triangle.dot * triangle.dot,
-    triangle.target_squared * triangle.ball_squared,
-    size,
-  )
 }
 
 proof fn like_pair_is_legal(triangle: Triangle, seen: Pair, n: Int) {
@@ -105,14 +96,6 @@ proof fn like_pair_is_legal(triangle: Triangle, seen: Pair, n: Int) {
   claim seen.lens().gap() == n * triangle.gap() and seen.lens().chord == n * triangle.chord()
 
   prove triangle.reach() > 0
-
-  exact.sign_multiplies(n, triangle.reach())
-  exact.sign_multiplies(n, triangle.gap())
-  exact.sign_multiplies(n, triangle.cross)
-  exact.sign_multiplies(n, triangle.dot + triangle.reach())
-  exact.sign_multiplies(n, triangle.target_squared - triangle.reach())
-  exact.sign_multiplies(n, triangle.ball_squared - triangle.reach())
-  exact.sign_multiplies(n, triangle.ball_squared - triangle.target_squared)
 }
 
 proof fn like_pair_has_same_sight(triangle: Triangle, seen: Pair, n: Int) {
@@ -120,9 +103,6 @@ proof fn like_pair_has_same_sight(triangle: Triangle, seen: Pair, n: Int) {
   claim seen.lens().is_in_sight() == triangle.has_crossing_in_sight()
 
   spec lens = seen.lens()
-  like_pair_is_legal(triangle, seen, n)
-  unfold lens.is_in_sight()
-  unfold triangle.has_crossing_in_sight()
   sight_scales(
     n,
     2 * triangle.cross,
@@ -158,8 +138,6 @@ proof fn sight_scales(
   claim (n_cross * n_cross * n_chord >= n_needed * n_needed * n_gap)
     == (cross * cross * chord >= needed * needed * gap)
 
-  prove n_needed == n * needed
-  prove n * n * n > 0
   exact.sign_multiplies(n * n * n, cross * cross * chord - needed * needed * gap)
 }
 
@@ -167,7 +145,6 @@ proof fn shared_shot_is_found(triangle: Triangle, seen: Pair, n: Int) {
   require triangle.is_legal(), triangle.is_like(seen, n), seen.touches_target(), seen.touches_ball()
   claim triangle.has_shared_shot()
 
-  unfold triangle.has_shared_shot()
   cones_meet_along_shot(
     n,
     seen.a,
@@ -189,22 +166,14 @@ proof fn crossing_is_ahead(triangle: Triangle) {
   spec (cross, farther) = (triangle.cross, triangle.ball_squared - tt)
   spec needed = chord + farther.abs()
   spec ahead = tt + triangle.dot
-  unfold triangle.has_shared_shot()
-  unfold triangle.has_crossing_in_sight()
   prove triangle.reach() > 0
   prove cross > 0 by {
     exact.sign_multiplies(needed * needed, gap)
     if cross == 0 { exact.signed_squares(triangle.dot.abs(), -tt) }
   }
 
-  exact.equals_multiply(
-    cross * cross + triangle.dot * triangle.dot,
-    tt * triangle.ball_squared,
-    4 * tt - gap,
-  )
   prove gap * ahead * ahead - cross * cross * chord
     == tt * farther * farther + 4 * cross * cross * (tt - triangle.reach())
-  exact.sign_multiplies(tt, farther * farther)
   exact.sign_multiplies(cross * cross, tt - triangle.reach())
   prove gap * ahead * ahead > cross * cross * chord
   mul_nonnegative(gap, chord)
@@ -218,11 +187,8 @@ proof fn crossing_is_on_its_side(triangle: Triangle, aim: Aim) {
   spec (lens, n) = (triangle.pair(aim).lens(), triangle.size_squared(aim))
   spec (gap, chord) = (triangle.gap(), triangle.chord())
   spec offset = Number { whole: lens.w * gap, scale: lens.e, radicand: max(gap * chord, 0) }
-  pair_is_like_triangle(triangle, aim)
-  like_pair_is_legal(triangle, triangle.pair(aim), n)
-  prove gap > 0
   mul_nonnegative(gap, chord)
-  prove triangle.crossing_ray().turn_to(aim) == offset.scaled(-1) by { unfold triangle.pair(aim) }
+  prove triangle.crossing_ray().turn_to(aim) == offset.scaled(-1)
   side_scales(lens, n, gap, chord)
 }
 
@@ -230,9 +196,7 @@ proof fn side_scales(lens: Lens, n: Int, gap: Int, chord: Int) {
   require n > 0, gap > 0, chord >= 0, lens.gap() == n * gap, lens.chord == n * chord
   claim lens.side() == Number { whole: lens.w * gap, scale: lens.e, radicand: gap * chord }.sign()
 
-  unfold lens.side()
   exact.sign_with_factor(lens.w, lens.e, gap, chord)
-  exact.equals_multiply(lens.gap(), n * gap, lens.w * lens.w.abs())
   exact.sign_multiplies(n, lens.w * lens.w.abs() * gap + lens.e * lens.e.abs() * chord)
 }
 
@@ -247,17 +211,8 @@ proof fn edge_is_forward(triangle: Triangle) {
     unfold edge.ahead.sign()
     mul_nonnegative(triangle.diameter, cross)
     mul_nonnegative(dot * dot, bb - r)
-    if dot < 0 {
-      exact.products_keep_order(-dot, r, -dot, tt)
-      mul_monotonic(dot * dot, r * tt, bb)
-      exact.equals_multiply(cross * cross + dot * dot, tt * bb, r)
-    }
+    if dot < 0 { mul_monotonic(dot * dot, r * tt, bb) }
   }
-
-  spec size = edge.ahead.times(edge.ahead).plus(edge.left.times(edge.left))
-  prove size.scale == 0 and size.whole == (cross * cross + dot * dot) * bb
-  prove tt * bb > 0
-  exact.sign_multiplies(cross * cross + dot * dot, bb)
 }
 
 proof fn edge_is_on_its_side(triangle: Triangle, aim: Aim) {
@@ -267,13 +222,10 @@ proof fn edge_is_on_its_side(triangle: Triangle, aim: Aim) {
   spec (seen, edge) = (triangle.pair(aim), triangle.edge_ray())
   spec turn = Number { ..edge.ahead, whole: triangle.diameter * seen.b, scale: -seen.t }
   edge_is_forward(triangle)
-  pair_is_like_triangle(triangle, aim)
   pair_keeps_sides(triangle, aim)
-  prove edge.turn_to(aim) == turn by { unfold triangle.pair(aim) }
+  prove edge.turn_to(aim) == turn
   edge_turn_scales(seen, triangle.size_squared(aim), triangle.diameter, triangle.ball_squared)
-  unfold seen.is_past_edge()
   unfold aim.versus(edge)
-  ray.only_opposites_have_no_turn(aim, edge)
   if aim.ahead == 0 and aim.left < 0 { edge_is_hard_right_only_if_ball_is_ahead(triangle) }
 }
 
@@ -282,12 +234,6 @@ proof fn pair_keeps_sides(triangle: Triangle, aim: Aim) {
   claim triangle.pair(aim).a.sign() == aim.ahead.sign()
   claim triangle.pair(aim).s.sign() == -aim.left.sign()
   claim if aim.ahead == 0 and aim.left < 0 { triangle.pair(aim).t.sign() == triangle.dot.sign() }
-
-  unfold triangle.pair(aim)
-  prove triangle.target_squared > 0
-  exact.sign_multiplies(aim.ahead, triangle.target_squared)
-  exact.sign_multiplies(aim.left, triangle.target_squared)
-  exact.sign_multiplies(aim.left, triangle.dot)
 }
 
 proof fn edge_is_hard_right_only_if_ball_is_ahead(triangle: Triangle) {
@@ -297,13 +243,6 @@ proof fn edge_is_hard_right_only_if_ball_is_ahead(triangle: Triangle) {
   claim if edge.ahead.sign() == 0 and edge.is_forward() {
     (edge.left.sign() < 0) == (triangle.dot > 0)
   }
-
-  unfold edge.ahead.sign()
-  unfold edge.left.sign()
-  exact.sign_multiplies(triangle.diameter, triangle.dot)
-  exact.sign_multiplies(triangle.diameter, triangle.cross)
-  mul_nonnegative(triangle.dot * triangle.dot, edge.ahead.radicand)
-  mul_nonnegative(triangle.cross * triangle.cross, edge.ahead.radicand)
 }
 
 proof fn edge_turn_scales(seen: Pair, n: Int, diameter: Int, bb: Int) {
@@ -319,9 +258,6 @@ proof fn edge_turn_scales(seen: Pair, n: Int, diameter: Int, bb: Int) {
   claim (turn.sign() >= 0)
     == (seen.t * seen.t.abs() * (seen.ball_squared() - seen.r) <= seen.r * seen.b * seen.b.abs())
 
-  unfold turn.sign()
-  prove (diameter * seen.b).abs() == diameter * seen.b.abs()
-  exact.equals_multiply(seen.ball_squared(), n * bb, seen.t * seen.t.abs())
   exact.sign_multiplies(
     n,
     diameter * diameter * seen.b * seen.b.abs() - seen.t * seen.t.abs() * turn.radicand,
@@ -332,8 +268,6 @@ proof fn limit_is_forward(triangle: Triangle) {
   require triangle.is_legal(), triangle.has_limit()
   claim triangle.limit().is_forward()
 
-  unfold triangle.limit()
-  unfold triangle.has_shared_shot()
   if triangle.is_dead_heat() { crossing_is_ahead(triangle) } else { edge_is_forward(triangle) }
 }
 
@@ -354,21 +288,16 @@ proof fn limit_divides_shots(triangle: Triangle, aim: Aim) {
   pair_is_like_triangle(triangle, aim)
   like_pair_is_legal(triangle, seen, n)
   like_pair_has_same_sight(triangle, seen, n)
-  unfold triangle.limit()
   if not triangle.has_shared_shot() {
-    unfold seen.is_stopped()
     if seen.touches_ball() { shared_shot_is_found(triangle, seen, n) }
   } else if triangle.is_dead_heat() {
-    prove triangle.chord() >= 0 by { unfold triangle.has_crossing_in_sight() }
     crossing_is_ahead(triangle)
     crossing_is_on_its_side(triangle, aim)
     ray.only_opposites_have_no_turn(aim, triangle.crossing_ray())
     pair.dead_heat_divides_shots(seen)
   } else {
-    prove triangle.dot + triangle.reach() >= 0 by { unfold triangle.has_shared_shot() }
     pair.nearer_ball_is_first(seen)
     if triangle.ball_squared <= triangle.target_squared {
-      pair_keeps_sides(triangle, aim)
       edge_is_on_its_side(triangle, aim)
       pair.edge_divides_shots(seen)
     }
@@ -396,8 +325,6 @@ proof fn triangle_is_legal(setup: Setup, ball: Point) {
   require setup.has_room_for(ball)
   claim triangle_of(setup, ball).is_legal()
   claim (triangle_of(setup, ball).cross == 0) == (cross_of(setup, ball) == 0)
-
-  unfold triangle_of(setup, ball)
 }
 
 // The triangle is the balls themselves if `side` is 1, and their mirror image if it's -1.
@@ -410,19 +337,10 @@ proof fn pair_is_the_shot(setup: Setup, ball: Point, aim: Aim, side: Int) {
   claim if setup.is_on_target(aim) { setup.is_stopped(aim, ball) == seen.is_stopped() }
 
   spec played = setup.shot(aim)
-  prove seen == pair_of(played, setup.target, ball, side) by {
-    unfold triangle_of(setup, ball)
-    unfold triangle_of(setup, ball).pair(aim)
-    unfold triangle_of(setup, ball).pair(aim.mirrored())
-    unfold pair_of(played, setup.target, ball, side)
-    cases side == 1
-  }
+  prove seen == pair_of(played, setup.target, ball, side)
 
-  triangle_is_legal(setup, ball)
   pair_keeps_sides(triangle_of(setup, ball), if side == 1 { aim } else { aim.mirrored() })
   pair_plays_like_shot(played, setup.target, ball, side)
-  unfold setup.is_on_target(aim)
-  unfold setup.is_stopped(aim, ball)
 }
 
 spec fn pair_of(played: Shot, target: Point, ball: Point, side: Int) -> Pair {
@@ -448,10 +366,6 @@ proof fn pair_plays_like_shot(played: Shot, target: Point, ball: Point, side: In
     seen.is_stopped()
       == (played.touches(ball) and played.roll(target).minus(played.roll(ball)).sign() >= 0)
   }
-
-  unfold pair_of(played, target, ball, side)
-  unfold seen.is_stopped()
-  cases side == 1
 }
 
 // What `cast` makes of the triangle's limit.

@@ -72,11 +72,6 @@ proof fn cells_make_ring(cells: [(Int, Int)], ring: Int) {
   require ring > 0, cells.size == 8 * ring, every at, cell in cells { cell == ring_cell(ring, at) }
   claim is_ring(cells, ring)
 
-  unfold is_ring(cells, ring)
-  prove every at, cell in cells {
-    ring_of(cell) == ring and ring_index(ring, cell.0, cell.1) == at
-  }
-
   prove every across in -ring..=ring {
     every up in -ring..=ring {
       if ring_of((across, up)) == ring { cells[ring_index(ring, across, up)] == (across, up) }
@@ -116,12 +111,9 @@ proof fn outcome_of_trying(tried: Spot?, across: Int, up: Int, position: Positio
   require is_spot_at(tried, across * search.step, up * search.step, position, search.within)
   claim is_outcome(tried, (across, up), position, search)
 
-  unfold is_outcome(tried, (across, up), position, search)
   whole_steps(across, search.step)
   whole_steps(up, search.step)
   if tried is some(spot) {
-    unfold suits(spot.center, spot.seen.access(), position, search)
-    unfold cell_of(spot.center, position, search)
     prove suits(spot.center, spot.seen.access(), position, search)
   }
 
@@ -132,7 +124,6 @@ proof fn outcome_of_trying(tried: Spot?, across: Int, up: Int, position: Positio
     }
   } by {
     suitable_place_is_on_a_ring(center, access, position, search)
-    unfold suits(center, access, position, search)
   }
 }
 
@@ -159,8 +150,6 @@ proof fn suitable_place_is_on_a_ring(
 
   unfold suits(center, access, position, search)
   unfold cell_of(center, position, search)
-  prove center.x == position.cue.x + cell.0 * search.step
-    and center.y == position.cue.y + cell.1 * search.step
   prove least == max((center.x - position.cue.x).abs(), (center.y - position.cue.y).abs())
   prove least * least <= center.distance_squared(position.cue)
   exact.signed_squares(least, -search.within)
@@ -175,18 +164,6 @@ spec fn are_nearest_tried(
 ) -> Bool {
   has_each_access(found)
     and every drill in found { drill.is_nearest_tried(ring, cells, position, search) }
-}
-
-proof fn nothing_is_tried_at_first(position: Position, search: Search) {
-  claim every access: Access {
-    Drill { access, spots: [] }.is_nearest_tried(1, [], position, search)
-  }
-
-  prove every center: Point, access: Access {
-    if suits(center, access, position, search) { ring_of(cell_of(center, position, search)) >= 1 }
-  } by {
-    suitable_place_is_on_a_ring(center, access, position, search)
-  }
 }
 
 // Trying a cell settles it for every drill but the one that its spot belongs in.
@@ -224,7 +201,6 @@ proof fn cell_is_tried(
     }
   }
 
-  ring_has_cell(cells, ring, cells[index])
   outcome_of_trying(tried, cells[index].0, cells[index].1, position, search)
 }
 
@@ -241,10 +217,6 @@ proof fn other_drill_is_unchanged(
   require is_outcome(tried, cells[index], position, search)
   require if tried is some(spot) { spot.seen.access() != drill.access }
   claim drill.is_nearest_tried(ring, cells[..index + 1], position, search)
-
-  unfold is_outcome(tried, cells[index], position, search)
-  unfold drill.is_nearest_tried(ring, cells[..index], position, search)
-  unfold drill.is_nearest_tried(ring, cells[..index + 1], position, search)
 }
 
 proof fn spot_is_new(
@@ -260,10 +232,6 @@ proof fn spot_is_new(
   require is_ring(cells, ring), is_outcome(spot, cells[index], position, search)
   claim drill.is_ranked(position.cue, search.count)
     and not drill.spots.any(kept => kept.center == spot.center)
-
-  unfold is_ring(cells, ring)
-  unfold is_outcome(spot, cells[index], position, search)
-  unfold drill.is_nearest_tried(ring, cells[..index], position, search)
 }
 
 proof fn offered_drill_is_nearest(
@@ -289,7 +257,6 @@ proof fn offered_drill_is_nearest(
 
   claim after.is_nearest_tried(ring, cells[..index + 1], position, search)
 
-  unfold is_outcome(spot, cells[index], position, search)
   unfold before.is_nearest_tried(ring, cells[..index], position, search)
   unfold after.is_nearest_tried(ring, cells[..index + 1], position, search)
 }
@@ -303,23 +270,6 @@ proof fn ring_is_tried(
 ) {
   require is_ring(cells, ring), drill.is_nearest_tried(ring, cells, position, search)
   claim drill.is_nearest_tried(ring + 1, [], position, search)
-
-  prove every center: Point {
-    is_tried(cell_of(center, position, search), ring, cells)
-      == is_tried(cell_of(center, position, search), ring + 1, [])
-  } by {
-    ring_has_cell(cells, ring, cell_of(center, position, search))
-  }
-
-  unfold drill.is_nearest_tried(ring, cells, position, search)
-  unfold drill.is_nearest_tried(ring + 1, [], position, search)
-}
-
-proof fn ring_has_cell(cells: [(Int, Int)], ring: Int, cell: (Int, Int)) {
-  require is_ring(cells, ring)
-  claim cells.has(cell) == (ring_of(cell) == ring)
-
-  unfold is_ring(cells, ring)
 }
 
 proof fn settled_drill_is_nearest(drill: Drill, ring: Int, position: Position, search: Search) {
@@ -332,17 +282,13 @@ proof fn settled_drill_is_nearest(drill: Drill, ring: Int, position: Position, s
 
   claim drill.is_nearest(position, search)
 
-  unfold drill.is_nearest_tried(ring, [], position, search)
-  unfold drill.is_nearest(position, search)
   prove every center: Point {
     if suits(center, drill.access, position, search)
         and ring_of(cell_of(center, position, search)) >= ring {
       least * least <= center.distance_squared(position.cue)
     }
   } by {
-    spec farther = ring_of(cell_of(center, position, search)) * search.step
     suitable_place_is_on_a_ring(center, drill.access, position, search)
-    exact.products_keep_order(least, farther, least, farther)
   }
 }
 
@@ -353,8 +299,6 @@ proof fn last_ring_is_far_enough(drill: Drill, position: Position, search: Searc
 
   claim drill.is_nearest(position, search)
 
-  unfold drill.is_nearest_tried(ring, [], position, search)
-  unfold drill.is_nearest(position, search)
   prove every center: Point {
     if suits(center, drill.access, position, search) {
       ring_of(cell_of(center, position, search)) < ring

@@ -29,24 +29,11 @@ proof fn corner_stands_in(aim: Aim, ray: Ray, bracket: Bracket) {
   require ray.turn_to(aim).has_sign_across(bracket, ray.turn_to(aim).sign())
   claim aim.versus_aim(ray.at(bracket.low, bracket.unit)) == aim.versus(ray)
   claim aim.versus_aim(ray.at(bracket.high, bracket.unit)) == aim.versus(ray)
-
-  unfold aim.versus(ray)
 }
 
 proof fn three_aims_keep_order(a: Aim, b: Aim, c: Aim) {
   require a.is_forward(), b.is_forward(), c.is_forward()
   claim chains(a.versus_aim(b), b.versus_aim(c), a.versus_aim(c))
-
-  spec (ab, bc, ac) = (
-    b.ahead * a.left - b.left * a.ahead,
-    c.ahead * b.left - c.left * b.ahead,
-    c.ahead * a.left - c.left * a.ahead,
-  )
-  prove b.ahead * ac == c.ahead * ab + a.ahead * bc
-  exact.sign_multiplies(b.ahead, ac)
-  exact.sign_multiplies(c.ahead, ab)
-  exact.sign_multiplies(a.ahead, bc)
-  cases a.ahead == 0, b.ahead == 0, c.ahead == 0
 }
 
 proof fn aim_shows_order(aim: Aim, a: Ray, b: Ray) {
@@ -75,9 +62,6 @@ proof fn corners_show_order(a: Ray, b: Ray, bracket: Bracket) {
   corner_turn(a, b, bracket.high, bracket.unit)
   only_opposites_have_no_turn(low, a)
   only_opposites_have_no_turn(high, a)
-  unfold low.versus(a)
-  unfold high.versus(a)
-  unfold a.is_left_of(b)
   exact.nested_sign_is_bracketed(a.turn_from(b), bracket, -a.turn_to(low).sign())
 }
 
@@ -94,8 +78,6 @@ pub proof fn only_opposites_have_no_turn(aim: Aim, ray: Ray) {
   } else {
     aim.versus(ray) == ray.turn_to(aim).sign()
   }
-
-  unfold aim.versus(ray)
 }
 
 // The corner on the ray's left if `side` is 1, or on its right if it's -1.
@@ -125,12 +107,10 @@ proof fn corners_straddle(ray: Ray, bracket: Bracket) {
   spec bend = ray.ahead.whole * ray.left.scale - ray.left.whole * ray.ahead.scale
   spec below = Number { ..ray.ahead, whole: bracket.low, scale: -bracket.unit }
   spec above = Number { ..ray.ahead, whole: bracket.high, scale: -bracket.unit }
-  prove below.sign() <= 0 by { unfold below.sign() }
-  prove above.sign() >= 0 by { unfold above.sign() }
+  prove below.sign() <= 0
+  prove above.sign() >= 0
   prove ray.turn_to(low) == below.scaled(bend)
   prove ray.turn_to(high) == above.scaled(bend)
-  unfold low.versus(ray)
-  unfold high.versus(ray)
 }
 
 // An aim that's no farther right than `right`, and still right of `left`.
@@ -167,11 +147,8 @@ proof fn sum_of_corners_is_between(left: Ray, right: Ray) {
   }
 
   if not (left.is_forward() and right.is_forward() and left.is_left_of(right)) { return }
-  unfold left.is_left_of(right)
   if left.turn_from(right).sign() == 0 {
     no_turn_means_opposite(left, right)
-    unfold aim.versus(left)
-    unfold aim.versus(right)
     return
   }
 
@@ -211,7 +188,6 @@ proof fn near_right_is_between(left: Ray, right: Ray) {
   )
   corner_turn(left, right, bracket.low, bracket.unit)
   corner_turn(left, right, bracket.high, bracket.unit)
-  unfold aim.versus(left)
 }
 
 proof fn near_left_is_between(left: Ray, right: Aim) {

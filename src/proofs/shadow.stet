@@ -106,10 +106,7 @@ proof fn wedge_is_too_narrow(tt: Int, gap: Int, beyond: Int, cross: Int, r: Int)
   claim cross * (4 * (4 * r - gap)) < (4 * r + 2 * beyond) * (4 * r + 2 * beyond) * gap
 
   mul_monotonic(cross, tt * (gap - r), 4 * r - gap)
-  square_is_not_negative(gap - 2 * r)
 
   // That square shows (gap - r)·(4r - gap) ≤ gap·r, and r·tt is at most beyond².
   prove cross * (4 * r - gap) <= beyond * beyond * gap
 }
-
-proof fn square_is_not_negative(x: Int) { claim x * x >= 0 }

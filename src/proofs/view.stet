@@ -59,18 +59,22 @@ spec fn Blocker.has_edges_of(self, cast: Shadow, whole: Lane) -> Bool {
     and @hides_right_edge == (cast.from_right_to is not none or spans_from_left)
 }
 
-proof fn nothing_is_shut_at_first(whole: Lane, setup: Setup) {
-  require whole.is_whole(setup)
-  claim whole.is_part_of(whole, [])
-  claim every aim: Aim { whole.admits(aim, []) == gets_past(aim, setup, []) }
-
-  unfold whole.is_whole(setup)
+proof fn one_more_ball(setup: Setup, balls: [Ball], at: Int) {
+  require 0 <= at < balls.size
+  claim every aim: Aim {
+    gets_past(aim, setup, balls[..at + 1])
+      == (gets_past(aim, setup, balls[..at]) and not setup.is_stopped(aim, balls[at].center))
+  }
 }
 
-proof fn one_more_ball(aim: Aim, setup: Setup, balls: [Ball], at: Int) {
-  require 0 <= at < balls.size
-  claim gets_past(aim, setup, balls[..at + 1])
-    == (gets_past(aim, setup, balls[..at]) and not setup.is_stopped(aim, balls[at].center))
+proof fn open_shots_get_past_all(others: [Ball], position: Position) {
+  require every ball: Ball { others.has(ball) == position.is_other(ball) }
+  claim every aim: Aim {
+    gets_past(aim, setup_of(position), others) == is_open(aim, position)
+  } by {
+    // Without this, the search is slow.
+    unfold gets_past(aim, setup_of(position), others)
+  }
 }
 
 // A shadow that has a shot in it can't end beyond the edge that it starts from.
@@ -85,29 +89,9 @@ proof fn shadow_starts_inside(aim: Aim, cast: Shadow, whole: Lane, setup: Setup)
   }
 
   unfold whole.is_whole(setup)
-  if cast.from_left_to is some(limit) {
-    prove every inside: Aim {
-      if setup.is_on_target(inside) and inside.versus(limit.ray()) >= 0 {
-        not limit.ray().is_left_of(whole.left.ray())
-      }
-    } by {
-      ray.order_agrees(inside, limit.ray(), whole.left.ray())
-    }
+  if cast.from_left_to is some(limit) { ray.order_agrees(aim, limit.ray(), whole.left.ray()) }
 
-    ray.order_agrees(aim, limit.ray(), whole.left.ray())
-  }
-
-  if cast.from_right_to is some(limit) {
-    prove every inside: Aim {
-      if setup.is_on_target(inside) and inside.versus(limit.ray()) <= 0 {
-        not whole.right.ray().is_left_of(limit.ray())
-      }
-    } by {
-      ray.order_agrees(inside, whole.right.ray(), limit.ray())
-    }
-
-    ray.order_agrees(aim, whole.right.ray(), limit.ray())
-  }
+  if cast.from_right_to is some(limit) { ray.order_agrees(aim, whole.right.ray(), limit.ray()) }
 }
 
 proof fn narrowing_is_exact(
@@ -133,34 +117,15 @@ proof fn narrowing_is_exact(
     after.admits(aim, blockers) == (before.admits(aim, earlier) and not setup.is_stopped(aim, ball))
   }
 
-  unfold is_shadow_of(cast, setup, ball)
-  prove is_left_shut(blockers) == (is_left_shut(earlier) or blockers[earlier.size].hides_left_edge)
-  prove is_right_shut(blockers)
-    == (is_right_shut(earlier) or blockers[earlier.size].hides_right_edge)
   prove every aim: Aim {
     after.admits(aim, blockers) == (before.admits(aim, earlier) and not setup.is_stopped(aim, ball))
   } by {
     if aim.is_forward() {
       shadow_starts_inside(aim, cast, whole, setup)
-      prove whole.left.ray().is_forward() and whole.right.ray().is_forward() by {
-        unfold whole.is_whole(setup)
-      }
 
-      prove if setup.is_on_target(aim) {
-        aim.versus(whole.left.ray()) <= 0 and aim.versus(whole.right.ray()) >= 0
-      } by {
-        unfold whole.is_whole(setup)
-      }
+      if cast.from_left_to is some(limit) { ray.order_agrees(aim, limit.ray(), whole.right.ray()) }
 
-      if cast.from_left_to is some(limit) {
-        ray.order_agrees(aim, before.left.ray(), limit.ray())
-        ray.order_agrees(aim, limit.ray(), whole.right.ray())
-      }
-
-      if cast.from_right_to is some(limit) {
-        ray.order_agrees(aim, limit.ray(), before.right.ray())
-        ray.order_agrees(aim, whole.left.ray(), limit.ray())
-      }
+      if cast.from_right_to is some(limit) { ray.order_agrees(aim, whole.left.ray(), limit.ray()) }
     }
   }
 }
@@ -174,7 +139,6 @@ proof fn empty_lane_admits_nothing(open: Lane, whole: Lane, blockers: [Blocker],
   require whole.is_whole(setup), open.is_part_of(whole, blockers)
   claim open.left.ray().is_left_of(open.right.ray()) == any aim: Aim { open.admits(aim, blockers) }
 
-  unfold whole.is_whole(setup)
   if open.left.ray().is_left_of(open.right.ray()) {
     prove open.admits(ray.aim_between(open.left.ray(), open.right.ray()), blockers)
   } else {
@@ -186,16 +150,10 @@ proof fn empty_lane_admits_nothing(open: Lane, whole: Lane, blockers: [Blocker],
 
 spec fn are_blockers_among(blockers: [Blocker], balls: [Ball], setup: Setup) -> Bool {
   opaque
-  (every named in blockers { balls.has(named.ball) and named.is_right(setup) })
+  (every named in blockers { balls.has(named.ball) and named.is_correct(setup) })
     and every ball in balls {
       if setup.is_blocked_by(ball.center) { blockers.any(named => named.ball == ball) }
     }
-}
-
-proof fn clear_ball_is_left_out(blockers: [Blocker], balls: [Ball], at: Int, setup: Setup) {
-  require 0 <= at < balls.size, are_blockers_among(blockers, balls[..at], setup)
-  require not setup.is_blocked_by(balls[at].center)
-  claim are_blockers_among(blockers, balls[..at + 1], setup)
 }
 
 proof fn blocker_is_added(
@@ -207,13 +165,13 @@ proof fn blocker_is_added(
 ) {
   require 0 <= at < balls.size, are_blockers_among(earlier, balls[..at], setup)
   require blockers.size == earlier.size + 1, blockers[..earlier.size] == earlier
-  require blockers[earlier.size].ball == balls[at], blockers[earlier.size].is_right(setup)
+  require blockers[earlier.size].ball == balls[at], blockers[earlier.size].is_correct(setup)
   claim are_blockers_among(blockers, balls[..at + 1], setup)
 }
 
 spec fn are_blockers_of(blockers: [Blocker], position: Position) -> Bool {
   setup = setup_of(position)
-  (every named in blockers { position.is_other(named.ball) and named.is_right(setup) })
+  (every named in blockers { position.is_other(named.ball) and named.is_correct(setup) })
     and every ball in position.layout.balls {
       if position.is_other(ball) and setup.is_blocked_by(ball.center) {
         blockers.any(named => named.ball == ball)
@@ -231,8 +189,6 @@ proof fn blockers_are_named(
     is_permutation(blockers, unsorted)
   require every ball: Ball { others.has(ball) == position.is_other(ball) }
   claim are_blockers_of(blockers, position)
-
-  unfold are_blockers_among(unsorted, others, setup_of(position))
 }
 
 proof fn blockers_settle_access(blockers: [Blocker], position: Position) {
@@ -242,50 +198,15 @@ proof fn blockers_settle_access(blockers: [Blocker], position: Position) {
 
   claim blockers.is_empty() == has_both_edges_open(position)
   claim blockers.is_empty() == every aim: Aim { is_open(aim, position) == setup.is_on_target(aim) }
-
-  if blockers.is_empty() {
-    prove every ball in position.layout.balls {
-      if position.is_other(ball) {
-        not setup.has_edge_hidden_by(ball.center, 1)
-          and not setup.has_edge_hidden_by(ball.center, -1)
-          and every aim: Aim { not setup.is_stopped(aim, ball.center) }
-      }
-    } by {
-      clear_ball_stops_nothing(setup, ball.center)
-    }
-  } else {
-    prove position.is_other(blockers[0].ball) and blockers[0].is_right(setup)
-    unfold setup.is_blocked_by(blockers[0].ball.center)
-    prove every aim: Aim {
-      if setup.is_stopped(aim, blockers[0].ball.center) {
-        setup.is_on_target(aim) and not is_open(aim, position)
-      }
-    }
-  }
 }
 
-proof fn clear_ball_stops_nothing(setup: Setup, ball: Point) {
-  require not setup.is_blocked_by(ball)
-  claim not setup.has_edge_hidden_by(ball, 1) and not setup.has_edge_hidden_by(ball, -1)
-  claim every aim: Aim { not setup.is_stopped(aim, ball) }
-}
-
-proof fn some_shot_is_on_target(whole: Lane, setup: Setup) {
-  require whole.is_whole(setup)
-  claim setup.is_on_target(ray.aim_between(whole.left.ray(), whole.right.ray()))
-
-  unfold whole.is_whole(setup)
-}
-
-proof fn blocker_is_right(named: Blocker, cast: Shadow, whole: Lane, setup: Setup) {
+proof fn blocker_is_correct(named: Blocker, cast: Shadow, whole: Lane, setup: Setup) {
   spec ball = named.ball.center
 
   require whole.is_whole(setup), is_shadow_of(cast, setup, ball), named.has_edges_of(cast, whole)
 
-  claim named.is_right(setup)
+  claim named.is_correct(setup)
 
-  unfold is_shadow_of(cast, setup, ball)
-  unfold whole.is_whole(setup)
   if cast.from_left_to is some(limit) {
     shadow_hides_its_own_edge(limit.ray(), setup, ball, 1)
     if cast.from_right_to is none { shadow_may_hide_far_edge(limit.ray(), whole, setup, ball, 1) }
@@ -368,10 +289,6 @@ proof fn shadow_may_hide_far_edge(limit: Ray, whole: Lane, setup: Setup, ball: P
       } else {
         ray.order_agrees(aim, left, limit)
       }
-    }
-
-    prove every aim: Aim {
-      if setup.is_on_target(aim) { setup.is_stopped_from(aim, ball, -side) }
     }
   }
 }

@@ -47,20 +47,9 @@ proof fn middle_touches_both(triangle: Triangle) {
 
   spec (tt, bb, dot, cross, r) =
     (triangle.target_squared, triangle.ball_squared, triangle.dot, triangle.cross, triangle.reach())
-  unfold triangle.has_shared_shot()
-  unfold triangle.pair(triangle.middle())
-  prove r > 0
-  if tt + dot == 0 {
-    prove tt == r and bb == r and dot == -r
-    prove cross * cross == 0
-    prove cross == 0
-  } else {
-    prove cross * cross <= r * ((tt + bb + 2 * dot))
+  if tt + dot != 0 {
     mul_monotonic(cross * cross, r * (tt + bb + 2 * dot), tt * tt)
-    exact.equals_multiply(cross * cross + dot * dot, tt * bb, r * tt)
-    prove seen.b == tt * (bb + dot)
     mul_nonnegative(tt, bb + dot)
-    mul_monotonic(bb + dot, tt + dot, tt)
   }
 }
 
@@ -83,13 +72,6 @@ proof fn near_enough_touches(triangle: Triangle, aim: Aim) {
   require triangle.is_legal(), aim.is_forward()
   claim triangle.pair(aim).touches_target()
     == is_near_enough(aim, triangle.diameter, triangle.target_squared)
-
-  spec (tt, r) = (triangle.target_squared, triangle.reach())
-  unfold triangle.pair(aim)
-  unfold is_near_enough(aim, triangle.diameter, tt)
-  prove tt > 0
-  mul_nonnegative(aim.ahead, tt)
-  exact.sign_multiplies(tt, aim.left * aim.left * (tt - r) - aim.ahead * aim.ahead * r)
 }
 
 proof fn edges_bound_aims(aim: Aim, diameter: Int, target_squared: Int) {
@@ -99,11 +81,8 @@ proof fn edges_bound_aims(aim: Aim, diameter: Int, target_squared: Int) {
   claim is_near_enough(aim, diameter, target_squared)
     == (aim.versus(edge) <= 0 and aim.versus(edge.mirrored()) >= 0)
 
-  unfold is_near_enough(aim, diameter, target_squared)
   ray.mirror_swaps_sides(aim, edge)
-  versus_edge(aim, diameter, target_squared)
   versus_edge(aim.mirrored(), diameter, target_squared)
-  mul_nonnegative(aim.left * aim.left, target_squared - diameter * diameter)
 }
 
 proof fn versus_edge(aim: Aim, diameter: Int, target_squared: Int) {
@@ -116,7 +95,6 @@ proof fn versus_edge(aim: Aim, diameter: Int, target_squared: Int) {
 
   mul_nonnegative(aim.ahead, diameter)
   unfold aim.versus(edge)
-  unfold edge.turn_to(aim).sign()
 }
 
 // How far the crossing is inside the target's cone, as a difference of squares.
@@ -149,8 +127,6 @@ proof fn clearance_is_a_square(triangle: Triangle) {
   claim inside.sign() == triangle.facing().sign().abs()
 
   spec (tt, gap) = (triangle.target_squared, triangle.gap())
-  prove tt > 0 and gap > 0
-  mul_nonnegative(gap, triangle.chord())
   clearance_identity(
     triangle.crossing_ray(),
     triangle.facing(),
@@ -181,7 +157,6 @@ proof fn clearance_identity(
 
   claim clearance(crossing, diameter, tt).sign() == facing.sign().abs()
 
-  exact.equals_multiply(cross * cross, tt * gap - beyond * beyond, 16 * gap * r * (r - tt))
   prove clearance(crossing, diameter, tt).scaled(4) == facing.times(facing).scaled(tt)
 }
 
@@ -193,8 +168,6 @@ proof fn clear_ray_is_left_of_right_edge(inner: Ray, diameter: Int, target_squar
   claim inner.is_left_of(edge)
 
   spec turn = inner.turn_from(edge)
-  unfold inner.is_left_of(edge)
-  exact.larger_term_wins(turn)
   prove turn.whole == inner.ahead.scaled(diameter) and turn.scale == inner.left
   prove turn.whole.times(turn.whole).plus(turn.scale.times(turn.scale).scaled(-turn.radicand))
     == clearance(inner, diameter, target_squared)
@@ -208,7 +181,6 @@ proof fn aim_along_edge_is_near_enough(aim: Aim, along: Ray, diameter: Int, targ
   spec (r, tangent) = (diameter * diameter, target_squared - diameter * diameter)
   spec room = aim.ahead * aim.ahead * r - aim.left * aim.left * tangent
   spec sum = along.ahead.scaled(aim.left).plus(along.left.scaled(aim.ahead))
-  unfold is_near_enough(aim, diameter, target_squared)
   prove along.ahead.times(along.ahead).scaled(room)
     == clearance(along, diameter, target_squared)
       .scaled(aim.ahead * aim.ahead)
@@ -223,14 +195,12 @@ proof fn sliver_is_shaded(triangle: Triangle) {
 
   spec (crossing, diameter, tt) =
     (triangle.crossing_ray(), triangle.diameter, triangle.target_squared)
-  prove triangle.limit() == crossing by { unfold triangle.limit() }
-  prove triangle.chord() >= 0 by { unfold triangle.has_crossing_in_sight() }
+  prove triangle.limit() == crossing
   crossing_is_ahead(triangle)
   clearance_is_a_square(triangle)
   if triangle.facing().sign() == 0 {
     ray.exact_root_gives_aim(crossing, triangle.facing().whole, 2 * triangle.cross)
     aim_along_edge_is_near_enough(aim, crossing, diameter, tt)
-    unfold aim.versus(crossing)
   } else {
     aim_outside_clear_ray(crossing, diameter, tt)
   }
@@ -247,12 +217,8 @@ proof fn aim_outside_clear_ray(inner: Ray, diameter: Int, target_squared: Int) {
   claim aim.is_forward() and aim.versus(inner) > 0 and is_near_enough(aim, diameter, target_squared)
 
   edge_of_is_forward(diameter, target_squared)
-  prove clearance(inner.mirrored(), diameter, target_squared)
-    == clearance(inner, diameter, target_squared)
-  clear_ray_is_left_of_right_edge(inner, diameter, target_squared)
   clear_ray_is_left_of_right_edge(inner.mirrored(), diameter, target_squared)
   ray.mirror_swaps_sides(aim.mirrored(), inner)
-  ray.mirror_swaps_sides(aim.mirrored(), edge)
   ray.order_agrees(aim, inner, edge.mirrored())
   edges_bound_aims(aim, diameter, target_squared)
 }
@@ -260,8 +226,6 @@ proof fn aim_outside_clear_ray(inner: Ray, diameter: Int, target_squared: Int) {
 proof fn edge_of_is_forward(diameter: Int, target_squared: Int) {
   require diameter > 0
   claim edge_of(diameter, target_squared).is_forward()
-
-  unfold edge_of(diameter, target_squared).ahead.sign()
 }
 
 proof fn shadow_has_shots(setup: Setup, ball: Point, shadow: Shadow?) {
@@ -273,15 +237,11 @@ proof fn shadow_has_shots(setup: Setup, ball: Point, shadow: Shadow?) {
   spec triangle = triangle_of(setup, ball)
   spec aim = triangle.witness()
   triangle_is_legal(setup, ball)
-  if cross_of(setup, ball) >= 0 {
-    pair_is_the_shot(setup, ball, aim, 1)
-    prove setup.is_on_target(aim)
-  }
+  if cross_of(setup, ball) >= 0 { pair_is_the_shot(setup, ball, aim, 1) }
 
   if cross_of(setup, ball) <= 0 {
     pair_is_the_shot(setup, ball, aim.mirrored(), -1)
     ray.mirror_swaps_sides(aim.mirrored(), triangle.limit())
-    prove setup.is_on_target(aim.mirrored())
   }
 }
 
@@ -294,7 +254,6 @@ proof fn edges_are_exact(setup: Setup) {
 
   spec center = Aim { ahead: 1, left: 0 }
   edge_of_is_forward(diameter, tt)
-  prove center.versus(edge) < 0 by { unfold center.versus(edge) }
   ray.mirror_swaps_sides(center, edge)
   ray.order_agrees(center, edge, edge.mirrored())
   prove every aim: Aim {
@@ -316,7 +275,6 @@ proof fn on_target_is_near_enough(setup: Setup, aim: Aim) {
   spec room =
     aim.ahead * aim.ahead * diameter * diameter - aim.left * aim.left * (tt - diameter * diameter)
   unfold setup.is_on_target(aim)
-  unfold is_near_enough(aim, diameter, tt)
   prove tt > 0
   prove played.along(setup.target) == aim.ahead * tt
     and played.aside(setup.target) == -aim.left * tt
