@@ -43,15 +43,19 @@ pub spec fn Shadow.is_forward(self) -> Bool {
     and (if @from_right_to is some(limit) { limit.ray().is_forward() })
 }
 
+// Of two vectors on the table, in hundredths of a millimeter. The product of two of these fits too.
+type Product = i128 where -80_000_000_000_000_000 <= it <= 80_000_000_000_000_000
+type Width = i128 where 1 <= it <= 100_000
+
 // The cue ball, the target and another ball, in hundredths of a millimeter. With t and b as the
 // vectors from the cue ball to the other two, the ball is at (dot, cross)/|t| from the line of
 // centers. It's mirrored if need be, so that it's never on the right.
 data Triangle {
-  target_squared: i128,  // t·t
-  ball_squared: i128,    // b·b
-  dot: i128,             // t·b
-  cross: i128,           // |t × b|
-  diameter: i128,
+  target_squared: Product,  // t·t
+  ball_squared: Product,    // b·b
+  dot: Product,             // t·b
+  cross: Product,           // |t × b|
+  diameter: Width,
 }
 
 // The shot that grazes the target's left edge.
@@ -160,6 +164,7 @@ fn Triangle.cones_meet(self) -> Bool {
 // The contact circles cross at a point that's on the side of each that faces the cue ball.
 fn Triangle.sees_dead_heat(self) -> Bool {
   claim if @is_real() and @has_ball_behind() { not result } by { crossing_is_out_of_sight(self) }
+  claim if result { @chord() >= 0 }
   claim if @is_legal() { result == @is_dead_heat() } by { unfold @has_crossing_in_sight() }
 
   chord_squared = @chord_squared()
@@ -181,6 +186,8 @@ fn Triangle.sees_dead_heat(self) -> Bool {
 // The direction to the nearer end of the contact circles' common chord, which is half a chord from
 // the middle of the two balls.
 fn Triangle.dead_heat(self) -> Direction {
+  require @gap_squared() >= 0, @chord_squared() >= 0
+  claim never panics
   claim result.ray() == @crossing_ray()
 
   gap_squared = @gap_squared()
@@ -193,6 +200,8 @@ fn Triangle.dead_heat(self) -> Direction {
 
 // The direction to the ball, turned right by its cone's half angle.
 fn Triangle.ball_right_edge(self) -> Direction {
+  require @ball_squared >= @diameter * @diameter
+  claim never panics
   claim result.ray() == @edge_ray()
 
   Direction(

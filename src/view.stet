@@ -73,6 +73,9 @@ pub fn of(position: Position) -> View {
   spec setup = setup_of(position)
   claim shadow.are_edges(result.whole.left.ray(), result.whole.right.ray(), setup)
 
+  // Nothing overflows. The recursion is big's, and only for numbers far longer than these.
+  claim never panics except ["deep recursion"]
+
   // Rule 1: a shot is called open exactly when it is.
   claim every aim: Aim { result.calls_open(aim) == is_open(aim, position) }
 
