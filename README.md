@@ -73,21 +73,38 @@ millimeters, up to a million either way. Seen from above, x runs right and y run
 named `cue`. Balls may touch each other or a cushion, but overlaps are refused.
 
 ## What's proved and what's tested
-Proved:
-- No accepted position has balls that overlap or are in a cushion, and no ball is refused a place
-  that has room for it. Reading the file is only tested.
-- Each practice position is within the given distance, has room for the cue ball, and is listed
-  under the access that the program gives from there. That they're the nearest is only tested.
-- The check of one ball against the target finds it in the way if it's no farther off than the
-  target and some shot's line touches both. It never does if the ball is a full diameter or more
-  behind the target. Gathering those answers into the list of blockers is only tested.
-- The sign of a + b·√k, on which the comparison of two directions is built, is exact. The rest of
-  that comparison is only tested.
+Proved, for every position that's accepted:
+- **The lane.** A shot is inside the open lane, or along an edge that's reported as open, exactly
+  when it reaches the target before it touches any other ball. A graze or a dead heat is a touch.
+- **The blockers.** A ball is named exactly when some shot at the target meets it no later than the
+  target, and they're named nearest first. It's said to hide an edge exactly when it stops some shot
+  and every one from there out to that edge.
+- **The access.** It's full exactly when no ball hides an edge, and then every shot at the target is
+  open. It's none exactly when no shot is open.
+- **No rounding.** One direction is put left of another exactly when a shot fits between them, and
+  the arithmetic of a verdict never overflows.
+- **Practice positions.** Each difficulty lists the nearest places on the grid, within the given
+  distance, that have room for the cue ball and give that access. It has as many as were asked for,
+  or all that there are. None is listed twice, and none is the cue ball's own.
+- **Overlaps.** No balls overlap or are in a cushion, and no ball is refused a place that has room
+  for it.
 
-Only tested: the bounds of the lane, the edges, the access and all other cases of blocking. They're
-compared with two independent models that play single shots, on small grids full of exact grazes
-and on random positions. The report and the drawings are tested by examples. Floats are used only
-for the angles, percentages, distances and drawings that are shown.
+Where the proofs stop:
+- They start after the file is read, and end before the answer is put into words or drawn.
+- A shot is any direction (x, y) in whole numbers of any size, as src/shot.stet defines it. Those
+  come as near as you like to every direction, but an edge or a bound of the lane is seldom one of
+  them. So the shot exactly along such an edge is only tested.
+- They rely on the claims of Stet's library of big integers. They also allow its multiplication to
+  run out of stack, though it only recurses on numbers far longer than these.
 
-Checked at run time: integer overflow, which would stop the program. The ranges are chosen to leave
-room, and their ends are tested.
+Only tested:
+- Reading the file, by examples and on generated files, and the command line and exit codes, by
+  examples.
+- That no blocker is named twice.
+- All that's shown: left and right, the angles, the percentages, the distances and both drawings.
+  Floats are used only here. On generated positions, the real command's output is read back and
+  checked against a referee that plays single shots and shares no code with the program
+  (src/referee.tests). The verdicts are checked against it too, on small grids full of exact grazes
+  and at the ends of the ranges.
+
+Checked at run time: integer overflow outside the verdict, which would stop the program.
