@@ -94,8 +94,8 @@ Where the proofs stop:
 - A shot is any direction (x, y) in whole numbers of any size, as src/shot.stet defines it. Those
   come as near as you like to every direction, but an edge or a bound of the lane is seldom one of
   them. So the shot exactly along such an edge is only tested.
-- They rely on the claims of Stet's library of big integers. They also allow its multiplication to
-  run out of stack, though it only recurses on numbers far longer than these.
+- They rely on the claims of Stet's library of big integers. Its multiplication is recursive, and
+  isn't proved to stay within the stack.
 
 Only tested:
 - Reading the file, by examples and on generated files, and the command line and exit codes, by

@@ -122,7 +122,6 @@ pub proof fn edge_divides_shots(pair: Pair) {
   claim if pair.is_past_edge() { pair.touches_ball() }
   claim if pair.touches_ball() { pair.is_past_edge() or (pair.cross() == 0 and pair.s > 0) }
 
-  unfold pair.is_past_edge()
   exact.sign_multiplies(pair.s, pair.b)
   if pair.t < 0 and pair.b < 0 and pair.t * pair.t >= pair.r {
     only_hard_right_is_that_far_round(pair)
@@ -135,11 +134,9 @@ proof fn only_hard_right_is_that_far_round(pair: Pair) {
   claim pair.a == 0 and pair.s > 0
 
   spec (a, s, b, t, r) = (pair.a, pair.s, pair.b, pair.t, pair.r)
-  mul_nonnegative(a, -t)
   exact.sign_multiplies(s, b)
   prove s >= 0
   exact.signed_squares(s, t)
-  mul_nonnegative(s, pair.dot() + r)
 
   // So |t|·(a² + s²) ≤ s·r, where s ≤ |t| and r ≤ a² + s², and both of those are equalities.
   prove -t * pair.target_squared() <= s * r

@@ -165,7 +165,7 @@ fn Triangle.cones_meet(self) -> Bool {
 fn Triangle.sees_dead_heat(self) -> Bool {
   claim if @is_real() and @has_ball_behind() { not result } by { crossing_is_out_of_sight(self) }
   claim if result { @chord() >= 0 }
-  claim if @is_legal() { result == @is_dead_heat() } by { unfold @has_crossing_in_sight() }
+  claim if @is_legal() { result == @is_dead_heat() }
 
   chord_squared = @chord_squared()
   if chord_squared < 0 { return false }

@@ -73,7 +73,7 @@ pub fn of(position: Position) -> View {
   spec setup = setup_of(position)
   claim shadow.are_edges(result.whole.left.ray(), result.whole.right.ray(), setup)
 
-  // Nothing overflows. The recursion is big's, and only for numbers far longer than these.
+  // Nothing overflows. The only recursion is in big's multiplication.
   claim never panics except ["deep recursion"]
 
   // Rule 1: a shot is called open exactly when it is.

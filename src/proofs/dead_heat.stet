@@ -154,19 +154,16 @@ proof fn covered_shot_shows_crossing(lens: Lens) {
   target_is_past_crossing(w, e, f, lens.chord)
   prove gap > 0 and lens.chord >= 0
   prove gap * lens.chord >= 0
-  prove lens.depth().sign() >= 0 by { sign_of_number(lens, -e, f) }
+  prove lens.depth().sign() >= 0
   prove lens.offset().sign() <= 0 by { sign_of_number(lens, w, e) }
-  prove inward.sign() >= 0 by { sign_of_number(lens, f, e) }
+  prove inward.sign() >= 0
   prove ahead.sign() >= 0 by {
-    mul_nonnegative(lens.farther(), gap)
     prove ahead.scaled(e) == lens.offset().scaled(-f).plus_whole(lens.farther() * gap)
   }
 
   prove lens.facing().scaled(gap)
     == ahead.times(lens.depth()).plus(lens.offset().times(inward).scaled(-1))
-  prove lens.facing().sign() >= 0
   sign_of_number(lens, -(lens.chord + lens.farther()), lens.cross())
-  unfold lens.is_in_sight()
 }
 
 proof fn target_is_past_crossing(w: Int, e: Int, f: Int, chord: Int) {
@@ -309,6 +306,8 @@ proof fn shot_through_chord_touches_ball(lens: Lens) {
   claim slack >= 0
 
   spec excess = lens.f * lens.w - lens.e * lens.e
+
+  // The shot crosses the chord, so this is at most 0, and that takes some slack.
   prove lens.miss() == excess * excess - lens.e * lens.e * slack
   prove excess * excess >= 0
 }

@@ -180,7 +180,6 @@ proof fn sign_of_product(x: Number, y: Number) {
   sign_of_multiple(y, norm)
   prove product(conjugate, product(x, y)) == multiple(y, norm)
   prove conjugate.sign() == x.whole.sign()
-  prove x.sign() == product_sign(x.whole, norm)
 }
 
 proof fn sign_of_simple_product(x: Number, y: Number) {
@@ -365,6 +364,4 @@ pub proof fn sign_with_factor(whole: Int, scale: Int, gap: Int, chord: Int) {
   spec number = Number { whole: whole * gap, scale, radicand: gap * chord }
   spec squares = whole * whole.abs() * gap + scale * scale.abs() * chord
   claim number.sign() == squares.sign()
-
-  unfold number.sign()
 }

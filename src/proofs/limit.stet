@@ -80,11 +80,6 @@ spec fn Triangle.is_like(self, seen: Pair, n: Int) -> Bool {
     and seen.r == n * @reach()
 }
 
-proof fn pair_is_like_triangle(triangle: Triangle, aim: Aim) {
-  require triangle.is_legal(), aim.is_forward()
-  claim triangle.is_like(triangle.pair(aim), triangle.size_squared(aim))
-}
-
 proof fn like_pair_is_legal(triangle: Triangle, seen: Pair, n: Int) {
   require triangle.is_legal(), triangle.is_like(seen, n)
   claim seen.is_legal() and seen.lens().gap() > 0
@@ -94,8 +89,6 @@ proof fn like_pair_is_legal(triangle: Triangle, seen: Pair, n: Int) {
   claim (seen.cross() == 0) == (triangle.cross == 0)
   claim (seen.dot() + seen.r >= 0) == (triangle.dot + triangle.reach() >= 0)
   claim seen.lens().gap() == n * triangle.gap() and seen.lens().chord == n * triangle.chord()
-
-  prove triangle.reach() > 0
 }
 
 proof fn like_pair_has_same_sight(triangle: Triangle, seen: Pair, n: Int) {
@@ -176,7 +169,6 @@ proof fn crossing_is_ahead(triangle: Triangle) {
     == tt * farther * farther + 4 * cross * cross * (tt - triangle.reach())
   exact.sign_multiplies(cross * cross, tt - triangle.reach())
   prove gap * ahead * ahead > cross * cross * chord
-  mul_nonnegative(gap, chord)
   exact.sign_with_factor(ahead, -cross, gap, chord)
 }
 
@@ -187,7 +179,6 @@ proof fn crossing_is_on_its_side(triangle: Triangle, aim: Aim) {
   spec (lens, n) = (triangle.pair(aim).lens(), triangle.size_squared(aim))
   spec (gap, chord) = (triangle.gap(), triangle.chord())
   spec offset = Number { whole: lens.w * gap, scale: lens.e, radicand: max(gap * chord, 0) }
-  mul_nonnegative(gap, chord)
   prove triangle.crossing_ray().turn_to(aim) == offset.scaled(-1)
   side_scales(lens, n, gap, chord)
 }
@@ -208,9 +199,7 @@ proof fn edge_is_forward(triangle: Triangle) {
   spec (tt, bb, cross) = (triangle.target_squared, triangle.ball_squared, triangle.cross)
   prove r > 0
   prove edge.ahead.sign() >= 0 by {
-    unfold edge.ahead.sign()
     mul_nonnegative(triangle.diameter, cross)
-    mul_nonnegative(dot * dot, bb - r)
     if dot < 0 { mul_monotonic(dot * dot, r * tt, bb) }
   }
 }
@@ -285,7 +274,6 @@ proof fn limit_divides_shots(triangle: Triangle, aim: Aim) {
   }
 
   spec n = triangle.size_squared(aim)
-  pair_is_like_triangle(triangle, aim)
   like_pair_is_legal(triangle, seen, n)
   like_pair_has_same_sight(triangle, seen, n)
   if not triangle.has_shared_shot() {
@@ -338,9 +326,6 @@ proof fn pair_is_the_shot(setup: Setup, ball: Point, aim: Aim, side: Int) {
 
   spec played = setup.shot(aim)
   prove seen == pair_of(played, setup.target, ball, side)
-
-  pair_keeps_sides(triangle_of(setup, ball), if side == 1 { aim } else { aim.mirrored() })
-  pair_plays_like_shot(played, setup.target, ball, side)
 }
 
 spec fn pair_of(played: Shot, target: Point, ball: Point, side: Int) -> Pair {
@@ -351,20 +336,6 @@ spec fn pair_of(played: Shot, target: Point, ball: Point, side: Int) -> Pair {
     b: played.along(ball),
     t: side * played.aside(ball),
     r: played.diameter * played.diameter * (played.x * played.x + played.y * played.y),
-  }
-}
-
-proof fn pair_plays_like_shot(played: Shot, target: Point, ball: Point, side: Int) {
-  require side == 1 or side == -1
-
-  spec seen = pair_of(played, target, ball, side)
-  spec is_moving = played.x != 0 or played.y != 0
-  claim if not is_moving { seen.a == 0 and seen.s == 0 }
-  claim played.touches(target) == (is_moving and seen.touches_target())
-  claim played.touches(ball) == (is_moving and seen.touches_ball())
-  claim if played.touches(target) {
-    seen.is_stopped()
-      == (played.touches(ball) and played.roll(target).minus(played.roll(ball)).sign() >= 0)
   }
 }
 

@@ -116,15 +116,6 @@ proof fn outcome_of_trying(tried: Spot?, across: Int, up: Int, position: Positio
   if tried is some(spot) {
     prove suits(spot.center, spot.seen.access(), position, search)
   }
-
-  prove every center: Point, access: Access {
-    if suits(center, access, position, search)
-        and cell_of(center, position, search) == (across, up) {
-      tried is some(spot) and spot.center == center and spot.seen.access() == access
-    }
-  } by {
-    suitable_place_is_on_a_ring(center, access, position, search)
-  }
 }
 
 proof fn whole_steps(count: Int, step: Int) {
@@ -149,8 +140,6 @@ proof fn suitable_place_is_on_a_ring(
   claim least * least <= center.distance_squared(position.cue)
 
   unfold suits(center, access, position, search)
-  unfold cell_of(center, position, search)
-  prove least == max((center.x - position.cue.x).abs(), (center.y - position.cue.y).abs())
   prove least * least <= center.distance_squared(position.cue)
   exact.signed_squares(least, -search.within)
 }
@@ -258,7 +247,6 @@ proof fn offered_drill_is_nearest(
   claim after.is_nearest_tried(ring, cells[..index + 1], position, search)
 
   unfold before.is_nearest_tried(ring, cells[..index], position, search)
-  unfold after.is_nearest_tried(ring, cells[..index + 1], position, search)
 }
 
 proof fn ring_is_tried(

@@ -254,7 +254,6 @@ proof fn edges_are_exact(setup: Setup) {
 
   spec center = Aim { ahead: 1, left: 0 }
   edge_of_is_forward(diameter, tt)
-  ray.mirror_swaps_sides(center, edge)
   ray.order_agrees(center, edge, edge.mirrored())
   prove every aim: Aim {
     setup.is_on_target(aim)
