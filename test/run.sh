@@ -46,6 +46,11 @@ for access in full partial no; do
   expect_text out "blue: $access access"
 done < spots
 
+# The picture never replaces the positions that were redirected to standard input.
+cp break kept
+expect_exit 2 "$PROGRAM" - blue --svg kept < kept
+cmp break kept
+
 # Ten thousand balls, at the ends of the range.
 {
   printf '%s\n' 'cue -1000000 -1000000' 'red 1000000 1000000'
