@@ -1,5 +1,5 @@
 // These tests run the real main on a simulated machine.
-import server/scenarios { CommandResult, read_file, run_command }
+import server/scenarios { CommandResult, read_file, run_command, write_file }
 import ./read_diagram
 import ./read_report
 import ./read_sketch
@@ -88,6 +88,27 @@ test "--svg saves a picture as well, but never over the input" with scenarios {
       == CommandResult { exit_code: 2, stderr: "snookered: --svg names the input file\n" }
     expect read_file("frame") == frame
     expect run_command("frame red --svg missing/shot.svg").exit_code == 3
+  })
+}
+
+test "the positions are never lost to the picture, however they're given" (seed: u64)
+    with scenarios {
+  (source, picture) = (each("shot", "./shot", "-"), each("shot", "./shot"))
+  record = referee.real_shot(seed).file()
+  with_tool(() => {
+    write_file("shot", record)
+    outcome = run_command("{source} red --count 0 --svg {picture}", input: record)
+    expect read_file("shot") == record
+    expect outcome.exit_code == 2 and outcome.stdout == ""
+  })
+}
+
+test "an earlier picture is replaced, however the positions are given" with scenarios {
+  (source, size) = (each("frame", "-"), each(0, frame.size, 9999))
+  with_tool(() => {
+    write_file("shot.svg", "x".repeat(size))
+    expect run_command("{source} red --svg shot.svg", input: frame).exit_code == 0
+    expect read_file("shot.svg") is some(svg) and svg.ends_with("</svg>\n")
   })
 }
 
