@@ -32,4 +32,5 @@
 - Practice positions are listed nearest first, then by x and then by y. The cue ball's own position
   is never one of them.
 - `cue`, `table` and `diameter` can't name an object ball, and names are case-sensitive.
-- `--svg` replaces its file, but refuses to replace the file that's named as the input.
+- `--svg` replaces its file, unless that holds exactly the positions that were read, whether they
+  came by name or by standard input.

@@ -35,15 +35,15 @@ type Failure =
   | would_replace_input
 
 fn run(options: Options) {
-  if options.svg is some(picture) and options.file.path() is some(source) {
-    is_same = io.is_same_file(picture.path(), source) catch e { fail Failure.read_failed(e) }
-    if is_same { fail Failure.would_replace_input }
-  }
-
   input = io.reader_or_stdin(options.file.path()).read_all() catch e { fail Failure.read_failed(e) }
   text = input.utf8()
     else fail Failure.refused(Refusal { line_number: none, message: "the input isn't UTF-8 text" })
   position = layout_file.parse(text, options.target) catch e { fail Failure.refused(e) }
+
+  if options.svg is some(file) {
+    is_input = holds(file.path(), input) catch e { fail Failure.read_failed(e) }
+    if is_input { fail Failure.would_replace_input }
+  }
 
   seen = view.of(position)
   search = practice.Search { within: options.within, step: options.step, count: options.count }
@@ -63,6 +63,12 @@ fn run(options: Options) {
   io.with_stdout(add => add(output)) catch e { fail Failure.write_failed(e) }
 }
 
+// A pipe doesn't say which file it's fed from, so the input is known by its bytes and not its name.
+fn holds(path: Path, input: [u8]) -> Bool {
+  stat = io.stat(path) else return false
+  stat.kind is :file and stat.size == input.size and io.read(path) == input
+}
+
 fn complain(exit_code: u8, message: Str) -> u8 {
   io.report(exit_code, "snookered: {system.unquoted_line(message)}")
 }
@@ -75,7 +81,7 @@ fn main() -> u8 {
         complain(1, "line {line}: {message}")
       :refused(refusal) => complain(1, refusal.message)
       :read_failed(e) => complain(2, "{e}")
-      :would_replace_input => complain(2, "--svg names the input file")
+      :would_replace_input => complain(2, "--svg names the input file, or a copy of it")
       :write_failed(e) => complain(3, "couldn't write: {e}")
     }
   }

@@ -84,8 +84,11 @@ test "--svg saves a picture as well, but never over the input" with scenarios {
     expect run_command("frame red --svg shot.svg") == run_command("frame red")
     expect read_file("shot.svg") is some(svg) and svg.starts_with("<svg ")
 
-    expect run_command("frame red --svg ./frame")
-      == CommandResult { exit_code: 2, stderr: "snookered: --svg names the input file\n" }
+    expect run_command("frame red --svg ./frame") == CommandResult {
+      exit_code: 2,
+      stderr: "snookered: --svg names the input file, or a copy of it\n",
+    }
+
     expect read_file("frame") == frame
     expect run_command("frame red --svg missing/shot.svg").exit_code == 3
   })

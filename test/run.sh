@@ -46,9 +46,13 @@ for access in full partial no; do
   expect_text out "blue: $access access"
 done < spots
 
-# The picture never replaces the positions that were redirected to standard input.
+# The picture never replaces the positions that it's drawn from, by any route.
 cp break kept
+ln -s kept link
 expect_exit 2 "$PROGRAM" - blue --svg kept < kept
+cat kept | expect_exit 2 "$PROGRAM" - blue --svg kept
+expect_exit 2 "$PROGRAM" kept blue --svg link
+expect_exit 2 "$PROGRAM" link blue --svg kept
 cmp break kept
 
 # Ten thousand balls, at the ends of the range.
