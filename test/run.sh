@@ -55,6 +55,14 @@ expect_exit 2 "$PROGRAM" kept blue --svg link
 expect_exit 2 "$PROGRAM" link blue --svg kept
 cmp break kept
 
+# A picture that can't be saved exits with 3, wherever the trouble is found.
+mkdir folder
+ln -s loop loop
+for picture in missing/shot.svg break/shot.svg folder loop "$(printf '%0300d' 0)"; do
+  expect_exit 3 "$PROGRAM" break blue --svg "$picture"
+  expect_text err "couldn't write"
+done
+
 # Ten thousand balls, at the ends of the range.
 {
   printf '%s\n' 'cue -1000000 -1000000' 'red 1000000 1000000'
