@@ -1,5 +1,5 @@
 // These tests run the real main on a simulated machine.
-import server/scenarios { CommandResult, read_file, run_command, write_file }
+import server/scenarios { CommandResult, main_host, read_file, run_command, write_file }
 import ./read_diagram
 import ./read_report
 import ./read_sketch
@@ -112,6 +112,20 @@ test "an earlier picture is replaced, however the positions are given" with scen
     write_file("shot.svg", "x".repeat(size))
     expect run_command("{source} red --svg shot.svg", input: frame).exit_code == 0
     expect read_file("shot.svg") is some(svg) and svg.ends_with("</svg>\n")
+  })
+}
+
+test "the exit code says which file is at fault" with scenarios {
+  (path, exit_code) = each(("in", 2), ("in/frame", 2), ("out", 3), ("out/shot.svg", 3))
+
+  // An old picture of the input's size has to be read before it's replaced.
+  size = each(0, frame.size)
+  with_tool(() => {
+    write_file("in/frame", frame)
+    write_file("out/shot.svg", "x".repeat(size))
+    main_host().edit_disk(disk => { disk.denied = [path] })
+    outcome = run_command("in/frame red --svg out/shot.svg")
+    expect outcome.exit_code == exit_code and outcome.stdout == ""
   })
 }
 
