@@ -41,7 +41,7 @@ fn run(options: Options) {
   position = layout_file.parse(text, options.target) catch e { fail Failure.refused(e) }
 
   if options.svg is some(file) {
-    is_input = holds(file.path(), input) catch e { fail Failure.read_failed(e) }
+    is_input = holds(file.path(), input) catch e { fail Failure.write_failed(e) }
     if is_input { fail Failure.would_replace_input }
   }
 
