@@ -90,6 +90,13 @@ test "a bad table is refused" {
   expect refusal("table {each("900", "0 900", "900 1.5")}").starts_with("1: expected `table ")
 }
 
+// A phone adds the capital, joining two files leaves the mark, and a web page gives the space.
+test "a table line is never taken for a ball" {
+  word = each("Table", "\u{feff}table", "\u{a0}table")
+  expect refusal("cue 0 0\nred 500 0\n{word} 900 900")
+    == "3: expected `table`, in lower case and with no hidden characters"
+}
+
 test "a name can't send commands to the terminal" {
   expect refusal("r\u{1b}[2J 0 0") == "1: a name can't have a control character"
 }
