@@ -97,6 +97,34 @@ test "a table line is never taken for a ball" {
     == "3: expected `table`, in lower case and with no hidden characters"
 }
 
+// The word as a reader would still see it, with capitals, invisible marks and spaces at its ends.
+fn disguised(word: Str, seed: u64) -> Text {
+  var rng = random.new(seed)
+  marks = ["", "", "", "\u{feff}", "\u{200b}", "\u{200d}", "\u{2060}", "\u{ad}"]
+  spaces = ["", "", "\u{a0}", "\u{2003}", "\u{3000}", "\u{feff}\u{a0}"]
+  var text = "{spaces[rng.below(spaces.size)]}"
+  for letter in word.chars {
+    text.add(if rng.below(4) == 0 { "{letter}".upper_ascii() } else { "{letter}" })
+    text.add(marks[rng.below(marks.size)])
+  }
+
+  text + spaces[rng.below(spaces.size)]
+}
+
+test "what reads as a keyword never names an object ball" (seed: u64) {
+  keyword = each("cue", "table", "diameter")
+  word = disguised(keyword, seed)
+  if word != keyword {
+    expect refusal("cue 99 99\nred 500 99\n{word} 900 900")
+      == "3: expected `{keyword}`, in lower case and with no hidden characters"
+  }
+}
+
+test "any other word names a ball, just as it's spelled" (seed: u64) {
+  name = disguised(each("red", "cue2", "tables", "stable", "grün"), seed)
+  expect parse("cue 0 0\n{name} 500 0", name).target().name == name
+}
+
 test "a name can't send commands to the terminal" {
   expect refusal("r\u{1b}[2J 0 0") == "1: a name can't have a control character"
 }
