@@ -1,4 +1,5 @@
 // Reads the file in which a coach records a position. README.md describes it.
+import unicode
 import ./layout { Ball, Coordinate, Diameter, Layout, Length, Misplaced, Point, Position, Table }
 
 const snooker_diameter = 5250
@@ -53,6 +54,15 @@ fn Draft.add_line(edit self, line: Str, line_number: Int) {
     fail Refusal { line_number, message: "a name can't have a control character" }
   }
 
+  // Taken for a ball's name, it would quietly lose what the line was meant to set.
+  key = reading_of(name)
+  if key[..] is "cue" | "table" | "diameter" and name != key {
+    fail Refusal {
+      line_number,
+      message: "expected `{key}`, in lower case and with no hidden characters",
+    }
+  }
+
   if @first_words.has(name) {
     fail Refusal { line_number, message: "{name} is given twice" }
   }
@@ -78,6 +88,11 @@ fn Draft.add_line(edit self, line: Str, line_number: Int) {
       if name == "cue" { @cue = entry } else { @balls.push(entry) }
     }
   }
+}
+
+// The word in lower case, without the characters that a reader can't see.
+fn reading_of(word: Str) -> Text {
+  unicode.name_key(unicode.split_where(word, c => unicode.is_default_ignorable(c)).join(""))
 }
 
 fn parse_diameter(words: [Str]) -> Diameter? {
