@@ -21,6 +21,12 @@ test "lines come in any order, with comments and blank lines between them" {
   expect position.others() == [Ball { name: "blue", center: Point { x: 900, y: 500 } }]
 }
 
+test "a comment doesn't swallow the ball on the next line" {
+  line_end = each("\r", "\u{2028}")
+  position = parse("cue 0 0\nred 1000 0 # the last one{line_end}blue 500 0\n", "red")
+  expect position.others() == [Ball { name: "blue", center: Point { x: 500, y: 0 } }]
+}
+
 test "the default is snooker balls with no cushions" {
   position = parse("cue -1000000 0\nred 1000000 0", "red")
   expect position.layout.diameter == 5250
