@@ -27,6 +27,23 @@ test "a comment doesn't swallow the ball on the next line" {
   expect position.others() == [Ball { name: "blue", center: Point { x: 500, y: 0 } }]
 }
 
+// These are all the ways that Unicode has to end a line.
+test "comments and the way that lines end change nothing" (seed: u64) {
+  var rng = random.new(seed)
+  line_ends = ["\n", "\r\n", "\r", "\u{b}", "\u{c}", "\u{85}", "\u{2028}", "\u{2029}"]
+  comments = ["", "#", " # as left", "\t# pink 300 300"]
+  var lines: List<Text> = ["cue 99 99", "red 500 99", "blue 300 99", "table 900 900", "diameter 50"]
+  rng.shuffle(edit lines)
+
+  var text = ""
+  for line in lines {
+    text.add("{line}{comments[rng.below(comments.size)]}{line_ends[rng.below(line_ends.size)]}")
+  }
+
+  expect parse(text, "red") == parse(lines.join("\n"), "red")
+  expect refusal("{text}pink 300 100") == "6: pink overlaps blue"
+}
+
 test "the default is snooker balls with no cushions" {
   position = parse("cue -1000000 0\nred 1000000 0", "red")
   expect position.layout.diameter == 5250
