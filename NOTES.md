@@ -31,6 +31,7 @@
   ball and the target, the cue ball can cover the whole lane, and only the words give it.
 - Practice positions are listed nearest first, then by x and then by y. The cue ball's own position
   is never one of them.
+- A line, and so a comment, ends at any of Unicode's line endings, such as a bare carriage return.
 - Names are case-sensitive. `cue`, `table` and `diameter` can't name an object ball, and a word that
   differs from one only by capitals or hidden characters, such as `Table`, is refused.
 - `--svg` replaces its file, unless that holds exactly the positions that were read, whether they

@@ -20,7 +20,8 @@ data Draft {
 
 pub fn parse(text: Str, target: Str) -> Position {
   var draft = Draft {}
-  for index, line in text.trim_prefix("\u{feff}").lines() { draft.add_line(line, index + 1) }
+  lines = text.lines().flat_map(line => unicode.split_where(line, c => is_rare_line_end(c)))
+  for index, line in lines { draft.add_line(line, index + 1) }
 
   cue = draft.cue else fail Refusal { line_number: none, message: "no ball is named cue" }
   if target == "cue" {
@@ -36,6 +37,11 @@ pub fn parse(text: Str, target: Str) -> Position {
   }
 
   Position(objects, cue.ball.center, target_index) catch reason { fail misplaced(cue, reason) }
+}
+
+// Besides LF and CR LF, an editor may start a new line at these, so a comment has to stop there.
+fn is_rare_line_end(c: Char) -> Bool {
+  c is '\r' | '\u{b}' | '\u{c}' | '\u{85}' | '\u{2028}' | '\u{2029}'
 }
 
 fn misplaced(line: BallLine, reason: Misplaced) -> Refusal {
