@@ -113,6 +113,11 @@ test "a bad table is refused" {
   expect refusal("table {each("900", "0 900", "900 1.5")}").starts_with("1: expected `table ")
 }
 
+test "a name can't spoil the picture" {
+  expect refusal("r{each("\u{fffe}", "\u{ffff}")} 0 0")
+    == "1: a name can't have a control character"
+}
+
 // A phone adds the capital, joining two files leaves the mark, and a web page gives the space.
 test "a table line is never taken for a ball" {
   word = each("Table", "\u{feff}table", "\u{a0}table")
