@@ -32,3 +32,13 @@ test "with no access, only the blocked shots are drawn" {
 test "a name can't add markup" {
   expect diagram_of("cue 0 0\nred 50 0\n<b>& 0 50").contains(">&lt;b&gt;&amp;</text>")
 }
+
+// The ranges are those of the rule Char in XML 1.0.
+test "no character that XML forbids gets into the picture" {
+  for code in 0..=0x10ffff {
+    if code is 9 | 10 | 13 | 0x20..=0xd7ff | 0xe000..=0xfffd | 0x10000..=0x10ffff { continue }
+    forbidden = Char.of(u32(code)) else continue
+    svg = diagram_of("cue 0 0\nred 500 0\nblue{forbidden} 0 500") catch _ { continue }
+    expect not svg.contains("{forbidden}")
+  }
+}
