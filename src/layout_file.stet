@@ -56,7 +56,9 @@ fn misplaced(line: BallLine, reason: Misplaced) -> Refusal {
 fn Draft.add_line(edit self, line: Str, line_number: Int) {
   words = line.cut('#').0.words().list()
   name = words.first() else return
-  if name.chars.any(c => c.is_unsafe_to_print()) {
+
+  // A name goes to a terminal, and into an SVG, which has no way to write these two.
+  if name.chars.any(c => c.is_unsafe_to_print() or c is '\u{fffe}' | '\u{ffff}') {
     fail Refusal { line_number, message: "a name can't have a control character" }
   }
 
