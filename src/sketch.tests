@@ -38,3 +38,7 @@ test "no ball is squeezed out of a very long shot" {
   picture = picture_of("cue -1000000 0\nred 1000000 0\nblue 900001 97")
   expect picture.contains("C") and picture.contains("T") and picture.contains("B")
 }
+
+test "a lane is drawn when the cue ball is close to the target" {
+  expect picture_of("cue 0 0\nred 60 0\nblue 30 50").contains("=")
+}
