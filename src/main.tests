@@ -167,6 +167,7 @@ fn check_output(scene: Scene) {
 test "what's shown agrees with the shots, on generated positions" (seed: u64) with scenarios {
   with_tool(() => {
     check_output(referee.tiny_crowd(seed))
+    check_output(referee.close_shot(seed))
     check_output(referee.short_shot(seed))
     check_output(referee.real_shot(seed))
   })

@@ -21,6 +21,8 @@ pub fn check(scene: Scene, svg: Str, spots: [(Disk, Text)]) {
     check_wedge(scene, wedges[1], lane)
   }
 
+  expect shows_open_lane(scene, shapes) == (scene.lane() is not none)
+
   for ball in scene.others + [scene.cue, scene.target] {
     color = color_at(shapes, ball, scene.reach() / 2.0)
     expect color is not none
@@ -33,12 +35,29 @@ pub fn check(scene: Scene, svg: Str, spots: [(Disk, Text)]) {
   }
 }
 
+// Apart from the key's dot, something of the lane's color is out from under the balls.
+fn shows_open_lane(scene: Scene, shapes: [Str]) -> Bool {
+  fill = "fill=\"{key_color(shapes, "open lane")}\""
+  shapes.filter(shape => shape.contains(fill)).any(shape => {
+    shape.starts_with("<rect")
+      or (shape.starts_with("<polygon") and corners_of(shape).any(at => is_uncovered(scene, at)))
+  })
+}
+
+fn is_uncovered(scene: Scene, at: Place) -> Bool {
+  (scene.others + [scene.cue, scene.target]).all(
+    ball => (at.x - F64(ball.x)).hypot(at.y - F64(ball.y)) > scene.reach() / 2.0
+  )
+}
+
+fn corners_of(polygon: Str) -> List<Place> {
+  attribute(polygon, "points").words().map(pair => place(pair.cut(',').0, pair.cut(',').1 else ""))
+}
+
 // A wedge runs from the cue ball's center to where it is at each contact with the target, from the
 // right bound round to the left one.
 fn check_wedge(scene: Scene, polygon: Str, span: Span) {
-  corners = attribute(polygon, "points")
-    .words()
-    .map(pair => place(pair.cut(',').0, pair.cut(',').1 else ""))
+  corners = corners_of(polygon)
   expect corners[0] == center(scene.cue)
   contacts = corners[1..]
   for index, contact in contacts {

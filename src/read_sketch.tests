@@ -15,8 +15,7 @@ pub fn check(scene: Scene, picture: Str) {
     if cell.mark is '=' | '.' | ' ' { check_shots(scene, lane, cell) }
   }
 
-  // Any nearer, and the cue ball may cover all of its own short path.
-  if distance >= 2.0 { expect picture.contains("=") == (lane is not none) }
+  expect picture.contains("=") == (lane is not none)
 }
 
 // The picture has 72 columns and up to 15 rows, and the cue ball is on the middle row.

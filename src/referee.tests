@@ -164,5 +164,13 @@ pub fn short_shot(seed: u64) -> Scene {
   }
 }
 
+// Real balls, with the target touching the cue ball or less than a ball's width from it.
+pub fn close_shot(seed: u64) -> Scene {
+  var rng = random.new(seed)
+  var centers: List<(Int, Int)> = [(30 + rng.below(1 + rng.below(60)), 40)]
+  for _ in 0..rng.below(8) { centers.push((up_to(edit rng, 100), up_to(edit rng, 100))) }
+  scene_of(5000, centers, (900, 400)) else panic("the target has room")
+}
+
 // From -limit to limit.
 fn up_to(edit rng: Rng, limit: Int) -> Int { rng.below(2 * limit + 1) - limit }
