@@ -27,8 +27,8 @@
 - A bound of the open lane is a blocked shot, unless it's an edge that's reported as open. So a gap
   of exactly one ball's width is shut.
 - Partial access is never shown as 0% or 100%, but as "under 1%" or "over 99%".
-- The drawings put the balls on top of the lane. So with less than a ball's width between the cue
-  ball and the target, the cue ball can cover the whole lane, and only the words give it.
+- The drawings widen a thin lane so that it shows, and the text one marks a character as open if any
+  shot through it is. So a sliver that's blocked may not show, and only the words give it.
 - Practice positions are listed nearest first, then by x and then by y. The cue ball's own position
   is never one of them.
 - A line, and so a comment, ends at any of Unicode's line endings, such as a bare carriage return.

@@ -48,7 +48,9 @@ Practice positions within 300 mm, on a 25 mm grid:
 
 A graze is a touch. Left and right are the player's, and angles are measured from a shot straight at
 the target's center. The percentage is the open part of the angle between its edges. The drawings
-show the paths of the cue ball's *center*, so a lane keeps half a ball clear of each blocker.
+show the paths of the cue ball's *center*, so a lane keeps half a ball clear of each blocker. With
+less than a ball's width between the cue ball and the target, those paths are too short to see, so
+the drawings add a close-up: a bar from the target's left edge to its right, with the lane marked.
 
 | Option | Default | |
 |-|-|-|

@@ -1,6 +1,7 @@
 // Draws the whole position to scale, as an SVG whose unit is a millimeter. This only illustrates a
 // verdict, so it works in floats.
 import markup
+import ./close_up
 import ./layout { Ball, Point, Position }
 import ./practice { Drill }
 import ./view { Access, Lane, View }
@@ -36,14 +37,20 @@ pub fn draw(position: Position, seen: View, drills: [Drill]) -> Text {
 
   // The rail around the cloth has room for the key below it.
   rail = 2.0 * letter
-  page = Frame {
+  var page = Frame {
     left: cloth.left - rail,
     top: cloth.top - rail,
     width: max(cloth.width, 60.0 * letter) + 2.0 * rail,
     height: cloth.height + 3.0 * rail,
   }
 
-  parts.extend(key(Place { x: cloth.left + letter, y: cloth.top + cloth.height + rail }, letter))
+  key_start = Place { x: cloth.left + letter, y: cloth.top + cloth.height + rail }
+  parts.extend(key(key_start, letter))
+  if close_up.is_needed(position) {
+    parts.extend(bar(seen, Place { ..key_start, y: key_start.y + rail }, letter))
+    page.height += rail
+  }
+
   height = (1200.0 * page.height / page.width).round()
   svg: Html = """
     <svg xmlns="http://www.w3.org/2000/svg" width="1200" height="{height}" viewBox="{mm(page.left)} {mm(page.top)} {mm(page.width)} {mm(page.height)}" font-family="sans-serif" font-size="{mm(letter)}">
@@ -136,6 +143,31 @@ fn key(start: Place, letter: F64) -> List<Html> {
     x = start.x + F64(index) * 8.0 * letter
     parts.push(disk(Place { x, y: start.y }, letter / 2.0, color))
     parts.push(label(Place { x: x + letter, y: start.y + letter / 3.0 }, name))
+  }
+
+  parts
+}
+
+fn bar(seen: View, start: Place, letter: F64) -> List<Html> {
+  whole = Frame {
+    left: start.x + 10.0 * letter,
+    top: start.y - letter / 2.0,
+    width: 36.0 * letter,
+    height: letter,
+  }
+
+  baseline = start.y + letter / 3.0
+  var parts: List<Html> = [
+    label(Place { x: start.x - letter / 2.0, y: baseline }, "Close up: left edge"),
+    label(Place { x: whole.left + whole.width + letter, y: baseline }, "right edge"),
+    rectangle(whole, blocked_color),
+  ]
+
+  if close_up.open_stretch(seen) is some(open) {
+    // The least width keeps the thinnest lane visible.
+    width = max((open.end - open.start) * whole.width, letter / 15.0)
+    left = whole.left + open.start * whole.width
+    parts.push(rectangle(Frame { ..whole, left, width }, open_color))
   }
 
   parts

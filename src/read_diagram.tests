@@ -22,6 +22,14 @@ pub fn check(scene: Scene, svg: Str, spots: [(Disk, Text)]) {
   }
 
   expect shows_open_lane(scene, shapes) == (scene.lane() is not none)
+  if rectangle_of(shapes, "blocked") is some(whole) and scene.lane() is some(lane) {
+    check_bar(
+      whole,
+      rectangle_of(shapes, "open lane") else panic("the bar has no lane"),
+      lane,
+      edge,
+    )
+  }
 
   for ball in scene.others + [scene.cue, scene.target] {
     color = color_at(shapes, ball, scene.reach() / 2.0)
@@ -37,11 +45,30 @@ pub fn check(scene: Scene, svg: Str, spots: [(Disk, Text)]) {
 
 // Apart from the key's dot, something of the lane's color is out from under the balls.
 fn shows_open_lane(scene: Scene, shapes: [Str]) -> Bool {
-  fill = "fill=\"{key_color(shapes, "open lane")}\""
-  shapes.filter(shape => shape.contains(fill)).any(shape => {
-    shape.starts_with("<rect")
-      or (shape.starts_with("<polygon") and corners_of(shape).any(at => is_uncovered(scene, at)))
+  rectangle_of(shapes, "open lane") is not none or shapes.any(shape => {
+    shape.starts_with("<polygon")
+      and attribute(shape, "fill") == key_color(shapes, "open lane")
+      and corners_of(shape).any(at => is_uncovered(scene, at))
   })
+}
+
+// The rectangle whose color has this name in the key.
+fn rectangle_of(shapes: [Str], name: Str) -> Text? {
+  try shapes.first_where(
+    shape => shape.starts_with("<rect") and attribute(shape, "fill") == key_color(shapes, name)
+  )
+}
+
+// The bar runs from the target's left edge to its right. A thin lane may be widened, to 1/500 of
+// it.
+fn check_bar(whole: Str, open: Str, lane: Span, edge: F64) {
+  (start, length) = (number(attribute(whole, "x")), number(attribute(whole, "width")))
+  (x, width) = (number(attribute(open, "x")), number(attribute(open, "width")))
+  scale = length / (2.0 * edge)
+  slack = rounding + 2.0 * blur * scale
+  expect (x - start - (edge - lane.left) * scale).abs() <= slack
+  true_width = (lane.left - lane.right) * scale
+  expect width > 0.0 and true_width - slack <= width <= max(true_width, length / 500.0) + slack
 }
 
 fn is_uncovered(scene: Scene, at: Place) -> Bool {

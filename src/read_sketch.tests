@@ -4,7 +4,10 @@ import ./referee { Disk, Scene, blur }
 // From the cue ball, in balls' widths. The target is to the right, so the player's left is up.
 data Cell { ahead: F64, left: F64, mark: Char }
 
-pub fn check(scene: Scene, picture: Str) {
+pub fn check(scene: Scene, drawing: Str) {
+  (picture, close_up) = drawing.cut_text("\n\n  Close up:  left edge ")
+  if close_up is some(rest) { check_bar(scene, rest.trim_suffix(" right edge")) }
+
   distance = place(scene, scene.target).0
   column_width = max((distance + 3.0) / 71.0, 1.0 / 6.0)
   cells = cells_of(picture, column_width)
@@ -15,7 +18,22 @@ pub fn check(scene: Scene, picture: Str) {
     if cell.mark is '=' | '.' | ' ' { check_shots(scene, lane, cell) }
   }
 
-  expect picture.contains("=") == (lane is not none)
+  expect drawing.contains("=") == (lane is not none)
+}
+
+// A column stands for an equal share of the shots, from the target's left edge to its right.
+fn check_bar(scene: Scene, bar: Str) {
+  edge = scene.edge_degrees()
+  share = 2.0 * edge / F64(bar.size)
+  best = scene.lane().map(open => (open.left + open.right) / 2.0) else 0.0
+  for column, mark in bar.bytes {
+    (low, high) = (edge - F64(column + 1) * share, edge - F64(column) * share)
+    if mark == '=' {
+      expect scene.is_open(scene.aim(best.clamp(low - blur, high + blur)))
+    } else {
+      expect mark == '.' and not scene.is_open(scene.aim(best.clamp(low + blur, high - blur)))
+    }
+  }
 }
 
 // The picture has 72 columns and up to 15 rows, and the cue ball is on the middle row.

@@ -1,11 +1,13 @@
 // Draws a view in text, turned so that the shot runs across the page. A long shot is squeezed to
 // fit. This only illustrates a verdict, so it works in floats, with one ball's width as the unit.
+import ./close_up
 import ./layout { Point, Position }
 import ./view { Lane, View }
 
 const last_column = 71
 const rows_each_side = 7
 const row_height = 1.0 / 3.0
+const bar_columns = 40
 
 // From the cue ball, along the line of centers and to the left of it.
 data Place { ahead: F64, left: F64 }
@@ -32,12 +34,29 @@ pub fn draw(position: Position, seen: View) -> Text {
 
   first = rows.find_where(line => not line.is_empty()) else panic("the cue ball is drawn")
   last = rows.find_last_where(line => not line.is_empty()) else panic("the cue ball is drawn")
+  var picture = rows[first..last + 1].join("\n")
+  if close_up.is_needed(position) {
+    picture.add("\n\n  Close up:  left edge {bar(seen)} right edge")
+  }
+
   """
-    {rows[first..last + 1].join("\n")}
+    {picture}
 
       C cue ball   T target   B blocker   o other   = open lane   . blocked
 
     """
+}
+
+// Any part of a column counts, so that even the thinnest lane shows.
+fn bar(seen: View) -> Text {
+  open = close_up.open_stretch(seen) else return ".".repeat(bar_columns)
+  (start, end) = (open.start * F64(bar_columns), open.end * F64(bar_columns))
+  var marks = ""
+  for column in 0..bar_columns {
+    marks.push(if start < F64(column + 1) and F64(column) < end { '=' } else { '.' })
+  }
+
+  marks
 }
 
 // Where two share a cell, the earlier one is drawn.

@@ -40,5 +40,6 @@ test "no ball is squeezed out of a very long shot" {
 }
 
 test "a lane is drawn when the cue ball is close to the target" {
-  expect picture_of("cue 0 0\nred 60 0\nblue 30 50").contains("=")
+  expect picture_of("cue 0 0\nred 60 0\nblue 30 50")
+    .contains("Close up:  left edge .............=========================== right edge")
 }
