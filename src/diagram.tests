@@ -38,7 +38,6 @@ test "no character that XML forbids gets into the picture" {
   for code in 0..=0x10ffff {
     if code is 9 | 10 | 13 | 0x20..=0xd7ff | 0xe000..=0xfffd | 0x10000..=0x10ffff { continue }
     forbidden = Char.of(u32(code)) else continue
-    svg = diagram_of("cue 0 0\nred 500 0\nblue{forbidden} 0 500") catch _ { continue }
-    expect not svg.contains("{forbidden}")
+    expect diagram_of("cue 0 0\nred 500 0\nblue{forbidden} 0 500") fails layout_file.Refusal { .. }
   }
 }
