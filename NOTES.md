@@ -1,6 +1,14 @@
 # Notes
 
 ## Open questions about the spec
+- **Can a cushion block a shot?** Taken to be no, as in snooker's rules, though the spec says "without
+  touching anything first". With `table 3569 1778`, `cue 500 27` and `red 1500 27`, access is full,
+  but nearly half of the lane runs into the cushion. The alternative is to count it as a blocker.
+- **Should the report say which table and diameter it used?** It doesn't. So a misspelled line such
+  as `tabel 3569 1778` is taken for a ball, and practice positions may then be off the real table.
+- **May `--svg` replace a file that isn't a picture?** It does, unless that holds exactly the
+  positions that were read. So it would replace another frame's record, or one that was edited on
+  its way through a pipe. The alternative is to replace only an SVG.
 - **Is a dead heat blocked?** The spec only clears a ball that's reached *after* the target. So a
   ball that's reached at the same instant is a blocker, as it's a foul at the table.
 - **What is a difficulty?** Taken to be the three kinds of access: full is easy, partial is medium,
@@ -20,8 +28,8 @@
 6. The cue ball can really be put on each practice position, and has the listed access from there.
 
 ## Other rules
-- Cushions never block a shot, and shots off them aren't considered. A `table` line only limits
-  where balls and practice positions can be. Without one, the cloth has no end.
+- A `table` line only limits where balls and practice positions can be. Without one, the cloth has
+  no end.
 - Every ball but the target can block, even another red.
 - A blocker is named even if it's behind another blocker. Blockers are listed nearest first.
 - A bound of the open lane is a blocked shot, unless it's an edge that's reported as open. So a gap
@@ -34,5 +42,3 @@
 - A line, and so a comment, ends at any of Unicode's line endings, such as a bare carriage return.
 - Names are case-sensitive. `cue`, `table` and `diameter` can't name an object ball, and a word that
   differs from one only by capitals or hidden characters, such as `Table`, is refused.
-- `--svg` replaces its file, unless that holds exactly the positions that were read, whether they
-  came by name or by standard input.

@@ -46,6 +46,9 @@ Practice positions within 300 mm, on a 25 mm grid:
 | partial | Some shot reaches the target first, but at least one edge is blocked. | medium |
 | none | Every shot at the target touches another ball no later than the target. | hard |
 
+Only balls block. Cushions are ignored, so an edge that's called open may be out of reach beside
+one, and shots off them aren't considered.
+
 A graze is a touch. Left and right are the player's, and angles are measured from a shot straight at
 the target's center. The percentage is the open part of the angle between its edges. The drawings
 show the paths of the cue ball's *center*, so a lane keeps half a ball clear of each blocker. With
@@ -57,7 +60,7 @@ the drawings add a close-up: a bar from the target's left edge to its right, wit
 | `--count N` | 3 | Practice positions for each difficulty. 0 leaves them out. |
 | `--within MM` | 300 | How far from the cue ball to look for them, up to 5000. |
 | `--step MM` | 25 | The spacing of the grid that they're on. Try a finer one after "none found". A whole table at 1 mm takes minutes. |
-| `--svg FILE` | | Also draws the whole position to scale, with the practice positions. |
+| `--svg FILE` | | Also draws the whole position to scale, with the practice positions. It replaces FILE, unless that holds the input. |
 
 It exits with 0 for any verdict, 1 if the position is refused, 2 for a wrong command line or a file
 that can't be read, and 3 if it can't write.
