@@ -106,6 +106,25 @@ test "the positions are never lost to the picture, however they're given" (seed:
   })
 }
 
+test "--svg keeps another frame's record, and replaces an old picture" with scenarios {
+  record = "table 2000 1000\ndiameter 50\ncue 500 25\nred 1100 76\n"
+  with_tool(() => {
+    write_file("one.txt", "table 3569 1778\ncue 500 200\nred 1500 60\nblue 1300 50\n")
+    write_file("two.txt", record)
+    outcome = run_command("one.txt red --svg two.txt")
+    expect read_file("two.txt") == record
+    expect outcome == CommandResult {
+      exit_code: 2,
+      stderr: "snookered: --svg names a file that isn't a picture\n",
+    }
+
+    write_file("old.svg", "<svg xmlns=\"http://www.w3.org/2000/svg\"></svg>\n")
+    expect run_command("one.txt red --count 0 --svg old.svg")
+      == run_command("one.txt red --count 0 --svg new.svg")
+    expect read_file("old.svg") is some(svg) and read_file("new.svg") == svg
+  })
+}
+
 test "an earlier picture is replaced, however the positions are given" with scenarios {
   (source, size) = (each("frame", "-"), each(0, frame.size, 9999))
   with_tool(() => {
