@@ -1,5 +1,7 @@
 // These tests run the real main on a simulated machine.
-import server/scenarios { CommandResult, main_host, read_file, run_command, write_file }
+import server/scenarios {
+  CommandResult, main_host, read_file, read_file_bytes, run_command, write_file,
+}
 import ./read_diagram
 import ./read_report
 import ./read_sketch
@@ -97,7 +99,9 @@ test "--svg saves a picture as well, but never over the input" with scenarios {
 test "the positions are never lost to the picture, however they're given" (seed: u64)
     with scenarios {
   (source, picture) = (each("shot", "./shot", "-"), each("shot", "./shot"))
-  record = referee.real_shot(seed).file()
+
+  // A ball's name can make a record begin as a picture does.
+  record = each("", "<svg 9000 9000\n") + referee.real_shot(seed).file()
   with_tool(() => {
     write_file("shot", record)
     outcome = run_command("{source} red --count 0 --svg {picture}", input: record)
@@ -122,6 +126,24 @@ test "--svg keeps another frame's record, and replaces an old picture" with scen
     expect run_command("one.txt red --count 0 --svg old.svg")
       == run_command("one.txt red --count 0 --svg new.svg")
     expect read_file("old.svg") is some(svg) and read_file("new.svg") == svg
+  })
+}
+
+test "a file is replaced just if it's empty or begins as a picture does" (rest: List<u8>)
+    with scenarios {
+  start = each("", "<", "<sv", "<svg", "<SVG", " <svg", "\u{feff}<svg", "<?xml?><svg", frame)
+  contents = concat([start, rest])
+  with_tool(() => {
+    write_file("shot.svg", contents)
+    outcome = run_command("frame red --count 0 --svg shot.svg")
+    if contents.is_empty() or contents.starts_with("<svg") {
+      expect outcome.exit_code == 0
+      expect read_file("shot.svg") is some(svg) and svg.ends_with("</svg>\n")
+    } else {
+      expect read_file_bytes("shot.svg") == contents
+      expect outcome.exit_code == 2 and outcome.stdout == ""
+      expect outcome.stderr.contains("isn't a picture")
+    }
   })
 }
 

@@ -55,6 +55,24 @@ expect_exit 2 "$PROGRAM" kept blue --svg link
 expect_exit 2 "$PROGRAM" link blue --svg kept
 cmp break kept
 
+# Nor does it replace another record, even one that's saved while the search is running.
+printf 'cue 0 0\nred 100 0\n' > other
+cp other kept
+expect_exit 2 "$PROGRAM" break blue --svg link
+expect_text err "isn't a picture"
+cmp other kept
+(sleep 0.2 && cp other late) &
+expect_exit 2 "$PROGRAM" break red5 --within 5000 --step 5 --svg late
+wait
+cmp other late
+
+# Standard output can take the picture, whatever has been written to it already.
+for picture in /dev/stdout /dev/fd/1; do
+  { echo '<html>' && "$PROGRAM" break blue --svg "$picture"; } > page
+  expect_text page '<html>'
+  expect_text page '</svg>'
+done
+
 # A picture that can't be saved exits with 3, wherever the trouble is found.
 mkdir folder
 ln -s loop loop
