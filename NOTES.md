@@ -6,9 +6,6 @@
   but nearly half of the lane runs into the cushion. The alternative is to count it as a blocker.
 - **Should the report say which table and diameter it used?** It doesn't. So a misspelled line such
   as `tabel 3569 1778` is taken for a ball, and practice positions may then be off the real table.
-- **May `--svg` replace a file that isn't a picture?** It does, unless that holds exactly the
-  positions that were read. So it would replace another frame's record, or one that was edited on
-  its way through a pipe. The alternative is to replace only an SVG.
 - **Is a dead heat blocked?** The spec only clears a ball that's reached *after* the target. So a
   ball that's reached at the same instant is a blocker, as it's a foul at the table.
 - **What is a difficulty?** Taken to be the three kinds of access: full is easy, partial is medium,
@@ -26,6 +23,7 @@
 4. Access is full exactly when both edges can be struck, and none exactly when no shot can.
 5. Balls that overlap are refused, and balls that only touch aren't.
 6. The cue ball can really be put on each practice position, and has the listed access from there.
+7. `--svg` never changes a file that holds anything but a picture, and never the input.
 
 ## Other rules
 - A `table` line only limits where balls and practice positions can be. Without one, the cloth has
@@ -42,3 +40,7 @@
 - A line, and so a comment, ends at any of Unicode's line endings, such as a bare carriage return.
 - Names are case-sensitive. `cue`, `table` and `diameter` can't name an object ball, and a word that
   differs from one only by capitals or hidden characters, such as `Table`, is refused.
+- A picture is known only by its first four bytes, `<svg`. If an `--svg` file has something in it
+  that can't be read, it's left alone, and that counts as a failure to write.
+- `--svg /dev/stdout` prints the picture, wherever standard output leads, as do `/dev/fd/1` and
+  `/proc/self/fd/1`. Any other name for a stream is judged by the file that it leads to.

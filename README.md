@@ -60,10 +60,10 @@ the drawings add a close-up: a bar from the target's left edge to its right, wit
 | `--count N` | 3 | Practice positions for each difficulty. 0 leaves them out. |
 | `--within MM` | 300 | How far from the cue ball to look for them, up to 5000. |
 | `--step MM` | 25 | The spacing of the grid that they're on. Try a finer one after "none found". A whole table at 1 mm takes minutes. |
-| `--svg FILE` | | Also draws the whole position to scale, with the practice positions. It replaces FILE, unless that holds the input. |
+| `--svg FILE` | | Also draws the whole position to scale, with the practice positions. It replaces FILE only if that's empty or begins with `<svg`, and never if it holds the input. |
 
-It exits with 0 for any verdict, 1 if the position is refused, 2 for a wrong command line or a file
-that can't be read, and 3 if it can't write.
+It exits with 0 for any verdict, 1 if the position is refused, 2 for a wrong command line, a file
+that can't be read or an `--svg` file that isn't a picture, and 3 if it can't write.
 
 ## The file
 ```
@@ -105,6 +105,8 @@ Where the proofs stop:
 Only tested:
 - Reading the file, by examples and on generated files, and the command line and exit codes, by
   examples.
+- Which files `--svg` will replace, on generated files. It's proved only that nothing else is saved,
+  and that the picture is saved only to a file that has passed that check.
 - That no blocker is named twice.
 - All that's shown: left and right, the angles, the percentages, the distances and both drawings.
   Floats are used only here. On generated positions, the real command's output is read back and

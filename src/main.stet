@@ -9,6 +9,8 @@ import ./report
 import ./sketch
 import ./view
 
+const picture_start = "<svg"
+
 // Says which straight shots reach the ball named TARGET before they touch any other.
 // FILE has a line such as `red 1500 930` for each ball, in whole millimeters. One is named `cue`.
 data Options {
@@ -33,6 +35,11 @@ type Failure =
   | read_failed(io.Error)
   | write_failed(io.Error)
   | would_replace_input
+  | not_a_picture
+
+// The picture is all that's ever saved, and only to a file that has passed the check.
+claim never uses files except [files.read, io.save_or_print]
+claim before io.save_or_print(out, _) { last check_replaceable(path, _) returned _ and out == path }
 
 fn run(options: Options) {
   input = io.reader_or_stdin(options.file.path()).read_all() catch e { fail Failure.read_failed(e) }
@@ -40,10 +47,7 @@ fn run(options: Options) {
     else fail Failure.refused(Refusal { line_number: none, message: "the input isn't UTF-8 text" })
   position = layout_file.parse(text, options.target) catch e { fail Failure.refused(e) }
 
-  if options.svg is some(file) {
-    is_input = holds(file.path(), input) catch e { fail Failure.write_failed(e) }
-    if is_input { fail Failure.would_replace_input }
-  }
+  if options.svg is some(file) { check_replaceable(file.path(), input) }
 
   seen = view.of(position)
   search = practice.Search { within: options.within, step: options.step, count: options.count }
@@ -51,7 +55,11 @@ fn run(options: Options) {
 
   if options.svg is some(file) {
     picture = diagram.draw(position, seen, drills)
-    io.save_or_print(file.path(), add => add(picture)) catch e { fail Failure.write_failed(e) }
+
+    // The search can take minutes, and something may have been saved there since.
+    path = file.path()
+    check_replaceable(path, input)
+    io.save_or_print(path, add => add(picture)) catch e { fail Failure.write_failed(e) }
   }
 
   var output = report.verdict(options.target, seen)
@@ -61,6 +69,23 @@ fn run(options: Options) {
   }
 
   io.with_stdout(add => add(output)) catch e { fail Failure.write_failed(e) }
+}
+
+fn check_replaceable(path: Path, input: [u8]) {
+  is_input = holds(path, input) catch e { fail Failure.write_failed(e) }
+  if is_input { fail Failure.would_replace_input }
+
+  is_free = is_free_for_picture(path) catch e { fail Failure.write_failed(e) }
+  if not is_free { fail Failure.not_a_picture }
+}
+
+// Nothing but an earlier picture would be lost. Standard output may lead to an ordinary file, but
+// it's only added to.
+fn is_free_for_picture(path: Path) -> Bool {
+  if path.display()[..] is "/dev/stdout" | "/dev/fd/1" | "/proc/self/fd/1" { return true }
+  stat = io.stat(path) else return true
+  if stat.kind is not :file or stat.size == 0 { return true }
+  io.open(path).read_exact(0, picture_start.size) is some(start) and start == picture_start.bytes
 }
 
 // A pipe doesn't say which file it's fed from, so the input is known by its bytes and not its name.
@@ -81,7 +106,9 @@ fn main() -> u8 {
         complain(1, "line {line}: {message}")
       :refused(refusal) => complain(1, refusal.message)
       :read_failed(e) => complain(2, "{e}")
-      :would_replace_input => complain(2, "--svg names the input file, or a copy of it")
+      :would_replace_input =>
+        complain(2, "--svg names the input file, or a copy of it, which isn't a picture")
+      :not_a_picture => complain(2, "--svg names a file that isn't a picture")
       :write_failed(e) => complain(3, "couldn't write: {e}")
     }
   }

@@ -88,7 +88,7 @@ test "--svg saves a picture as well, but never over the input" with scenarios {
 
     expect run_command("frame red --svg ./frame") == CommandResult {
       exit_code: 2,
-      stderr: "snookered: --svg names the input file, or a copy of it\n",
+      stderr: "snookered: --svg names the input file, or a copy of it, which isn't a picture\n",
     }
 
     expect read_file("frame") == frame
@@ -147,10 +147,12 @@ test "a file is replaced just if it's empty or begins as a picture does" (rest: 
   })
 }
 
+fn old_picture(size: Size) -> Text { "<svg".pad_end(size).first_bytes(size) }
+
 test "an earlier picture is replaced, however the positions are given" with scenarios {
   (source, size) = (each("frame", "-"), each(0, frame.size, 9999))
   with_tool(() => {
-    write_file("shot.svg", "x".repeat(size))
+    write_file("shot.svg", old_picture(size))
     expect run_command("{source} red --svg shot.svg", input: frame).exit_code == 0
     expect read_file("shot.svg") is some(svg) and svg.ends_with("</svg>\n")
   })
@@ -159,11 +161,11 @@ test "an earlier picture is replaced, however the positions are given" with scen
 test "the exit code says which file is at fault" with scenarios {
   (path, exit_code) = each(("in", 2), ("in/frame", 2), ("out", 3), ("out/shot.svg", 3))
 
-  // An old picture of the input's size has to be read before it's replaced.
-  size = each(0, frame.size)
+  // An old picture has to be read before it's replaced, and all of it if it's the input's size.
+  size = each(0, frame.size, 9999)
   with_tool(() => {
     write_file("in/frame", frame)
-    write_file("out/shot.svg", "x".repeat(size))
+    write_file("out/shot.svg", old_picture(size))
     main_host().edit_disk(disk => { disk.denied = [path] })
     outcome = run_command("in/frame red --svg out/shot.svg")
     expect outcome.exit_code == exit_code and outcome.stdout == ""
