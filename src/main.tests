@@ -52,6 +52,17 @@ test "each kind of access is reported, with its edges, blockers and lane" with s
   })
 }
 
+test "the verdict ends with the table that was used, so a misspelled one is noticed"
+    with scenarios {
+  with_tool(() => {
+    balls = "cue 100 30\nred 1500 300\n"
+    expect run_command("- red", input: "table 3569 1778\n{balls}").stdout
+      .contains("of the target\nTable:       3569 by 1778 mm, with 52.5 mm balls\n\n")
+    expect run_command("- red", input: "tabel 3569 1778\n{balls}").stdout
+      .contains("of the target\nTable:       none given, with 52.5 mm balls\n\n")
+  })
+}
+
 test "the lane is drawn below the verdict" with scenarios {
   with_tool(() => { expect run_command("frame red").stdout.contains("CCC=====") })
 }
