@@ -226,3 +226,12 @@ test "what's shown agrees with the shots, on generated positions" (seed: u64) wi
     check_output(referee.real_shot(seed))
   })
 }
+
+test "what's shown agrees with the shots, on generated tables" (seed: u64) with scenarios {
+  with_tool(() => {
+    check_output(referee.tiny_crowd(seed).on_tight_table(seed))
+    check_output(referee.close_shot(seed).on_tight_table(seed))
+    check_output(referee.short_shot(seed).on_tight_table(seed))
+    check_output(referee.real_shot(seed).on_tight_table(seed))
+  })
+}

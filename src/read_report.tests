@@ -3,12 +3,21 @@ import ./referee { Disk, Scene, blur }
 
 pub fn check_verdict(scene: Scene, headline: Str, verdict: Str) {
   expect headline.starts_with("red: {access(scene)} access, ")
-  [left_edge, right_edge, blockers, lane] = verdict.lines() else panic("a verdict has four lines")
+  [left_edge, right_edge, blockers, lane, used] =
+    verdict.lines() else panic("a verdict has five lines")
   expect left_edge == "Left edge:   {edge_words(scene.blockers([1.0]))}"
   expect right_edge == "Right edge:  {edge_words(scene.blockers([-1.0]))}"
   expect blockers
     == "Blockers:    {if access(scene) == "full" { "none" } else { names(scene.blockers()) }}"
   check_lane(scene, after(lane, "Open lane:   "))
+  check_table(scene, after(used, "Table:       "))
+}
+
+fn check_table(scene: Scene, text: Str) {
+  area = scene.bounds.map(((length, width)) => "{length} by {width} mm") else "none given"
+
+  // A float prints with as few digits as it can.
+  expect text == "{area}, with {scene.reach()} mm balls"
 }
 
 // Each line has to be true of the cue ball at the place that it gives. Returns those places, each

@@ -5,13 +5,20 @@ import random { Rng }
 
 pub data Disk { name: Text, x: Int, y: Int }
 
-// The diameter is in hundredths of a millimeter.
-pub data Scene { diameter: Int, cue: Disk, target: Disk, others: List<Disk> }
+// The diameter is in hundredths of a millimeter. `bounds` is the table's length and width.
+pub data Scene {
+  diameter: Int,
+  cue: Disk,
+  target: Disk,
+  others: List<Disk>,
+  bounds: (Int, Int)? = none,
+}
 
 // A coach's file, with the target in the middle of the other balls.
 pub fn Scene.file(self) -> Text {
   half = @others.size / 2
   var text = "diameter {@diameter / 100}.{(@diameter % 100).zero_pad(2)}\n"
+  if @bounds is some((length, width)) { text.add("table {length} {width}\n") }
   for ball in @others[..half] + [@target, @cue] + @others[half..] {
     text.add("{ball.name} {ball.x} {ball.y}\n")
   }
@@ -171,6 +178,28 @@ pub fn close_shot(seed: u64) -> Scene {
   for _ in 0..rng.below(8) { centers.push((up_to(edit rng, 100), up_to(edit rng, 100))) }
   scene_of(5000, centers, (900, 400)) else panic("the target has room")
 }
+
+// Moves the balls onto a table whose cushions are near the cue ball and the target, and often as
+// near as they can be. Other balls that don't fit on it are left out.
+pub fn Scene.on_tight_table(self, seed: u64) -> Scene {
+  var rng = random.new(seed)
+  radius = @diameter.ceil_div(200)
+  margins = List.filled_by(4, _ => radius + rng.below(1 + radius * rng.below(5)))
+  (x, y) = (min(@cue.x, @target.x) - margins[0], min(@cue.y, @target.y) - margins[1])
+  length = max(@cue.x, @target.x) + margins[2] - x
+  width = max(@cue.y, @target.y) + margins[3] - y
+  Scene {
+    diameter: @diameter,
+    cue: @cue.measured_from(x, y),
+    target: @target.measured_from(x, y),
+    others: @others
+      .map(ball => ball.measured_from(x, y))
+      .filter(ball => radius <= ball.x <= length - radius and radius <= ball.y <= width - radius),
+    bounds: (length, width),
+  }
+}
+
+fn Disk.measured_from(self, x: Int, y: Int) -> Disk { Disk { ..self, x: @x - x, y: @y - y } }
 
 // From -limit to limit.
 fn up_to(edit rng: Rng, limit: Int) -> Int { rng.below(2 * limit + 1) - limit }
