@@ -4,8 +4,6 @@
 - **Can a cushion block a shot?** Taken to be no, as in snooker's rules, though the spec says "without
   touching anything first". With `table 3569 1778`, `cue 500 27` and `red 1500 27`, access is full,
   but nearly half of the lane runs into the cushion. The alternative is to count it as a blocker.
-- **Should the report say which table and diameter it used?** It doesn't. So a misspelled line such
-  as `tabel 3569 1778` is taken for a ball, and practice positions may then be off the real table.
 - **Is a dead heat blocked?** The spec only clears a ball that's reached *after* the target. So a
   ball that's reached at the same instant is a blocker, as it's a foul at the table.
 - **What is a difficulty?** Taken to be the three kinds of access: full is easy, partial is medium,

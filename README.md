@@ -16,6 +16,7 @@ Left edge:   blocked by blue
 Right edge:  blocked by pink
 Blockers:    blue, pink
 Open lane:   0.435° right to 2.020° right, 29% of the target
+Table:       3569 by 1778 mm, with 52.5 mm balls
 
                                     B
                                    BBB                     ..........
@@ -75,7 +76,8 @@ blue 2380  850
 ```
 Each ball has a one-word name of its own, such as `red1`, and the x and y of its center in whole
 millimeters, up to a million either way. Seen from above, x runs right and y runs up. One ball is
-named `cue`. Balls may touch each other or a cushion, but overlaps are refused.
+named `cue`. Balls may touch each other or a cushion, but overlaps are refused. A misspelled
+`table` is taken for a ball's name, so check the report's `Table:` line, which says what was used.
 
 ## What's proved and what's tested
 Proved, for every position that's accepted:

@@ -7,6 +7,9 @@ pub type Length = Int where 1 <= it <= 1_000_000
 // In hundredths of a millimeter, since a snooker ball is 52.5 mm across and a pool ball 57.15 mm.
 pub type Diameter = Int where 1 <= it <= 100_000
 
+// A diameter as it's written, whose units are those hundredths.
+pub type Millimeters = Decimal(2)
+
 // In millimeters. Seen from above, x runs to the right and y runs up.
 pub data Point { x: Coordinate, y: Coordinate }
 

@@ -1,12 +1,13 @@
 // Reads the file in which a coach records a position. README.md describes it.
 import unicode
-import ./layout { Ball, Coordinate, Diameter, Layout, Length, Misplaced, Point, Position, Table }
+import ./layout {
+  Ball, Coordinate, Diameter, Layout, Length, Millimeters, Misplaced, Point, Position, Table,
+}
 
 const snooker_diameter = 5250
 
 pub data Refusal { line_number: Int?, message: Text }
 
-type Millimeters = Decimal(2)
 data BallLine { line_number: Int, ball: Ball }
 
 // What the lines say. Nothing is placed until all are read, so they can come in any order.

@@ -62,7 +62,7 @@ fn run(options: Options) {
     io.save_or_print(path, add => add(picture)) catch e { fail Failure.write_failed(e) }
   }
 
-  var output = report.verdict(options.target, seen)
+  var output = report.verdict(position, seen)
   output.add("\n{sketch.draw(position, seen)}")
   if search.count > 0 {
     output.add("\n{report.practice_list(drills, position.cue, search)}")

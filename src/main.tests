@@ -63,6 +63,21 @@ test "the verdict ends with the table that was used, so a misspelled one is noti
   })
 }
 
+test "the diameter is given without trailing zeros" with scenarios {
+  (written, shown) = each(
+    ("57.15", "57.15"),
+    ("52.50", "52.5"),
+    ("50.05", "50.05"),
+    ("100.00", "100"),
+    ("1000", "1000"),
+    ("0.01", "0.01"),
+  )
+  with_tool(() => {
+    outcome = run_command("- red --count 0", input: "diameter {written}\ncue 0 0\nred 2000 0")
+    expect outcome.stdout.contains("Table:       none given, with {shown} mm balls\n")
+  })
+}
+
 test "the lane is drawn below the verdict" with scenarios {
   with_tool(() => { expect run_command("frame red").stdout.contains("CCC=====") })
 }

@@ -1,6 +1,6 @@
 // Puts a view into words. The numbers here are rounded, but the verdicts were settled exactly.
 import ./direction { Direction }
-import ./layout { Point }
+import ./layout { Layout, Millimeters, Point, Position }
 import ./practice { Drill, Search }
 import ./view { Access, Blocker, Lane, View }
 
@@ -16,15 +16,16 @@ table difficulty(access: Access) -> Str {
   :hidden  => "Hard (no access)"
 }
 
-pub fn verdict(target: Str, seen: View) -> Text {
+pub fn verdict(position: Position, seen: View) -> Text {
   lane = if seen.open is some(open) { describe_lane(open, seen) } else { "none" }
   """
-    {target}: {headline(seen.access())}
+    {position.target().name}: {headline(seen.access())}
 
     Left edge:   {describe_edge(seen.blockers.filter(blocker => blocker.hides_left_edge))}
     Right edge:  {describe_edge(seen.blockers.filter(blocker => blocker.hides_right_edge))}
     Blockers:    {if seen.blockers.is_empty() { "none" } else { names(seen.blockers) }}
     Open lane:   {lane}
+    Table:       {describe_table(position.layout)}
 
     """
 }
@@ -68,6 +69,11 @@ fn names(blockers: [Blocker]) -> Text { blockers.map(blocker => blocker.ball.nam
 
 fn describe_edge(blockers: [Blocker]) -> Text {
   if blockers.is_empty() { "open" } else { "blocked by {names(blockers)}" }
+}
+
+fn describe_table(objects: Layout) -> Text {
+  area = objects.bounds.map(bounds => "{bounds.length} by {bounds.width} mm") else "none given"
+  "{area}, with {Millimeters.units(objects.diameter).text().without_trailing_zeros()} mm balls"
 }
 
 fn describe_lane(lane: Lane, seen: View) -> Text {
