@@ -52,6 +52,87 @@ test "each kind of access is reported, with its edges, blockers and lane" with s
   })
 }
 
+// The verdict's lines, from the open lane on. Semicolons separate the lines of the input.
+fn lane_lines(lines: Str) -> Text {
+  outcome = run_command("- red --count 0", input: lines.replace(";", "\n"))
+  expect outcome.exit_code == 0 and outcome.stderr == ""
+  outcome.stdout.cut_text("\n\n ").0.lines()[5..].join("\n")
+}
+
+test "a lane that runs into a cushion is open, but isn't playable" with scenarios {
+  with_tool(() => {
+    input = "table 3569 1778\ncue 500 27\nred 2000 27\nblue 1500 62\n"
+    expect run_command("- red --count 2 --step 100 --within 500", input: input).stdout == """
+      red: partial access, snookered
+
+      Left edge:   blocked by blue
+      Right edge:  open
+      Blockers:    blue
+      Open lane:   1.003° right to 2.006° right, 25% of the target
+      Playable:    none, because of a cushion
+      Table:       3569 by 1778 mm, with 52.5 mm balls
+
+                                                      B          ...........
+                                            ..........BB..................
+           CC          ...............................B................... TT
+           CC====================......................................... TT
+           CC          =================================================== TT
+                                            ==============================
+                                                                 ===========
+
+        C cue ball   T target   B blocker   o other   = open lane   . blocked
+
+      Practice positions within 500 mm, on a 100 mm grid:
+        Easy (full access)
+          cue 500 427     400 mm away, 100% open, 64% playable
+          cue 600 427     412 mm away, 100% open, 65% playable
+        Medium (partial access)
+          cue 400 27      100 mm away, 26% open, 0% playable, blocked by blue
+          cue 600 27      100 mm away, 24% open, 0% playable, blocked by blue
+        Hard (no access)
+          cue 500 127     100 mm away, 0% open, blocked by blue
+          cue 400 127     141 mm away, 0% open, blocked by blue
+
+      """
+  })
+}
+
+test "cushions cut a lane from either side, and without a table there are none" with scenarios {
+  with_tool(() => {
+    expect lane_lines("table 3569 1778; cue 500 27; red 1500 27") == """
+      Open lane:   3.009° left to 3.009° right, 100% of the target
+      Playable:    3.009° left to 0.045° right, 51% of the target, because of a cushion
+      Table:       3569 by 1778 mm, with 52.5 mm balls
+      """
+
+    expect lane_lines("table 3569 1778; cue 3100 1380; red 3530 1742") == """
+      Open lane:   5.359° left to 5.359° right, 100% of the target
+      Playable:    4.398° left to 5.001° right, 88% of the target, because of a cushion
+      Table:       3569 by 1778 mm, with 52.5 mm balls
+      """
+
+    expect lane_lines("tabel 2540 1270; diameter 57.15; cue 500 29; red 1500 29") == """
+      Open lane:   3.276° left to 3.276° right, 100% of the target
+      Table:       none given, with 57.15 mm balls
+      """
+  })
+}
+
+test "a single shot that a cushion stops is reported" with scenarios {
+  with_tool(() => {
+    expect lane_lines("table 2000 1000; diameter 50; cue 500 25; red 1100 75") == """
+      Open lane:   4.764° left to 4.764° right, 100% of the target
+      Playable:    4.764° left to 4.764° right, over 99% of the target, because of a cushion
+      Table:       2000 by 1000 mm, with 50 mm balls
+      """
+
+    expect lane_lines("table 2000 1000; diameter 50; cue 500 25; red 1100 76") == """
+      Open lane:   4.763° left to 4.763° right, 100% of the target
+      Table:       2000 by 1000 mm, with 50 mm balls
+      """
+  })
+}
+
 test "the verdict ends with the table that was used, so a misspelled one is noticed"
     with scenarios {
   with_tool(() => {
