@@ -331,3 +331,19 @@ test "what's shown agrees with the shots, on generated tables" (seed: u64) with 
     check_output(referee.real_shot(seed).on_tight_table(seed))
   })
 }
+
+// The report down to the end of its drawing, without the two lines that are about the table.
+fn snooker_lines(scene: Scene) -> List<Text> {
+  outcome = run_command("- red --count 0", input: scene.file())
+  expect outcome.exit_code == 0
+  outcome.stdout.lines().filter_map(line => {
+    if line.starts_with("Playable:") or line.starts_with("Table:") { none } else { Text(line) }
+  })
+}
+
+test "a cushion never snookers" (seed: u64) with scenarios {
+  scene = each(referee.tiny_crowd(seed), referee.real_shot(seed)).on_tight_table(seed)
+  with_tool(() => {
+    expect snooker_lines(scene) == snooker_lines(Scene { ..scene, bounds: none })
+  })
+}

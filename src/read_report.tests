@@ -1,15 +1,21 @@
 // Reads the report's words and numbers as a coach would, and checks them against the referee.
-import ./referee { Disk, Scene, blur }
+import ./referee { Disk, Scene, Span, blur }
 
 pub fn check_verdict(scene: Scene, headline: Str, verdict: Str) {
   expect headline.starts_with("red: {access(scene)} access, ")
-  [left_edge, right_edge, blockers, lane, used] =
+  [left_edge, right_edge, blockers, lane, .., used] =
     verdict.lines() else panic("a verdict has five lines")
   expect left_edge == "Left edge:   {edge_words(scene.blockers([1.0]))}"
   expect right_edge == "Right edge:  {edge_words(scene.blockers([-1.0]))}"
   expect blockers
     == "Blockers:    {if access(scene) == "full" { "none" } else { names(scene.blockers()) }}"
-  check_lane(scene, after(lane, "Open lane:   "))
+  check_lane(scene, after(lane, "Open lane:   "), open_shots(scene), aim => scene.is_open(aim))
+  expect verdict.lines().size == if scene.loses_a_shot() { 6 } else { 5 }
+  if scene.loses_a_shot() {
+    playable = before(after(verdict.lines()[4], "Playable:    "), ", because of a cushion")
+    check_lane(scene, playable, playable_shots(scene), aim => scene.is_playable(aim))
+  }
+
   check_table(scene, after(used, "Table:       "))
 }
 
@@ -33,49 +39,64 @@ pub fn check_practice(scene: Scene, list: Str) -> List<(Disk, Text)> {
     moved = Scene { ..scene, cue: Disk { name: "cue", x: whole(x), y: whole(y) } }
     expect heading.ends_with(" ({access(moved)} access)")
     expect (number(distance) - F64(moved.cue.distance_squared(scene.cue)).sqrt()).abs() <= 0.5
-    (share, blockers) = after(line, " mm away, ").cut_text(" open")
-    check_share(moved, share)
-    expect blockers
-      == if access(moved) == "full" { "" } else { ", blocked by {names(moved.blockers())}" }
+    (shares, blockers) = after(line, " mm away, ").cut_text(", blocked by ")
+    (open, playable) = shares.cut_text(", ")
+    check_share(moved, before(open, " open"), open_shots(moved))
+    expect (playable is not none) == moved.loses_a_shot()
+    if playable is some(share) {
+      check_share(moved, before(share, " playable"), playable_shots(moved))
+    }
+
+    expect (blockers is none) == (access(moved) == "full")
+    if blockers is some(listed) { expect listed == names(moved.blockers()) }
     spots.push((moved.cue, heading.trim().cut(' ').0.lower_ascii()))
   }
 
   spots
 }
 
-fn check_lane(scene: Scene, text: Str) {
-  lane = scene.lane() else {
+// Some of the shots at the target, or every one.
+data Shots { lane: Span?, are_all: Bool }
+
+fn open_shots(scene: Scene) -> Shots {
+  Shots { lane: scene.lane(), are_all: scene.blockers().is_empty() }
+}
+
+// These are only given if a shot is lost.
+fn playable_shots(scene: Scene) -> Shots { Shots { lane: scene.playable_lane(), are_all: false } }
+
+fn check_lane(scene: Scene, text: Str, shots: Shots, is_good: fn((Int, Int)) -> Bool) {
+  lane = shots.lane else {
     expect text == "none"
     return
   }
 
   (left, right) = (degrees(text.cut_text(" to ").0), degrees(after(text, " to ").cut(',').0))
   expect (left - lane.left).abs() <= 0.0005 + blur and (right - lane.right).abs() <= 0.0005 + blur
-  check_share(scene, after(text, ", ").trim_suffix(" of the target"))
+  check_share(scene, after(text, ", ").trim_suffix(" of the target"), shots)
 
   // A player who trusts the printed angles isn't misled, once clear of their last digit.
-  expect not scene.is_open(scene.aim(left + 0.001)) and not scene.is_open(scene.aim(right - 0.001))
+  expect not is_good(scene.aim(left + 0.001)) and not is_good(scene.aim(right - 0.001))
   if left - right > 0.002 {
     for step in 0..=8 {
-      expect scene.is_open(scene.aim(right + 0.001 + (left - right - 0.002) * F64(step) / 8.0))
+      expect is_good(scene.aim(right + 0.001 + (left - right - 0.002) * F64(step) / 8.0))
     }
   }
 }
 
-fn check_share(scene: Scene, text: Str) {
-  percent =
-    scene.lane().map(lane => 50.0 * (lane.left - lane.right) / scene.edge_degrees()) else 0.0
+fn check_share(scene: Scene, text: Str, shots: Shots) {
+  expect (text == "100%") == shots.are_all and (text == "0%") == (shots.lane is none)
+  lane = shots.lane else return
+  if shots.are_all { return }
+
+  percent = 50.0 * (lane.left - lane.right) / scene.edge_degrees()
   slack = 100.0 * blur / scene.edge_degrees()
-  match access(scene) {
-    "full" => expect text == "100%"
-    "no" => expect text == "0%"
-    else => match text {
-      "under 1%" => expect percent < 1.0 + slack
-      "over 99%" => expect percent > 99.0 - slack
-      else => {
-        expect 1.0 - slack <= percent <= 99.0 + slack
-        expect (F64(whole(text.trim_suffix("%"))) - percent).abs() <= 0.5 + slack
-      }
+  match text {
+    "under 1%" => expect percent < 1.0 + slack
+    "over 99%" => expect percent > 99.0 - slack
+    else => {
+      expect 1.0 - slack <= percent <= 99.0 + slack
+      expect (F64(whole(text.trim_suffix("%"))) - percent).abs() <= 0.5 + slack
     }
   }
 }
@@ -97,5 +118,6 @@ fn edge_words(balls: [Disk]) -> Text {
 
 fn names(balls: [Disk]) -> Text { balls.map(ball => ball.name).join(", ") }
 fn after(text: Str, start: Str) -> Str { text.cut_text(start).1 else panic("a line is cut short") }
+fn before(text: Str, end: Str) -> Str { text.strip_suffix(end) else panic("a line is cut short") }
 fn number(text: Str) -> F64 { text.to_float() else panic("expected a number") }
 fn whole(text: Str) -> Int { text.to_int() else panic("expected a whole number") }

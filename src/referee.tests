@@ -57,6 +57,43 @@ pub fn Scene.is_open(self, aim: (Int, Int)) -> Bool {
   @balls_in_the_way(aim) is some(balls) and balls.is_empty()
 }
 
+// The points (x, y) of a cushion have x·out_x + y·out_y = level, and the table's have less.
+data Rail { out_x: Int, out_y: Int, level: Int }
+
+fn Scene.rails(self) -> List<Rail> {
+  (length, width) = @bounds else return []
+  sides = [(-1, 0, 0), (1, 0, length), (0, -1, 0), (0, 1, width)]
+  sides.map(((out_x, out_y, level)) => Rail { out_x, out_y, level })
+}
+
+// From the cue ball's surface to the cushion, in half hundredths of a millimeter.
+fn Scene.room(self, rail: Rail) -> Int {
+  200 * (rail.level - @cue.x * rail.out_x - @cue.y * rail.out_y) - @diameter
+}
+
+// The shot reaches the target, and hasn't touched the cushion by then.
+fn Scene.clears(self, rail: Rail, aim: (Int, Int)) -> Bool {
+  to_target = @roll(@target, aim) else return false
+  closing = aim.0 * rail.out_x + aim.1 * rail.out_y
+  size_squared = i128(aim.0) * aim.0 + i128(aim.1) * aim.1
+  closing < 0
+    or to_target.mul_int(2 * closing)
+        .compare(Integer.from_i128(size_squared * @room(rail)).shl(200))
+      < 0
+}
+
+pub fn Scene.is_playable(self, aim: (Int, Int)) -> Bool {
+  @is_open(aim) and @rails().all(rail => @clears(rail, aim))
+}
+
+// Rolls the cue ball to the target's left edge (1) or right edge (-1), in floats, and measures how
+// near it comes to the cushion.
+fn Scene.rail_stops_edge_shot(self, rail: Rail, side: F64) -> Bool {
+  angle = @bearing() + side * @edge_degrees().to_radians()
+  closing = F64(rail.out_x) * angle.cos() + F64(rail.out_y) * angle.sin()
+  closing > -1e-9 and closing * @roll_to_edge() > F64(@room(rail)) / 200.0 - 1e-9
+}
+
 // Rolls the cue ball to the target's left edge (1) or right edge (-1), in floats, and measures how
 // near it comes to the ball.
 pub fn Scene.stops_edge_shot(self, ball: Disk, side: F64) -> Bool {
@@ -99,26 +136,66 @@ pub fn Scene.blockers(self, sides: [F64] = [1.0, -1.0]) -> List<Disk> {
 pub data Span { left: F64, right: F64 }
 pub const blur = 1e-6
 
-// Finds the open shots by playing them: each blocker's last shot is found by halving.
+// Finds the open shots by playing them.
 pub fn Scene.lane(self) -> Span? {
-  edge = @edge_degrees()
-  var lane = Span { left: edge, right: -edge }
+  var lane = Span { left: @edge_degrees(), right: -@edge_degrees() }
   for ball in @blockers() {
-    is_on_left = @stops_edge_shot(ball, 1.0)
-    if is_on_left and @stops_edge_shot(ball, -1.0) { return none }
-
     alone = Scene { ..self, others: [ball] }
-    var stopped = if is_on_left { edge } else { -edge }
-    var clear = -stopped
-    while (stopped - clear).abs() > blur / 4.0 {
-      middle = (stopped + clear) / 2.0
-      if alone.is_open(@aim(middle)) { clear = middle } else { stopped = middle }
-    }
-
-    if is_on_left { lane.left = min(lane.left, clear) } else { lane.right = max(lane.right, clear) }
+    lane = try @narrowed(lane, side => @stops_edge_shot(ball, side), aim => alone.is_open(aim))
   }
 
-  if lane.left - lane.right > blur { lane } else { none }
+  lane
+}
+
+pub fn Scene.playable_lane(self) -> Span? {
+  var lane = try @lane()
+  for rail in @rails() {
+    lane = try @narrowed(lane, side => @rail_stops_edge_shot(rail, side), aim => @clears(rail, aim))
+  }
+
+  lane
+}
+
+// Some open shot isn't playable, if only the one along an edge.
+pub fn Scene.loses_a_shot(self) -> Bool {
+  open = @lane() else return false
+  playable = @playable_lane() else return true
+  open.left - playable.left > blur
+    or playable.right - open.right > blur
+    or [1.0, -1.0].any(side => {
+      @blockers([side]).is_empty() and @rails().any(rail => @rail_stops_edge_shot(rail, side))
+    })
+}
+
+// What one obstacle leaves of the lane. The last shot that it stops is found by halving.
+fn Scene.narrowed(
+  self,
+  lane: Span,
+  stops_edge: fn(F64) -> Bool,
+  is_clear: fn((Int, Int)) -> Bool,
+) -> Span? {
+  (is_on_left, is_on_right) = (stops_edge(1.0), stops_edge(-1.0))
+  if not is_on_left and not is_on_right { return lane }
+
+  // A cue ball that's pinned between it and the target loses only the two edges.
+  if is_on_left and is_on_right {
+    return if is_clear(@aim(0.0)) { lane } else { none }
+  }
+
+  var stopped = if is_on_left { @edge_degrees() } else { -@edge_degrees() }
+  var clear = -stopped
+  while (stopped - clear).abs() > blur / 4.0 {
+    middle = (stopped + clear) / 2.0
+    if is_clear(@aim(middle)) { clear = middle } else { stopped = middle }
+  }
+
+  rest = if is_on_left {
+    Span { ..lane, left: min(lane.left, clear) }
+  } else {
+    Span { ..lane, right: max(lane.right, clear) }
+  }
+
+  if rest.left - rest.right > blur { rest } else { none }
 }
 
 // The first center is the target's, and all are measured from the cue ball. Other balls that have
