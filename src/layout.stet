@@ -18,6 +18,9 @@ pub data Ball { name: Text, center: Point }
 // The playing area inside the cushions, with one corner at (0, 0).
 pub data Table { length: Length, width: Length }
 
+// Seen from above. Each runs unbroken from one corner to the next.
+pub type Cushion = top | bottom | left | right
+
 pub type Misplaced = off_table | overlaps(Text)
 
 pub type Layout {

@@ -1,10 +1,12 @@
-// Checks views against the referee's single shots. Only the parser and `view.of` are called here,
-// so the program's own comparison of directions and its list of the other balls are under test too.
+// Checks views against the referee's single shots. Only the parser, `view.of` and `playable.of`
+// are called here, so the program's own comparison of directions and its list of the other balls
+// are under test too.
 import random
 import ./direction { Direction }
 import ./layout_file
+import ./playable { Fan }
 import ./referee { Disk, Scene, scene_of }
-import ./view { View }
+import ./view { Lane, View }
 
 // Returns 1 if the shot is left of the bound, -1 if it's right of it, or 0 if it's along it. The
 // root is exact if it's a whole number, and otherwise too fine for its last place to count.
@@ -19,17 +21,26 @@ fn side_of(scene: Scene, aim: (Int, Int), bound: Direction) -> Int {
 }
 
 fn is_called_open(scene: Scene, seen: View, aim: (Int, Int)) -> Bool {
-  lane = seen.open else return false
+  fan = Fan {
+    lane: seen.open else return false,
+    has_left_edge: not seen.blockers.any(named => named.hides_left_edge),
+    has_right_edge: not seen.blockers.any(named => named.hides_right_edge),
+  }
+
+  is_in_fan(scene, fan, aim)
+}
+
+fn is_in_fan(scene: Scene, fan: Fan, aim: (Int, Int)) -> Bool {
   ahead = (scene.target.x - scene.cue.x) * aim.0 + (scene.target.y - scene.cue.y) * aim.1
   if ahead < 0 { return false }
-  (to_left, to_right) = (side_of(scene, aim, lane.left), side_of(scene, aim, lane.right))
-  (to_left < 0 or (to_left == 0 and not seen.blockers.any(named => named.hides_left_edge)))
-    and (to_right > 0 or (to_right == 0 and not seen.blockers.any(named => named.hides_right_edge)))
+  (to_left, to_right) = (side_of(scene, aim, fan.lane.left), side_of(scene, aim, fan.lane.right))
+  (to_left < 0 or (to_left == 0 and fan.has_left_edge))
+    and (to_right > 0 or (to_right == 0 and fan.has_right_edge))
 }
 
 // Short aims, which give exact grazes on a small grid, then a fan across the target, and then shots
 // a hair to each side of the lane's bounds.
-fn aims(scene: Scene, seen: View) -> List<(Int, Int)> {
+fn aims(scene: Scene, bounds: Lane?) -> List<(Int, Int)> {
   var found = List<(Int, Int)>()
   for x in -4..=4 {
     for y in -4..=4 {
@@ -41,7 +52,7 @@ fn aims(scene: Scene, seen: View) -> List<(Int, Int)> {
     found.push(scene.aim(scene.edge_degrees() * F64(step) / 6.0))
   }
 
-  if seen.open is some(lane) {
+  if bounds is some(lane) {
     for hair in [-1e-6, 1e-6] {
       found.extend([scene.aim(lane.left.degrees() + hair), scene.aim(lane.right.degrees() + hair)])
     }
@@ -52,7 +63,7 @@ fn aims(scene: Scene, seen: View) -> List<(Int, Int)> {
 
 fn check_against_models(scene: Scene) {
   seen = view.of(layout_file.parse(scene.file(), "red"))
-  for aim in aims(scene, seen) {
+  for aim in aims(scene, seen.open) {
     expect is_called_open(scene, seen, aim) == scene.is_open(aim)
     for ball in scene.balls_in_the_way(aim) else [] {
       expect seen.blockers.any(named => named.ball.name == ball.name)
@@ -97,4 +108,38 @@ test "the largest balls, from one corner of the range to the other" (seed: u64) 
   ]
   scene = scene_of(100_000, centers.map(((x, y)) => (x - cue.0, y - cue.1)), cue)
   check_against_models(scene else panic("the target has room"))
+}
+
+fn check_cushions(scene: Scene) {
+  position = layout_file.parse(scene.file(), "red")
+  seen = view.of(position)
+  shots = playable.of(position, seen)
+  expect (shots is not :all) == scene.loses_a_shot()
+  for aim in aims(scene, if shots is :only(fan) { fan.lane } else { seen.open }) {
+    expect scene.is_playable(aim) == match shots {
+      :all => is_called_open(scene, seen, aim)
+      :only(fan) => is_in_fan(scene, fan, aim)
+      :nothing => false
+    }
+  }
+}
+
+// Balls 10 mm across can touch a cushion, and make dead heats with one, since 6² + 8² = 10².
+test "every place for the target, with the cue ball at and near the cushions of a tiny table" {
+  set_time_limit(120s)
+  (x, y) = each((5, 5), (17, 5), (35, 14), (6, 25), (7, 8), (33, 21), (20, 15))
+  cue = Disk { name: "cue", x, y }
+  for target_x in 5..=35 {
+    for target_y in 5..=25 {
+      target = Disk { name: "red", x: target_x, y: target_y }
+      if target.distance_squared(cue) < 100 { continue }
+      check_cushions(Scene { diameter: 1000, cue, target, others: [], bounds: (40, 30) })
+    }
+  }
+}
+
+test "cushions and balls together" (seed: u64) {
+  check_cushions(referee.tiny_crowd(seed).on_tight_table(seed))
+  check_cushions(referee.close_shot(seed).on_tight_table(seed))
+  check_cushions(referee.real_shot(seed).on_tight_table(seed))
 }
