@@ -1,18 +1,5 @@
 # Notes
 
-## Open questions about the spec
-- **Can a cushion block a shot?** Taken to be no, as in snooker's rules, though the spec says "without
-  touching anything first". With `table 3569 1778`, `cue 500 27` and `red 1500 27`, access is full,
-  but nearly half of the lane runs into the cushion. The alternative is to count it as a blocker.
-- **Is a dead heat blocked?** The spec only clears a ball that's reached *after* the target. So a
-  ball that's reached at the same instant is a blocker, as it's a foul at the table.
-- **What is a difficulty?** Taken to be the three kinds of access: full is easy, partial is medium,
-  and none is hard.
-- **Can balls differ in size?** Taken to be no. It follows that every blocker hides an edge of the
-  target, so a cue ball position has at most one open lane.
-- **What if the cue ball starts out touching a ball?** That's allowed. Playing away from it isn't a
-  touch, but playing along their common tangent is a graze, and so it is one.
-
 ## Rules that must always hold
 1. A shot is called open exactly when it reaches the target before it touches any other ball.
 2. A graze is a touch, and rounding never decides one.
@@ -22,15 +9,28 @@
 5. Balls that overlap are refused, and balls that only touch aren't.
 6. The cue ball can really be put on each practice position, and has the listed access from there.
 7. `--svg` never changes a file that holds anything but a picture, and never the input.
+8. A shot is called playable exactly when it reaches the target before it touches any other ball or
+   any cushion, and rounding never decides that.
+9. A cushion never changes the access, the edges, the blockers or the open lane.
 
 ## Other rules
-- A `table` line only limits where balls and practice positions can be. Without one, the cloth has
-  no end.
+- A dead heat is blocked: a ball or a cushion that's reached at the same instant as the target stops
+  the shot.
+- A difficulty is a kind of access, whatever is playable: full is easy, partial is medium, and none
+  is hard.
+- All balls have one size. So every blocker hides an edge of the target, and a cue ball position has
+  at most one open lane.
+- The cue ball may start out touching a ball or a cushion. Playing away from it isn't a touch, but
+  playing along the cushion, or along the two balls' common tangent, is a graze, and so it is one.
+- A `table` line limits where balls and practice positions can be, and which shots are playable.
+  Without one, the cloth has no end.
+- A search of a whole table at 1 mm may take minutes.
 - Every ball but the target can block, even another red.
 - A blocker is named even if it's behind another blocker. Blockers are listed nearest first.
 - A bound of the open lane is a blocked shot, unless it's an edge that's reported as open. So a gap
   of exactly one ball's width is shut.
-- Partial access is never shown as 0% or 100%, but as "under 1%" or "over 99%".
+- Partial access is never shown as 0% or 100%, but as "under 1%" or "over 99%". The same goes
+  for a playable lane, so one that has lost just a single shot has the open lane's angles.
 - The drawings widen a thin lane so that it shows, and the text one marks a character as open if any
   shot through it is. So a sliver that's blocked may not show, and only the words give it.
 - Practice positions are listed nearest first, then by x and then by y. The cue ball's own position

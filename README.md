@@ -47,11 +47,22 @@ Practice positions within 300 mm, on a 25 mm grid:
 | partial | Some shot reaches the target first, but at least one edge is blocked. | medium |
 | none | Every shot at the target touches another ball no later than the target. | hard |
 
-Only balls block. Cushions are ignored, so an edge that's called open may be out of reach beside
-one, and shots off them aren't considered.
+Only balls snooker, so a cushion never changes the access, the open lane or the drawings. But an open
+shot is *playable* only if the cue ball reaches the target before it touches a cushion. When any open
+shot isn't, the verdict gains a line, and a practice position gives its playable share:
+
+```
+Open lane:   3.009° left to 3.009° right, 100% of the target
+Playable:    3.009° left to 0.045° right, 51% of the target, because of a cushion
+
+    cue 400 27      100 mm away, 26% open, 0% playable, blocked by blue
+```
+
+The four cushions are unbroken, with no pockets, so a shot across a pocket's mouth may be called
+unplayable when it isn't. Shots off a cushion aren't considered. Without a `table`, there are none.
 
 A graze is a touch. Left and right are the player's, and angles are measured from a shot straight at
-the target's center. The percentage is the open part of the angle between its edges. The drawings
+the target's center. A percentage is the lane's part of the angle between its edges. The drawings
 show the paths of the cue ball's *center*, so a lane keeps half a ball clear of each blocker. With
 less than a ball's width between the cue ball and the target, those paths are too short to see, so
 the drawings add a close-up: a bar from the target's left edge to its right, with the lane marked.

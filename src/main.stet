@@ -65,7 +65,7 @@ fn run(options: Options) {
   var output = report.verdict(position, seen)
   output.add("\n{sketch.draw(position, seen)}")
   if search.count > 0 {
-    output.add("\n{report.practice_list(drills, position.cue, search)}")
+    output.add("\n{report.practice_list(drills, position, search)}")
   }
 
   io.with_stdout(add => add(output)) catch e { fail Failure.write_failed(e) }

@@ -1,7 +1,8 @@
 // Puts a view into words. The numbers here are rounded, but the verdicts were settled exactly.
 import ./direction { Direction }
-import ./layout { Layout, Millimeters, Point, Position }
-import ./practice { Drill, Search }
+import ./layout { Layout, Millimeters, Position }
+import ./playable
+import ./practice { Drill, Search, Spot }
 import ./view { Access, Blocker, Lane, View }
 
 table headline(access: Access) -> Str {
@@ -17,30 +18,36 @@ table difficulty(access: Access) -> Str {
 }
 
 pub fn verdict(position: Position, seen: View) -> Text {
-  lane = if seen.open is some(open) { describe_lane(open, seen) } else { "none" }
-  """
+  lane = seen.open.map(open => describe_lane(open, open_share(seen))) else "none"
+  var text = """
     {position.target().name}: {headline(seen.access())}
 
     Left edge:   {describe_edge(seen.blockers.filter(blocker => blocker.hides_left_edge))}
     Right edge:  {describe_edge(seen.blockers.filter(blocker => blocker.hides_right_edge))}
     Blockers:    {if seen.blockers.is_empty() { "none" } else { names(seen.blockers) }}
     Open lane:   {lane}
-    Table:       {describe_table(position.layout)}
 
     """
+  if describe_playable(position, seen) is some(shots) {
+    text.add("Playable:    {shots}, because of a cushion\n")
+  }
+
+  text.add("Table:       {describe_table(position.layout)}\n")
+  text
 }
 
-pub fn practice_list(drills: [Drill], cue: Point, search: Search) -> Text {
+pub fn practice_list(drills: [Drill], position: Position, search: Search) -> Text {
   var text = "Practice positions within {search.within} mm, on a {search.step} mm grid:\n"
   for drill in drills {
     text.add("  {difficulty(drill.access)}\n")
     if drill.spots.is_empty() { text.add("    none found\n") }
     for spot in drill.spots {
       line = "cue {spot.center.x} {spot.center.y}"
-      distance = F64(spot.center.distance_squared(cue)).sqrt().to_fixed(0)
+      distance = F64(spot.center.distance_squared(position.cue)).sqrt().to_fixed(0)
       text.add(
         "    {line.pad_end(14)} {distance.pad_start(4)} mm away, {open_share(spot.seen)} open"
       )
+      if playable_share(spot, position) is some(share) { text.add(", {share} playable") }
       if not spot.seen.blockers.is_empty() { text.add(", blocked by {names(spot.seen.blockers)}") }
       text.add("\n")
     }
@@ -49,12 +56,25 @@ pub fn practice_list(drills: [Drill], cue: Point, search: Search) -> Text {
   text
 }
 
-// How much of the angle between the target's edges is open. Rounding never makes partial access
-// look like full access or none.
 fn open_share(seen: View) -> Text {
   lane = seen.open else return "0%"
-  if seen.blockers.is_empty() { return "100%" }
-  percent = 100.0 * width(lane) / width(seen.whole)
+  if seen.blockers.is_empty() { "100%" } else { partial_share(lane, seen.whole) }
+}
+
+// Returns none if every open shot is playable.
+fn playable_share(spot: Spot, position: Position) -> Text? {
+  moved = position.with_cue_at(spot.center) else panic("a spot has room for the cue ball")
+  match playable.of(moved, spot.seen) {
+    :all => none
+    :only(fan) => partial_share(fan.lane, spot.seen.whole)
+    :nothing => "0%"
+  }
+}
+
+// How much of the angle between the target's edges the lane takes up. Rounding never makes some of
+// the shots look like all of them or none.
+fn partial_share(lane: Lane, whole: Lane) -> Text {
+  percent = 100.0 * width(lane) / width(whole)
   if percent < 1.0 {
     "under 1%"
   } else if percent > 99.0 {
@@ -76,8 +96,17 @@ fn describe_table(objects: Layout) -> Text {
   "{area}, with {Millimeters.units(objects.diameter).text().without_trailing_zeros()} mm balls"
 }
 
-fn describe_lane(lane: Lane, seen: View) -> Text {
-  "{describe_aim(lane.left)} to {describe_aim(lane.right)}, {open_share(seen)} of the target"
+// Returns none if every open shot is playable.
+fn describe_playable(position: Position, seen: View) -> Text? {
+  match playable.of(position, seen) {
+    :all => none
+    :only(fan) => describe_lane(fan.lane, partial_share(fan.lane, seen.whole))
+    :nothing => "none"
+  }
+}
+
+fn describe_lane(lane: Lane, share: Str) -> Text {
+  "{describe_aim(lane.left)} to {describe_aim(lane.right)}, {share} of the target"
 }
 
 fn describe_aim(aim: Direction) -> Text {
