@@ -4,9 +4,14 @@
 // line may cut a cap off the target's contact circle, and a shot that would end in the cap touches
 // the cushion first. The cap is at most half of the circle, and the cue ball is on the other side
 // of the line. So like a ball's, a cushion's shadow always runs inward from an edge of the target.
+part proofs/cushion
+
 import ./direction { Direction, Vector }
+import ./exact { Number }
 import ./layout { Cushion, Diameter, Point, Table }
+import ./ray { Aim, Ray }
 import ./shadow { Shadow }
+import ./shot { Setup, Shot }
 
 // In half hundredths of a millimeter, so that a radius is a whole number.
 type Span = i128 where 0 <= it <= 400_000_000
@@ -21,7 +26,7 @@ data Approach {
   diameter: Width,
 }
 
-// Returns none if the cushion stops no shot at the target. Both balls have to be on the table.
+// Returns none if the cushion stops no shot at the target.
 pub fn cast(
   cue: Point,
   target: Point,
@@ -29,6 +34,19 @@ pub fn cast(
   area: Table,
   diameter: Diameter,
 ) -> Shadow? {
+  spec setup = Setup { cue, target, diameter }
+  proved require setup.fits_on(area)
+
+  // The shadow covers just the shots that the cushion stops.
+  claim every aim: Aim {
+    if setup.is_on_target(aim) {
+      setup.is_stopped_by_cushion(aim, cushion, area) == (result is some(cast) and cast.covers(aim))
+    }
+  }
+
+  // Its limits can be compared with other directions.
+  claim if result is some(cast) { cast.is_forward() }
+
   // This is positive if the cushion is on the left.
   run = match cushion {
     :top => target.x - cue.x
@@ -44,11 +62,22 @@ pub fn cast(
     diameter: 2 * diameter,
   }
 
-  limit = try approach.shadow_limit()
-  Shadow {
+  proof approach_is_legal(approach, setup, cushion, area)
+  proof if approach.has_limit() { limit_is_forward(approach) }
+  hidden = approach.shadow_limit().map(limit => Shadow {
     from_left_to: if run >= 0 { limit } else { none },
     from_right_to: if run <= 0 { limit.mirrored() } else { none },
+  })
+
+  prove every aim: Aim {
+    if setup.is_on_target(aim) {
+      setup.is_stopped_by_cushion(aim, cushion, area) == (hidden is some(cast) and cast.covers(aim))
+    }
+  } by {
+    shadow_is_exact(approach, setup, cushion, area, hidden, aim)
   }
+
+  hidden
 }
 
 fn distance_to(cushion: Cushion, center: Point, area: Table) -> Int {
@@ -62,6 +91,9 @@ fn distance_to(cushion: Cushion, center: Point, area: Table) -> Int {
 
 // The direction to the nearer end of the cap, where the cue ball would meet both at once.
 fn Approach.shadow_limit(self) -> Direction? {
+  claim (result is not none) == @has_limit()
+  claim if result is some(limit) { limit.ray() == @limit() }
+
   if @target_gap > @diameter { return none }
 
   // A cue ball that's against the cushion loses the shot along it, and every one into it.

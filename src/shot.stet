@@ -1,7 +1,7 @@
 // What happens when a single shot is played, for claims. It knows nothing of shadows or lanes, and
 // none of it is built into the program. Lengths are in hundredths of a millimeter.
 import ./exact { Number }
-import ./layout { Diameter, Point, are_apart }
+import ./layout { Cushion, Diameter, Point, Table, are_apart, is_on_table }
 import ./ray { Aim }
 
 // The cue ball's center rolls from `cue` in the direction (x, y), which has any size.
@@ -73,6 +73,35 @@ proof fn stretch_of_contact(along: Int, slack: Int, rolled: Int, unit: Int) {
       and Number { whole: past, scale: -unit, radicand: slack }.sign() <= 0)
 }
 
+// Between the cushion and the surface of a ball, in half hundredths of a millimeter.
+pub spec fn gap_to(cushion: Cushion, center: Point, area: Table, diameter: Int) -> Int {
+  match cushion {
+    :top => 200 * area.width - (200 * center.y + diameter)
+    :bottom => 200 * center.y - diameter
+    :left => 200 * center.x - diameter
+    :right => 200 * area.length - (200 * center.x + diameter)
+  }
+}
+
+// How much of (x, y) is toward the cushion.
+pub spec fn Shot.toward(self, cushion: Cushion) -> Int {
+  match cushion {
+    :top => @y
+    :bottom => -@y
+    :left => -@x
+    :right => @x
+  }
+}
+
+// The shot doesn't head away from the cushion, and it has closed the gap when it reaches the ball.
+pub spec fn Shot.meets_first(self, cushion: Cushion, area: Table, ball: Point) -> Bool {
+  require @slack(ball) >= 0
+
+  gap = gap_to(cushion, @cue, area, @diameter)
+  @toward(cushion) >= 0
+    and @roll(ball).scaled(2 * @toward(cushion)).plus_whole(-gap * (@x * @x + @y * @y)).sign() >= 0
+}
+
 // The cue ball and the ball that it's to hit.
 pub spec data Setup { cue: Point, target: Point, diameter: Diameter }
 
@@ -80,6 +109,10 @@ pub spec fn Setup.is_legal(self) -> Bool { are_apart(@cue, @target, @diameter) }
 
 pub spec fn Setup.has_room_for(self, ball: Point) -> Bool {
   @is_legal() and are_apart(@cue, ball, @diameter) and are_apart(@target, ball, @diameter)
+}
+
+pub spec fn Setup.fits_on(self, area: Table) -> Bool {
+  @is_legal() and is_on_table(@cue, area, @diameter) and is_on_table(@target, area, @diameter)
 }
 
 // An aim is measured from the line of centers, so this turns it onto the table.
@@ -117,6 +150,12 @@ pub spec fn Setup.is_stopped(self, aim: Aim, ball: Point) -> Bool {
   shot.touches(@target)
     and shot.touches(ball)
     and shot.roll(@target).minus(shot.roll(ball)).sign() >= 0
+}
+
+// The shot is on target, but it touches the cushion first, or at the same instant.
+pub spec fn Setup.is_stopped_by_cushion(self, aim: Aim, cushion: Cushion, area: Table) -> Bool {
+  opaque
+  @shot(aim).touches(@target) and @shot(aim).meets_first(cushion, area, @target)
 }
 
 // The ball stops some shot at the target.

@@ -62,7 +62,7 @@ spec fn edge_of(diameter: Int, target_squared: Int) -> Ray {
 }
 
 // The aim's line passes within a diameter of the target.
-spec fn is_near_enough(aim: Aim, diameter: Int, target_squared: Int) -> Bool {
+pub spec fn is_near_enough(aim: Aim, diameter: Int, target_squared: Int) -> Bool {
   opaque
   aim.left * aim.left * (target_squared - diameter * diameter)
     <= aim.ahead * aim.ahead * diameter * diameter
