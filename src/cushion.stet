@@ -44,6 +44,9 @@ pub fn cast(
     }
   }
 
+  // A cushion has a shadow only if it stops some shot.
+  claim if result is some(cast) { cast.has_shots(setup) }
+
   // Its limits can be compared with other directions.
   claim if result is some(cast) { cast.is_forward() }
 
@@ -77,6 +80,7 @@ pub fn cast(
     shadow_is_exact(approach, setup, cushion, area, hidden, aim)
   }
 
+  proof if hidden is some(cast) { shadow_has_shots(approach, setup, cushion, area, cast) }
   hidden
 }
 

@@ -127,6 +127,7 @@ pub spec fn is_fit(spot: Spot, position: Position, within: Int) -> Bool {
   position.layout.has_room(spot.center)
     and position.with_cue_at(spot.center) is some(moved)
     and spot.seen == view.of(moved)
+    and spot.seen.is_true_of(moved)
     and spot.center.distance_squared(position.cue) <= within * within
 }
 

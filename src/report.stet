@@ -18,6 +18,8 @@ table difficulty(access: Access) -> Str {
 }
 
 pub fn verdict(position: Position, seen: View) -> Text {
+  proved require seen.is_true_of(position)
+
   lane = seen.open.map(open => describe_lane(open, open_share(seen))) else "none"
   var text = """
     {position.target().name}: {headline(seen.access())}
@@ -37,6 +39,8 @@ pub fn verdict(position: Position, seen: View) -> Text {
 }
 
 pub fn practice_list(drills: [Drill], position: Position, search: Search) -> Text {
+  proved require every drill in drills { practice.is_sound(drill, position, search.within) }
+
   var text = "Practice positions within {search.within} mm, on a {search.step} mm grid:\n"
   for drill in drills {
     text.add("  {difficulty(drill.access)}\n")
@@ -63,6 +67,8 @@ fn open_share(seen: View) -> Text {
 
 // Returns none if every open shot is playable.
 fn playable_share(spot: Spot, position: Position) -> Text? {
+  proved require position.with_cue_at(spot.center) is some(there) and spot.seen.is_true_of(there)
+
   moved = position.with_cue_at(spot.center) else panic("a spot has room for the cue ball")
   match playable.of(moved, spot.seen) {
     :all => none
@@ -98,6 +104,8 @@ fn describe_table(objects: Layout) -> Text {
 
 // Returns none if every open shot is playable.
 fn describe_playable(position: Position, seen: View) -> Text? {
+  proved require seen.is_true_of(position)
+
   match playable.of(position, seen) {
     :all => none
     :only(fan) => describe_lane(fan.lane, partial_share(fan.lane, seen.whole))

@@ -53,6 +53,16 @@ pub spec fn View.calls_open(self, aim: Aim) -> Bool {
   @open is some(lane) and lane.admits(aim, @blockers)
 }
 
+// The lanes are this position's, so they can be narrowed further.
+pub spec fn View.is_true_of(self, position: Position) -> Bool {
+  opaque
+  @whole.is_whole(setup_of(position))
+    and (every aim: Aim { @calls_open(aim) == is_open(aim, position) })
+    and if @open is some(lane) {
+      lane.is_part_of(@whole, @blockers) and lane.left.ray().is_left_of(lane.right.ray())
+    }
+}
+
 pub spec fn Lane.admits(self, aim: Aim, blockers: [Blocker]) -> Bool {
   (to_left, to_right) = (aim.versus(@left.ray()), aim.versus(@right.ray()))
   aim.is_forward()
@@ -72,6 +82,7 @@ pub spec fn Blocker.is_correct(self, setup: Setup) -> Bool {
 pub fn of(position: Position) -> View {
   spec setup = setup_of(position)
   claim shadow.are_edges(result.whole.left.ray(), result.whole.right.ray(), setup)
+  claim result.is_true_of(position)
 
   // Nothing overflows. The only recursion is in big's multiplication.
   claim never panics except ["deep recursion"]

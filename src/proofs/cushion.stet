@@ -479,3 +479,84 @@ proof fn shadow_is_exact(
     limit_divides_shots(approach, aim.mirrored())
   }
 }
+
+// A shot that's on target and in the cushion's shadow.
+spec fn Approach.witness(self) -> Aim {
+  opaque
+
+  require @is_legal(), @has_limit()
+  claim @path(result).touches_target() and @shades(result) by {
+    path_is_forward(self, result)
+    if @cue_gap == 0 { parallel_is_shaded(self) }
+  }
+
+  if @cue_gap == 0 { return Aim { ahead: @run, left: @target_gap } }
+  proof end_is_ahead(self)
+  proof end_is_on_target(self)
+  shadow.aim_outside(@end_ray(), @still().needed(), @run, @diameter, @target_squared())
+}
+
+proof fn parallel_is_shaded(approach: Approach) {
+  require approach.is_legal(), approach.has_limit(), approach.cue_gap == 0
+
+  spec aim = Aim { ahead: approach.run, left: approach.target_gap }
+  claim approach.path(aim).touches_target() and approach.shades(aim)
+
+  spec (path, tt) = (approach.path(aim), approach.target_squared())
+  prove path.p == tt and path.q == 0
+  prove path.slack() == tt * tt * path.chord()
+  mul_nonnegative(tt * tt, path.chord())
+  unfold aim.versus(approach.parallel_ray())
+}
+
+// If the cap's end is on the target's edge, then its root is a fraction.
+proof fn end_is_on_target(approach: Approach) {
+  require approach.is_legal(), approach.has_limit(), approach.cue_gap > 0
+
+  spec (path, end, tt) = (approach.still(), approach.end_ray(), approach.target_squared())
+  spec inside = shadow.clearance(end, approach.diameter, tt)
+  claim approach.run > 0 and inside.sign() >= 0
+  claim if inside.sign() == 0 {
+    Number { ..end.ahead, whole: path.needed(), scale: -approach.run }.sign() == 0
+  }
+
+  end_in_sight_is_outside(path)
+  prove tt > 0
+  clearance_is_a_square(end, path.outside(), path.w, path.h, path.g, path.d, tt)
+  prove Number { ..end.ahead, whole: path.needed(), scale: -approach.run }
+    == path.outside().scaled(-1)
+}
+
+proof fn clearance_is_a_square(end: Ray, outside: Number, w: Int, h: Int, g: Int, d: Int, tt: Int) {
+  spec radicand = d * d - g * g
+
+  require radicand >= 0, tt > 0, tt == w * w + (h - g) * (h - g)
+  require end.ahead == Number { whole: w * w + h * (h - g), scale: -w, radicand }
+  require end.left == Number { whole: w * g, scale: h - g, radicand }
+  require outside == Number { whole: -radicand - g * h, scale: w, radicand }
+
+  claim shadow.clearance(end, d, tt).sign() == outside.sign().abs()
+
+  prove shadow.clearance(end, d, tt) == outside.times(outside).scaled(tt)
+}
+
+proof fn shadow_has_shots(
+  approach: Approach,
+  setup: Setup,
+  cushion: Cushion,
+  area: Table,
+  cast: Shadow,
+) {
+  require setup.is_legal(), approach.is_of(setup, cushion, area)
+  require approach.casts(cast, run_of(setup, cushion))
+  claim cast.has_shots(setup)
+
+  approach_is_legal(approach, setup, cushion, area)
+  spec aim = approach.witness()
+  if run_of(setup, cushion) >= 0 { path_is_the_shot(approach, setup, cushion, area, aim, 1) }
+
+  if run_of(setup, cushion) <= 0 {
+    path_is_the_shot(approach, setup, cushion, area, aim.mirrored(), -1)
+    ray.mirror_swaps_sides(aim.mirrored(), approach.limit())
+  }
+}

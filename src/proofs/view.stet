@@ -5,7 +5,7 @@ spec fn gets_past(aim: Aim, setup: Setup, balls: [Ball]) -> Bool {
   setup.is_on_target(aim) and every ball in balls { not setup.is_stopped(aim, ball.center) }
 }
 
-spec fn Lane.is_whole(self, setup: Setup) -> Bool {
+pub spec fn Lane.is_whole(self, setup: Setup) -> Bool {
   opaque
   shadow.are_edges(@left.ray(), @right.ray(), setup)
 }
@@ -19,7 +19,7 @@ spec fn is_right_shut(blockers: [Blocker]) -> Bool {
 }
 
 // Each bound is still the target's edge, until a blocker hides that.
-spec fn Lane.is_part_of(self, whole: Lane, blockers: [Blocker]) -> Bool {
+pub spec fn Lane.is_part_of(self, whole: Lane, blockers: [Blocker]) -> Bool {
   @left.ray().is_forward()
     and @right.ray().is_forward()
     and (is_left_shut(blockers) or @left.ray() == whole.left.ray())
@@ -78,7 +78,7 @@ proof fn open_shots_get_past_all(others: [Ball], position: Position) {
 }
 
 // A shadow that has a shot in it can't end beyond the edge that it starts from.
-proof fn shadow_starts_inside(aim: Aim, cast: Shadow, whole: Lane, setup: Setup) {
+pub proof fn shadow_starts_inside(aim: Aim, cast: Shadow, whole: Lane, setup: Setup) {
   require whole.is_whole(setup), cast.is_forward(), cast.has_shots(setup), aim.is_forward()
   claim if cast.from_left_to is some(limit) and aim.versus(whole.left.ray()) >= 0 {
     aim.versus(limit.ray()) >= 0

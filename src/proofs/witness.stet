@@ -98,7 +98,7 @@ proof fn versus_edge(aim: Aim, diameter: Int, target_squared: Int) {
 }
 
 // How far the crossing is inside the target's cone, as a difference of squares.
-spec fn clearance(ray: Ray, diameter: Int, target_squared: Int) -> Number {
+pub spec fn clearance(ray: Ray, diameter: Int, target_squared: Int) -> Number {
   r = diameter * diameter
   ray.ahead.times(ray.ahead).scaled(r).plus(ray.left.times(ray.left).scaled(r - target_squared))
 }
@@ -221,6 +221,39 @@ proof fn aim_outside_clear_ray(inner: Ray, diameter: Int, target_squared: Int) {
   ray.mirror_swaps_sides(aim.mirrored(), inner)
   ray.order_agrees(aim, inner, edge.mirrored())
   edges_bound_aims(aim, diameter, target_squared)
+}
+
+// A shot at the target that's along the ray or left of it. If the ray is an edge of the target, its
+// root has to be root/unit.
+pub spec fn aim_outside(
+  inner: Ray,
+  root: Int,
+  unit: Int,
+  diameter: Int,
+  target_squared: Int,
+) -> Aim {
+  opaque
+
+  spec inside = clearance(inner, diameter, target_squared).sign()
+
+  require diameter > 0, target_squared >= diameter * diameter, inner.ahead.sign() > 0, unit > 0
+  require inside > 0
+    or (inside == 0 and Number { ..inner.ahead, whole: root, scale: -unit }.sign() == 0)
+
+  claim result.is_forward()
+      and result.versus(inner) >= 0
+      and is_near_enough(result, diameter, target_squared) by {
+    if inside == 0 {
+      ray.exact_root_gives_aim(inner, root, unit)
+      aim_along_edge_is_near_enough(result, inner, diameter, target_squared)
+      ray.only_opposites_have_no_turn(result, inner)
+    } else {
+      aim_outside_clear_ray(inner, diameter, target_squared)
+    }
+  }
+
+  if clearance(inner, diameter, target_squared).sign() == 0 { return inner.at(root, unit) }
+  ray.aim_between(inner.mirrored(), edge_of(diameter, target_squared).mirrored()).mirrored()
 }
 
 proof fn edge_of_is_forward(diameter: Int, target_squared: Int) {
