@@ -99,6 +99,10 @@ Proved, for every position that's accepted:
   and every one from there out to that edge.
 - **The access.** It's full exactly when no ball hides an edge, and then every shot at the target is
   open. It's none exactly when no shot is open.
+- **Cushions.** A shot is called playable exactly when it reaches the target before it touches any
+  other ball or any cushion. The cushions are blamed exactly when they take some open shot, and
+  nothing is playable exactly when they take them all. The three rules above are about balls alone,
+  so no cushion changes what they settle.
 - **No rounding.** One direction is put left of another exactly when a shot fits between them, and
   the arithmetic of a verdict never overflows.
 - **Practice positions.** Each difficulty lists the nearest places on the grid, within the given
@@ -121,10 +125,10 @@ Only tested:
 - Which files `--svg` will replace, on generated files. It's proved only that nothing else is saved,
   and that the picture is saved only to a file that has passed that check.
 - That no blocker is named twice.
-- All that's shown: left and right, the angles, the percentages, the distances and both drawings.
+- All that's shown: left and right, the angles, the percentages, the distances, the table and both drawings.
   Floats are used only here. On generated positions, the real command's output is read back and
   checked against a referee that plays single shots and shares no code with the program
   (src/referee.tests). The verdicts are checked against it too, on small grids full of exact grazes
-  and at the ends of the ranges.
+  and at the ends of the ranges, and so are the playable shots, on tables that barely hold the balls.
 
 Checked at run time: integer overflow outside the verdict, which would stop the program.

@@ -102,6 +102,54 @@ pub spec fn Shot.meets_first(self, cushion: Cushion, area: Table, ball: Point) -
     and @roll(ball).scaled(2 * @toward(cushion)).plus_whole(-gap * (@x * @x + @y * @y)).sign() >= 0
 }
 
+// A check on `meets_first`, by plain coordinates: if no cushion is met first, then anywhere on its
+// way to the ball, at (x, y)·steps/unit from its start, the cue ball is clear of all four.
+pub proof fn way_is_clear_of_cushions(shot: Shot, ball: Point, area: Table, steps: Int, unit: Int) {
+  spec size_squared = shot.x * shot.x + shot.y * shot.y
+
+  require is_on_table(shot.cue, area, shot.diameter), shot.touches(ball), steps > 0, unit > 0
+  require shot.roll(ball).scaled(unit).plus_whole(-steps * size_squared).sign() >= 0
+  require every cushion: Cushion { not shot.meets_first(cushion, area, ball) }
+
+  spec (x, y) = (100 * shot.cue.x * unit + shot.x * steps, 100 * shot.cue.y * unit + shot.y * steps)
+  claim shot.diameter * unit < 2 * x < (200 * area.length - shot.diameter) * unit
+  claim shot.diameter * unit < 2 * y < (200 * area.width - shot.diameter) * unit
+
+  prove size_squared > 0
+  prove every cushion: Cushion {
+    2 * shot.toward(cushion) * steps < gap_to(cushion, shot.cue, area, shot.diameter) * unit
+  } by {
+    gap_stays_open(
+      shot.roll(ball),
+      size_squared,
+      shot.toward(cushion),
+      gap_to(cushion, shot.cue, area, shot.diameter),
+      steps,
+      unit,
+    )
+  }
+
+  prove 2 * shot.toward(:top) * steps < gap_to(:top, shot.cue, area, shot.diameter) * unit
+  prove 2 * shot.toward(:bottom) * steps < gap_to(:bottom, shot.cue, area, shot.diameter) * unit
+  prove 2 * shot.toward(:left) * steps < gap_to(:left, shot.cue, area, shot.diameter) * unit
+  prove 2 * shot.toward(:right) * steps < gap_to(:right, shot.cue, area, shot.diameter) * unit
+}
+
+proof fn gap_stays_open(roll: Number, size: Int, toward: Int, gap: Int, steps: Int, unit: Int) {
+  spec to_go = roll.scaled(unit).plus_whole(-steps * size)
+  spec past = roll.scaled(2 * toward).plus_whole(-gap * size)
+
+  require size > 0, gap >= 0, steps > 0, unit > 0, to_go.sign() >= 0, toward < 0 or past.sign() < 0
+
+  claim 2 * toward * steps < gap * unit
+
+  if toward < 0 { return }
+  spec beyond = (2 * toward * steps - gap * unit) * size
+  prove past.scaled(unit).plus(to_go.scaled(-2 * toward))
+    == Number { ..roll, whole: beyond, scale: 0 }
+  exact.sign_multiplies(2 * toward * steps - gap * unit, size)
+}
+
 // The cue ball and the ball that it's to hit.
 pub spec data Setup { cue: Point, target: Point, diameter: Diameter }
 

@@ -89,6 +89,13 @@ done
 expect_exit 0 "$PROGRAM" crowd red --svg crowd.svg
 expect_text out 'red: no access'
 
+# The largest balls, from one corner of the largest table to the other.
+printf '%s\n' 'table 1000000 1000000' 'diameter 1000' 'cue 500 500' 'red 999500 999500' > corners
+expect_exit 0 "$PROGRAM" corners red
+expect_text out 'red: full access'
+expect_text out '71% of the target, because of a cushion'
+expect_text out 'Table:       1000000 by 1000000 mm, with 1000 mm balls'
+
 printf 'cue 0 0\nred 52 0\n' > overlap
 expect_exit 1 "$PROGRAM" overlap red
 expect_text err 'cue overlaps red'
