@@ -65,7 +65,6 @@ pub fn cast(
     diameter: 2 * diameter,
   }
 
-  proof approach_is_legal(approach, setup, cushion, area)
   proof if approach.has_limit() { limit_is_forward(approach) }
   hidden = approach.shadow_limit().map(limit => Shadow {
     from_left_to: if run >= 0 { limit } else { none },

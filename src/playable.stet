@@ -50,18 +50,17 @@ pub fn of(position: Position, seen: View) -> Playable {
   // Rule 8: a shot is called playable exactly when it is.
   claim every aim: Aim { result.admits(aim, seen) == is_playable(aim, position) }
 
-  // A cushion is blamed exactly when it takes an open shot, and a lane that's left has a shot in
-  // it.
+  // A cushion is blamed exactly when it takes an open shot.
   claim (result is not :all) == any aim: Aim {
     view.is_open(aim, position) and not is_playable(aim, position)
   }
 
+  // A lane that's left has a shot in it.
   claim if result is :only(_) {
     any aim: Aim { is_playable(aim, position) }
   }
 
   spec setup = view.setup_of(position)
-  proof unfold seen.is_true_of(position)
   area = position.layout.bounds else return :all
   var fan = Fan {
     lane: seen.open else return :all,
@@ -71,7 +70,6 @@ pub fn of(position: Position, seen: View) -> Playable {
 
   target = position.target().center
   var is_cut = false
-  prove seen.whole.is_whole(setup) and setup.fits_on(area)
   for at, side in Cushion.all {
     // The fan is exact for the cushions so far.
     invariant every aim: Aim {

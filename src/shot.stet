@@ -115,7 +115,6 @@ pub proof fn way_is_clear_of_cushions(shot: Shot, ball: Point, area: Table, step
   claim shot.diameter * unit < 2 * x < (200 * area.length - shot.diameter) * unit
   claim shot.diameter * unit < 2 * y < (200 * area.width - shot.diameter) * unit
 
-  prove size_squared > 0
   prove every cushion: Cushion {
     2 * shot.toward(cushion) * steps < gap_to(cushion, shot.cue, area, shot.diameter) * unit
   } by {

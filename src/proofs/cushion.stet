@@ -47,11 +47,10 @@ proof fn stopped_outside_cap(path: Path) {
   spec (p, q, m) = (path.p, path.q, path.short())
   claim path.is_stopped() == (q >= 0 and p * m >= q * q * path.g and m * m >= q * q * path.chord())
 
+  // Each of the two conditions in `is_stopped` is one of these, in other terms.
   spec outside = m * m - q * q * path.chord()
   prove path.depth() == p * m - q * q * path.g
   prove path.depth() * path.depth() - q * q * path.slack() == path.size() * outside
-  exact.sign_multiplies(path.size(), outside)
-  unfold path.is_stopped()
 }
 
 proof fn stopped_shot_has_a_cap(path: Path) {
@@ -62,9 +61,6 @@ proof fn stopped_shot_has_a_cap(path: Path) {
   stopped_outside_cap(path)
   prove c * p * p - g * g * q * q
     == path.slack() + (m * m - q * q * c) + 2 * g * (p * m - q * q * g)
-  mul_nonnegative(g, p * m - q * q * g)
-  exact.sign_multiplies(c, p * p)
-  if p == 0 { exact.sign_multiplies(q * q, g) }
 }
 
 proof fn stopped_shot_is_past_end(path: Path) {
@@ -75,7 +71,6 @@ proof fn stopped_shot_is_past_end(path: Path) {
   stopped_outside_cap(path)
   stopped_shot_has_a_cap(path)
   prove q > 0
-  prove m >= 0 by { exact.sign_multiplies(p, m) }
   spec spare = c * w * w - path.needed() * path.needed()
   prove q * q * spare
     == c * (m * m - q * q * c)
@@ -83,9 +78,7 @@ proof fn stopped_shot_is_past_end(path: Path) {
       + h * h * (c * p * p - g * g * q * q)
   mul_nonnegative(c, m * m - q * q * c)
   mul_nonnegative(h * c, p * m - q * q * g)
-  mul_nonnegative(h * h, c * p * p - g * g * q * q)
   exact.sign_multiplies(q * q, spare)
-  unfold path.turn().sign()
 }
 
 // How far the cue ball is outside the contact circle's tangent at the cap's end.
@@ -98,10 +91,6 @@ proof fn end_in_sight_is_outside(path: Path) {
   require path.is_legal(), path.h > 0, path.sees_end()
   claim path.chord() > 0 and path.needed() > 0 and path.w > 0
   claim path.outside().sign() >= 0
-
-  mul_nonnegative(path.g, path.h)
-  prove path.needed() > 0
-  unfold path.outside().sign()
 }
 
 proof fn shot_at_target_goes_inward(path: Path) {
@@ -126,6 +115,8 @@ proof fn shot_past_end_nears_cushion(path: Path) {
   shot_at_target_goes_inward(path)
   prove root.sign() == 1
   prove path.turn().times(root) == outside.scaled(path.q).plus(inward.scaled(-path.h))
+
+  // Neither of those terms is positive, so both are 0.
   prove inward.sign() == 0
   prove path.q < 0
   prove outside.sign() == 0
@@ -136,7 +127,6 @@ proof fn shot_past_end_nears_cushion(path: Path) {
     == outside.scaled(path.q * path.g).plus(inward.times(root).scaled(path.w))
   prove behind == 0
   mul_nonnegative(path.chord(), path.along())
-  exact.sign_multiplies(path.q, path.h * path.d * path.d)
 }
 
 proof fn shot_past_end_is_stopped(path: Path) {
@@ -145,7 +135,6 @@ proof fn shot_past_end_is_stopped(path: Path) {
   claim path.is_stopped()
 
   spec (p, q, g, m, c) = (path.p, path.q, path.g, path.short(), path.chord())
-  end_in_sight_is_outside(path)
   shot_at_target_goes_inward(path)
   shot_past_end_nears_cushion(path)
   beyond_root(m, q, c)
@@ -169,8 +158,6 @@ proof fn roots_multiply(p: Int, q: Int, g: Int, m: Int, c: Int) {
   claim p * m >= q * q * g
 
   mul_monotonic(q * q * c, m * m, p * p)
-  mul_monotonic(g * q * g * q, p * p * c, q * q)
-  mul_nonnegative(p, m)
   exact.signed_squares(p * m, -q * q * g)
 }
 
@@ -180,11 +167,7 @@ proof fn touching_cushion_is_first(path: Path) {
   require path.w * path.w + path.g * path.g >= path.d * path.d
   claim path.is_stopped() == (path.q >= 0)
 
-  spec room = path.w * path.w + path.g * path.g - path.d * path.d
-  prove path.along() * path.along() - path.slack() == path.size() * room
-  mul_nonnegative(path.size(), room)
   mul_monotonic(path.slack(), path.along() * path.along(), path.q * path.q)
-  unfold path.is_stopped()
 }
 
 spec fn Approach.closing(self) -> Int { @cue_gap - @target_gap }
@@ -280,7 +263,6 @@ proof fn end_is_on_its_side(approach: Approach, aim: Aim) {
 
   end_is_ahead(approach)
   prove approach.end_ray().turn_to(aim) == approach.path(aim).turn()
-  ray.only_opposites_have_no_turn(aim, approach.end_ray())
 }
 
 proof fn parallel_divides_shots(approach: Approach, aim: Aim) {
@@ -289,9 +271,6 @@ proof fn parallel_divides_shots(approach: Approach, aim: Aim) {
   spec limit = approach.parallel_ray()
   claim (approach.path(aim).q >= 0)
     == (aim.versus(limit) >= 0 or (approach.run == 0 and aim.mirrored().versus(limit) >= 0))
-
-  unfold aim.versus(limit)
-  unfold aim.mirrored().versus(limit)
 }
 
 spec fn run_of(setup: Setup, cushion: Cushion) -> Int {
@@ -347,12 +326,9 @@ proof fn path_is_the_shot(
   spec tt = 10_000 * setup.cue.distance_squared(setup.target)
   approach_is_legal(approach, setup, cushion, area)
   path_has_lengths(approach, if side == 1 { aim } else { aim.mirrored() })
-  shot_has_lengths(setup, aim)
-  prove path.q == 2 * played.toward(cushion) by { cases cushion }
+  prove path.q == 2 * played.toward(cushion)
   lengths_are_doubled(path, played, setup.target, cushion, aim, tt)
   like_path_is_stopped(path, played, setup.target, cushion, area)
-  unfold setup.is_on_target(aim)
-  unfold setup.is_stopped_by_cushion(aim, cushion, area)
 }
 
 // In terms of its aim, and of the squared distance between the balls.
@@ -370,15 +346,6 @@ spec fn has_lengths(played: Shot, target: Point, aim: Aim, tt: Int) -> Bool {
 
 proof fn path_has_lengths(approach: Approach, aim: Aim) {
   claim approach.path(aim).has_lengths(aim, approach.target_squared())
-}
-
-proof fn shot_has_lengths(setup: Setup, aim: Aim) {
-  claim has_lengths(
-    setup.shot(aim),
-    setup.target,
-    aim,
-    10_000 * setup.cue.distance_squared(setup.target),
-  )
 }
 
 proof fn lengths_are_doubled(
@@ -432,14 +399,9 @@ proof fn path_is_forward(approach: Approach, aim: Aim) {
 
   spec (path, tt, d) = (approach.path(aim), approach.target_squared(), approach.diameter)
   spec room = aim.ahead * aim.ahead * d * d - aim.left * aim.left * (tt - d * d)
-  prove tt > 0
   prove path.along() == aim.ahead * tt
   prove path.size() == (aim.ahead * aim.ahead + aim.left * aim.left) * tt
   prove path.slack() == room * tt
-  exact.sign_multiplies(aim.ahead, tt)
-  exact.sign_multiplies(aim.ahead * aim.ahead + aim.left * aim.left, tt)
-  exact.sign_multiplies(room, tt)
-  unfold shadow.is_near_enough(aim, d, tt)
 }
 
 // What `cast` makes of the approach's limit.
@@ -521,10 +483,7 @@ proof fn end_is_on_target(approach: Approach) {
   }
 
   end_in_sight_is_outside(path)
-  prove tt > 0
   clearance_is_a_square(end, path.outside(), path.w, path.h, path.g, path.d, tt)
-  prove Number { ..end.ahead, whole: path.needed(), scale: -approach.run }
-    == path.outside().scaled(-1)
 }
 
 proof fn clearance_is_a_square(end: Ray, outside: Number, w: Int, h: Int, g: Int, d: Int, tt: Int) {

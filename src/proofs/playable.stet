@@ -42,10 +42,6 @@ proof fn cut_is_exact(before: Fan, after: Fan, cast: Shadow, whole: Lane, setup:
       if cast.from_left_to is some(limit) {
         ray.order_agrees(aim, before.lane.left.ray(), limit.ray())
       }
-
-      if cast.from_right_to is some(limit) {
-        ray.order_agrees(aim, limit.ray(), before.lane.right.ray())
-      }
     }
   }
 }
@@ -59,13 +55,11 @@ proof fn cut_takes_a_shot(fan: Fan, cast: Shadow, whole: Lane, setup: Setup) {
 
   claim any aim: Aim { fan.admits(aim) and cast.covers(aim) }
 
-  unfold whole.is_whole(setup)
   if cast.from_left_to is some(limit) and fan.loses_left_to(cast) {
     if left.is_left_of(limit.ray()) {
       spec aim =
         ray.aim_between(left, if limit.ray().is_left_of(right) { limit.ray() } else { right })
       ray.order_agrees(aim, limit.ray(), right)
-      prove fan.admits(aim) and cast.covers(aim)
     } else {
       // The shadow's only shot is the one along the edge.
       prove every aim: Aim {
@@ -74,7 +68,6 @@ proof fn cut_takes_a_shot(fan: Fan, cast: Shadow, whole: Lane, setup: Setup) {
         }
       } by {
         ray.order_agrees(aim, left, limit.ray())
-        ray.order_agrees(aim, left, right)
       }
     }
   } else if cast.from_right_to is some(limit) {
@@ -82,7 +75,6 @@ proof fn cut_takes_a_shot(fan: Fan, cast: Shadow, whole: Lane, setup: Setup) {
       spec aim =
         ray.aim_between(if left.is_left_of(limit.ray()) { limit.ray() } else { left }, right)
       ray.order_agrees(aim, left, limit.ray())
-      prove fan.admits(aim) and cast.covers(aim)
     } else {
       prove every aim: Aim {
         if setup.is_on_target(aim) and aim.versus(limit.ray()) <= 0 {
@@ -90,7 +82,6 @@ proof fn cut_takes_a_shot(fan: Fan, cast: Shadow, whole: Lane, setup: Setup) {
         }
       } by {
         ray.order_agrees(aim, limit.ray(), right)
-        ray.order_agrees(aim, left, right)
       }
     }
   }
@@ -133,7 +124,5 @@ proof fn playable_shots_get_past_all(position: Position, area: Table, sides: [Cu
   require position.layout.bounds == area, every side: Cushion { sides.has(side) }
   claim every aim: Aim {
     gets_past(aim, position, area, sides) == is_playable(aim, position)
-  } by {
-    unfold gets_past(aim, position, area, sides)
   }
 }
