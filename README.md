@@ -125,10 +125,10 @@ Only tested:
 - Which files `--svg` will replace, on generated files. It's proved only that nothing else is saved,
   and that the picture is saved only to a file that has passed that check.
 - That no blocker is named twice.
-- All that's shown: left and right, the angles, the percentages, the distances, the table and both drawings.
-  Floats are used only here. On generated positions, the real command's output is read back and
-  checked against a referee that plays single shots and shares no code with the program
+- All that's shown: left and right, the angles, the percentages, the distances, the table and both
+  drawings. Floats are used only here. On generated positions, the real command's output is read back
+  and checked against a referee that plays single shots and shares no code with the program
   (src/referee.tests). The verdicts are checked against it too, on small grids full of exact grazes
-  and at the ends of the ranges, and so are the playable shots, on tables that barely hold the balls.
+  and at the ends of the ranges. So are the playable shots, on tables that barely hold the balls.
 
 Checked at run time: integer overflow outside the verdict, which would stop the program.
