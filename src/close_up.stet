@@ -7,9 +7,9 @@ import ./view { View }
 pub data Stretch { start: F64, end: F64 }
 
 // There's less than a ball's width between the cue ball and the target.
-pub fn is_needed(position: Position) -> Bool {
+pub fn is_needed(position: Position, seen: View) -> Bool {
   diameter = position.layout.diameter
-  10_000 * position.cue.distance_squared(position.target().center) < 4 * diameter * diameter
+  10_000 * position.cue.distance_squared(seen.target.center) < 4 * diameter * diameter
 }
 
 pub fn open_stretch(seen: View) -> Stretch? {

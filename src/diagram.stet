@@ -26,8 +26,11 @@ pub fn draw(position: Position, seen: View, drills: [Drill]) -> Text {
   cloth = cloth_of(position, drills, diameter)
   letter = max(cloth.width, cloth.height) / 80.0
 
-  var parts: List<Html> = [rectangle(cloth, "#17633a"), wedge(position, seen.whole, blocked_color)]
-  if seen.open is some(lane) { parts.push(wedge(position, lane, open_color)) }
+  var parts: List<Html> = [
+    rectangle(cloth, "#17633a"),
+    wedge(position, seen.target, seen.whole, blocked_color),
+  ]
+  if seen.open is some(lane) { parts.push(wedge(position, seen.target, lane, open_color)) }
   parts.extend(balls(position, seen, diameter / 2.0))
   for drill in drills {
     for spot in drill.spots {
@@ -46,7 +49,7 @@ pub fn draw(position: Position, seen: View, drills: [Drill]) -> Text {
 
   key_start = Place { x: cloth.left + letter, y: cloth.top + cloth.height + rail }
   parts.extend(key(key_start, letter))
-  if close_up.is_needed(position) {
+  if close_up.is_needed(position, seen) {
     parts.extend(bar(seen, Place { ..key_start, y: key_start.y + rail }, letter))
     page.height += rail
   }
@@ -90,7 +93,7 @@ fn balls(position: Position, seen: View, radius: F64) -> List<Html> {
   for ball in position.layout.balls + [Ball { name: "cue", center: position.cue }] {
     color = if ball.name == "cue" {
       "#ffffff"
-    } else if ball.name == position.target().name {
+    } else if ball.name == seen.target.name {
       target_color
     } else if blockers.has(ball.name) {
       blocker_color
@@ -107,9 +110,9 @@ fn balls(position: Position, seen: View, radius: F64) -> List<Html> {
 }
 
 // The paths of the cue ball's center, as far as its contact with the target.
-fn wedge(position: Position, lane: Lane, color: Str) -> Html {
+fn wedge(position: Position, ball: Ball, lane: Lane, color: Str) -> Html {
   cue = place_of(position.cue)
-  target = place_of(position.target().center)
+  target = place_of(ball.center)
   distance = (target.x - cue.x).hypot(target.y - cue.y)
   bearing = (target.y - cue.y).atan2(target.x - cue.x)
   reach = F64(position.layout.diameter) / 100.0

@@ -3,7 +3,7 @@ import ./layout_file
 fn diagram_of(text: Str) -> Text {
   position = layout_file.parse("diameter 50\n{text}", "red")
   search = practice.Search { within: 300, step: 70, count: 1 }
-  draw(position, view.of(position), practice.drills(position, search))
+  draw(position, view.of(position, position.targets[0]), practice.drills(position, search))
 }
 
 test "balls and spots are to scale, with y up, and colored by their part in the shot" {

@@ -89,37 +89,39 @@ pub fn Layout.place(edit self, take ball: Ball) {
   @balls.push(ball)
 }
 
-// A layout of object balls, with the cue ball somewhere that has room for it and a ball to aim at.
-pub type Position { pub readonly layout: Layout, pub readonly cue: Point, target_index: Size }
+// A layout of object balls, with the cue ball somewhere that has room for it. The two lists share
+// out the layout's balls, and keep their order.
+pub type Position {
+  pub readonly layout: Layout,
+  pub readonly cue: Point,
+  pub readonly targets: List<Ball>,  // the balls on
+  pub readonly others: List<Ball>,   // the balls that could be in the way
+}
   claim @layout.has_room(@cue)
-  claim @target_index < @layout.balls.size
+  claim @targets.size > 0 and every ball in @targets { @layout.balls.has(ball) }
+  claim every ball: Ball {
+    @others.has(ball) == (@layout.balls.has(ball) and not @targets.has(ball))
+  }
 
-pub fn Position.new(take layout: Layout, cue: Point, target_index: Size) -> Position {
-  require target_index < layout.balls.size
+// `names_on` has the names of the balls on.
+pub fn Position.new(take layout: Layout, cue: Point, names_on: Set<Text>) -> Position {
+  require layout.balls.any(ball => names_on.has(ball.name))
   claim succeeds == (old layout).has_room(cue)
   claim if succeeds {
     result.layout == old layout
       and result.cue == cue
-      and result.target() == (old layout).balls[target_index]
+      and result.targets == (old layout).balls.filter(ball => names_on.has(ball.name))
   }
 
   if layout.obstacle(cue) is some(reason) { fail reason }
-  Position { layout, cue, target_index }
+  targets = layout.balls.filter(ball => names_on.has(ball.name))
+  others = layout.balls.filter(ball => not names_on.has(ball.name))
+  Position { layout, cue, targets, others }
 }
 
-pub fn Position.target(self) -> read Ball { @layout.balls[@target_index] }
-
-// The ball is on the table, and isn't the target.
+// The ball is on the table, and isn't a ball on.
 pub spec fn Position.is_other(self, ball: Ball) -> Bool {
-  @layout.balls.has(ball) and ball.center != @target().center
-}
-
-// The balls that could be in the way.
-pub fn Position.others(self) -> List<Ball> {
-  claim every ball: Ball { result.has(ball) == @is_other(ball) }
-  claim every ball in result { are_apart(@target().center, ball.center, @layout.diameter) }
-
-  @layout.balls[..@target_index] + @layout.balls[@target_index + 1..]
+  @layout.balls.has(ball) and not @targets.has(ball)
 }
 
 // Returns none if there's no room for the cue ball there.

@@ -29,15 +29,19 @@ pub fn parse(text: Str, target: Str) -> Position {
     fail Refusal { line_number: none, message: "the cue ball can't be the target" }
   }
 
-  target_index = draft.balls.find_where(line => line.ball.name == target)
-    else fail Refusal { line_number: none, message: "no ball is named {target}" }
+  if not draft.balls.any(line => line.ball.name == target) {
+    fail Refusal { line_number: none, message: "no ball is named {target}" }
+  }
+
+  var names_on = Set<Text>()
+  names_on.add(target)
 
   var objects = Layout(draft.diameter, draft.bounds)
   for line in draft.balls {
     objects.place(line.ball) catch reason { fail misplaced(line, reason) }
   }
 
-  Position(objects, cue.ball.center, target_index) catch reason { fail misplaced(cue, reason) }
+  Position(objects, cue.ball.center, names_on) catch reason { fail misplaced(cue, reason) }
 }
 
 // Besides LF and CR LF, an editor may start a new line at these, so a comment has to stop there.

@@ -17,14 +17,14 @@ test "lines come in any order, with comments and blank lines between them" {
   expect position.layout.diameter == 5715
   expect position.layout.bounds == Table { length: 2540, width: 1270 }
   expect position.cue == Point { x: 100, y: 200 }
-  expect position.target() == Ball { name: "red", center: Point { x: 700, y: 300 } }
-  expect position.others() == [Ball { name: "blue", center: Point { x: 900, y: 500 } }]
+  expect position.targets == [Ball { name: "red", center: Point { x: 700, y: 300 } }]
+  expect position.others == [Ball { name: "blue", center: Point { x: 900, y: 500 } }]
 }
 
 test "a comment doesn't swallow the ball on the next line" {
   line_end = each("\r", "\u{2028}")
   position = parse("cue 0 0\nred 1000 0 # the last one{line_end}blue 500 0\n", "red")
-  expect position.others() == [Ball { name: "blue", center: Point { x: 500, y: 0 } }]
+  expect position.others == [Ball { name: "blue", center: Point { x: 500, y: 0 } }]
 }
 
 // These are all the ways that Unicode has to end a line.
@@ -82,8 +82,8 @@ test "a file is refused just if a ball has no room, and otherwise every ball is 
   if not has_room { return }
   position = parse(lines.join("\n"), "red")
   expect position.layout.diameter == diameter
-  expect position.cue == balls[0].center and position.target() == balls[1]
-  expect position.others().sorted_by(ball => ball.name[..]) == balls[2..]
+  expect position.cue == balls[0].center and position.targets == [balls[1]]
+  expect position.others.sorted_by(ball => ball.name[..]) == balls[2..]
 }
 
 test "a ball in a cushion is refused" {
@@ -150,7 +150,7 @@ test "what reads as a keyword never names an object ball" (seed: u64) {
 
 test "any other word names a ball, just as it's spelled" (seed: u64) {
   name = disguised(each("red", "cue2", "tables", "stable", "grün"), seed)
-  expect parse("cue 0 0\n{name} 500 0", name).target().name == name
+  expect parse("cue 0 0\n{name} 500 0", name).targets.map(ball => ball.name) == [name]
 }
 
 test "a name can't send commands to the terminal" {

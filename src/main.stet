@@ -49,7 +49,7 @@ fn run(options: Options) {
 
   if options.svg is some(file) { check_replaceable(file.path(), input) }
 
-  seen = view.of(position)
+  seen = view.of(position, position.targets[0])
   search = practice.Search { within: options.within, step: options.step, count: options.count }
   drills = practice.drills(position, search)
 

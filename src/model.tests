@@ -62,7 +62,8 @@ fn aims(scene: Scene, bounds: Lane?) -> List<(Int, Int)> {
 }
 
 fn check_against_models(scene: Scene) {
-  seen = view.of(layout_file.parse(scene.file(), "red"))
+  position = layout_file.parse(scene.file(), "red")
+  seen = view.of(position, position.targets[0])
   for aim in aims(scene, seen.open) {
     expect is_called_open(scene, seen, aim) == scene.is_open(aim)
     for ball in scene.balls_in_the_way(aim) else [] {
@@ -112,7 +113,7 @@ test "the largest balls, from one corner of the range to the other" (seed: u64) 
 
 fn check_cushions(scene: Scene) {
   position = layout_file.parse(scene.file(), "red")
-  seen = view.of(position)
+  seen = view.of(position, position.targets[0])
   shots = playable.of(position, seen)
   expect (shots is not :all) == scene.loses_a_shot()
   for aim in aims(scene, if shots is :only(fan) { fan.lane } else { seen.open }) {

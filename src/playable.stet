@@ -3,7 +3,7 @@
 part proofs/playable
 
 import ./cushion
-import ./layout { Cushion, Position, Table }
+import ./layout { Ball, Cushion, Position, Table }
 import ./ray { Aim }
 import ./shadow { Shadow }
 import ./shot { Setup }
@@ -16,12 +16,12 @@ pub data Fan { lane: Lane, has_left_edge: Bool, has_right_edge: Bool }
 // Of the open shots. If there are none, all of them are playable.
 pub type Playable = all | only(Fan) | nothing
 
-// The shot reaches the target before it touches any other ball or any cushion.
-pub spec fn is_playable(aim: Aim, position: Position) -> Bool {
-  view.is_open(aim, position)
+// The shot reaches the target before it touches any ball that isn't on, or any cushion.
+pub spec fn is_playable(aim: Aim, position: Position, target: Ball) -> Bool {
+  view.is_open(aim, position, target)
     and if position.layout.bounds is some(area) {
       every side: Cushion {
-        not view.setup_of(position).is_stopped_by_cushion(aim, side, area)
+        not view.setup_of(position, target).is_stopped_by_cushion(aim, side, area)
       }
     }
 }
@@ -48,19 +48,21 @@ pub fn of(position: Position, seen: View) -> Playable {
   claim never panics except ["deep recursion"]
 
   // Rule 8: a shot is called playable exactly when it is.
-  claim every aim: Aim { result.admits(aim, seen) == is_playable(aim, position) }
+  claim every aim: Aim {
+    result.admits(aim, seen) == is_playable(aim, position, seen.target)
+  }
 
   // A cushion is blamed exactly when it takes an open shot.
   claim (result is not :all) == any aim: Aim {
-    view.is_open(aim, position) and not is_playable(aim, position)
+    view.is_open(aim, position, seen.target) and not is_playable(aim, position, seen.target)
   }
 
   // A lane that's left has a shot in it.
   claim if result is :only(_) {
-    any aim: Aim { is_playable(aim, position) }
+    any aim: Aim { is_playable(aim, position, seen.target) }
   }
 
-  spec setup = view.setup_of(position)
+  spec setup = view.setup_of(position, seen.target)
   area = position.layout.bounds else return :all
   var fan = Fan {
     lane: seen.open else return :all,
@@ -68,19 +70,22 @@ pub fn of(position: Position, seen: View) -> Playable {
     has_right_edge: not seen.blockers.any(blocker => blocker.hides_right_edge),
   }
 
-  target = position.target().center
+  target = seen.target.center
   var is_cut = false
   for at, side in Cushion.all {
     // The fan is exact for the cushions so far.
     invariant every aim: Aim {
-      fan.admits(aim) == gets_past(aim, position, area, Cushion.all[..at])
+      fan.admits(aim) == gets_past(aim, position, seen.target, area, Cushion.all[..at])
     }
 
     invariant fan.is_part_of(seen.whole)
-    invariant is_cut == any aim: Aim { view.is_open(aim, position) and not fan.admits(aim) }
+    invariant is_cut == any aim: Aim {
+      view.is_open(aim, position, seen.target) and not fan.admits(aim)
+    }
+
     invariant is_cut or fan.lane.left.ray().is_left_of(fan.lane.right.ray())
 
-    proof one_more_cushion(position, area, Cushion.all, at)
+    proof one_more_cushion(position, seen.target, area, Cushion.all, at)
     cast = cushion.cast(position.cue, target, side, area, position.layout.diameter) else continue
     spec (before, was_cut) = (fan, is_cut)
     if fan.cut(cast) { is_cut = true }
@@ -88,7 +93,7 @@ pub fn of(position: Position, seen: View) -> Playable {
     proof if is_cut and not was_cut { cut_takes_a_shot(before, cast, seen.whole, setup) }
   }
 
-  proof playable_shots_get_past_all(position, area, Cushion.all)
+  proof playable_shots_get_past_all(position, seen.target, area, Cushion.all)
   proof empty_fan_admits_nothing(fan, seen.whole, setup)
   if not is_cut { return :all }
   if fan.lane.left.is_left_of(fan.lane.right) { :only(fan) } else { :nothing }

@@ -4,7 +4,7 @@ import ./layout_file
 // in degrees to the left, each in a square bracket if its own shot is playable.
 fn shots(lines: Str) -> Text {
   position = layout_file.parse("diameter 50\n{lines.replace(";", "\n")}", "red")
-  match of(position, view.of(position)) {
+  match of(position, view.of(position, position.targets[0])) {
     :all => "all"
     :nothing => "nothing"
     :only(fan) => {

@@ -93,7 +93,7 @@ pub spec fn suits(center: Point, access: Access, position: Position, search: Sea
     and up % search.step == 0
     and 0 < across * across + up * up <= search.within * search.within
     and position.with_cue_at(center) is some(moved)
-    and view.true_access(moved) == access
+    and view.true_access(moved, moved.targets[0]) == access
 }
 
 // Each spot comes strictly before the next, so none is there twice.
@@ -126,7 +126,7 @@ pub spec fn is_sound(drill: Drill, position: Position, within: Int) -> Bool {
 pub spec fn is_fit(spot: Spot, position: Position, within: Int) -> Bool {
   position.layout.has_room(spot.center)
     and position.with_cue_at(spot.center) is some(moved)
-    and spot.seen == view.of(moved)
+    and spot.seen == view.of(moved, moved.targets[0])
     and spot.seen.is_true_of(moved)
     and spot.center.distance_squared(position.cue) <= within * within
 }
@@ -141,7 +141,8 @@ fn try_spot(position: Position, across: Int, up: Int, within: Distance) -> Spot?
   }
 
   if center.distance_squared(position.cue) > within * within { return none }
-  Spot { center, seen: view.of(try position.with_cue_at(center)) }
+  moved = try position.with_cue_at(center)
+  Spot { center, seen: view.of(moved, moved.targets[0]) }
 }
 
 // The grid points on the border of the square that's `ring` steps out from the middle.

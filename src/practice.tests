@@ -26,7 +26,7 @@ test "matches trying every grid point in a file of its own" (seed: u64) {
       if not (0 < distance_squared <= search.within * search.within) { continue }
       (spot_x, spot_y) = (x + across * search.step, y + up * search.step)
       moved = layout_file.parse("{balls}\ncue {spot_x} {spot_y}", "red") catch _ { continue }
-      expected.push((view.of(moved).access(), distance_squared, spot_x, spot_y))
+      expected.push((view.of(moved, moved.targets[0]).access(), distance_squared, spot_x, spot_y))
     }
   }
 

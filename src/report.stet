@@ -22,7 +22,7 @@ pub fn verdict(position: Position, seen: View) -> Text {
 
   lane = seen.open.map(open => describe_lane(open, open_share(seen))) else "none"
   var text = """
-    {position.target().name}: {headline(seen.access())}
+    {seen.target.name}: {headline(seen.access())}
 
     Left edge:   {describe_edge(seen.blockers.filter(blocker => blocker.hides_left_edge))}
     Right edge:  {describe_edge(seen.blockers.filter(blocker => blocker.hides_right_edge))}

@@ -14,7 +14,7 @@ data Place { ahead: F64, left: F64 }
 data Disk { center: Place, mark: Char }
 
 pub fn draw(position: Position, seen: View) -> Text {
-  distance = place_of(position.target().center, position).ahead
+  distance = place_of(seen.target.center, position, seen).ahead
 
   // A character is about twice as tall as it's wide, so a short shot is drawn to scale.
   column_width = max((distance + 3.0) / F64(last_column), row_height / 2.0)
@@ -35,7 +35,7 @@ pub fn draw(position: Position, seen: View) -> Text {
   first = rows.find_where(line => not line.is_empty()) else panic("the cue ball is drawn")
   last = rows.find_last_where(line => not line.is_empty()) else panic("the cue ball is drawn")
   var picture = rows[first..last + 1].join("\n")
-  if close_up.is_needed(position) {
+  if close_up.is_needed(position, seen) {
     picture.add("\n\n  Close up:  left edge {bar(seen)} right edge")
   }
 
@@ -61,15 +61,15 @@ fn bar(seen: View) -> Text {
 
 // Where two share a cell, the earlier one is drawn.
 fn disks_of(position: Position, seen: View) -> List<Disk> {
-  ends: List<(Point, Char)> = [(position.cue, 'C'), (position.target().center, 'T')]
+  ends: List<(Point, Char)> = [(position.cue, 'C'), (seen.target.center, 'T')]
   marked = ends
     + seen.blockers.map(blocker => (blocker.ball.center, 'B'))
-    + position.others().map(ball => (ball.center, 'o'))
-  marked.map(((center, mark)) => Disk { center: place_of(center, position), mark })
+    + position.others.map(ball => (ball.center, 'o'))
+  marked.map(((center, mark)) => Disk { center: place_of(center, position, seen), mark })
 }
 
-fn place_of(point: Point, position: Position) -> Place {
-  target = position.target().center
+fn place_of(point: Point, position: Position, seen: View) -> Place {
+  target = seen.target.center
   (aim_x, aim_y) = (F64(target.x - position.cue.x), F64(target.y - position.cue.y))
   (x, y) = (F64(point.x - position.cue.x), F64(point.y - position.cue.y))
   unit = aim_x.hypot(aim_y) * F64(position.layout.diameter) / 100.0

@@ -2,7 +2,7 @@ import ./layout_file
 
 fn sketch_of(text: Str) -> Text {
   position = layout_file.parse(text, "red")
-  draw(position, view.of(position))
+  draw(position, view.of(position, position.targets[0]))
 }
 
 // Leaves out the key, which has every mark.

@@ -1,4 +1,4 @@
-// What the cue ball can see of the target, past all the other balls.
+// What the cue ball can see of one ball on, the target, past all the balls that aren't on.
 part proofs/view
 
 import ./direction { Direction }
@@ -15,37 +15,38 @@ pub data Lane { left: Direction, right: Direction }
 pub data Blocker { ball: Ball, hides_left_edge: Bool, hides_right_edge: Bool }
 
 pub data View {
+  target: Ball,
   whole: Lane,  // from one edge of the target to the other
   // A bound of the open lane is itself open only if it's an edge that no blocker hides.
   open: Lane?,
   blockers: List<Blocker>,  // nearest to the cue ball first
 }
 
-// The shot reaches the target before it touches any other ball.
-pub spec fn is_open(aim: Aim, position: Position) -> Bool {
-  setup_of(position).is_on_target(aim) and every ball in position.layout.balls {
-    if position.is_other(ball) { not setup_of(position).is_stopped(aim, ball.center) }
+// The shot reaches the target before it touches any ball that isn't on.
+pub spec fn is_open(aim: Aim, position: Position, target: Ball) -> Bool {
+  setup_of(position, target).is_on_target(aim) and every ball in position.layout.balls {
+    if position.is_other(ball) { not setup_of(position, target).is_stopped(aim, ball.center) }
   }
 }
 
-pub spec fn has_both_edges_open(position: Position) -> Bool {
+pub spec fn has_both_edges_open(position: Position, target: Ball) -> Bool {
   every ball in position.layout.balls {
     if position.is_other(ball) {
-      not setup_of(position).has_edge_hidden_by(ball.center, 1)
-        and not setup_of(position).has_edge_hidden_by(ball.center, -1)
+      not setup_of(position, target).has_edge_hidden_by(ball.center, 1)
+        and not setup_of(position, target).has_edge_hidden_by(ball.center, -1)
     }
   }
 }
 
 // The access that the shots themselves give.
-pub spec fn true_access(position: Position) -> Access {
+pub spec fn true_access(position: Position, target: Ball) -> Access {
   opaque
-  if every aim: Aim { not is_open(aim, position) } { return :hidden }
-  if has_both_edges_open(position) { :full } else { :partial }
+  if every aim: Aim { not is_open(aim, position, target) } { return :hidden }
+  if has_both_edges_open(position, target) { :full } else { :partial }
 }
 
-pub spec fn setup_of(position: Position) -> Setup {
-  Setup { cue: position.cue, target: position.target().center, diameter: position.layout.diameter }
+pub spec fn setup_of(position: Position, target: Ball) -> Setup {
+  Setup { cue: position.cue, target: target.center, diameter: position.layout.diameter }
 }
 
 // The shot is inside the open lane, or along an edge that's reported as open.
@@ -56,8 +57,9 @@ pub spec fn View.calls_open(self, aim: Aim) -> Bool {
 // The lanes are this position's, so they can be narrowed further.
 pub spec fn View.is_true_of(self, position: Position) -> Bool {
   opaque
-  @whole.is_whole(setup_of(position))
-    and (every aim: Aim { @calls_open(aim) == is_open(aim, position) })
+  position.targets.has(@target)
+    and @whole.is_whole(setup_of(position, @target))
+    and (every aim: Aim { @calls_open(aim) == is_open(aim, position, @target) })
     and if @open is some(lane) {
       lane.is_part_of(@whole, @blockers) and lane.left.ray().is_left_of(lane.right.ray())
     }
@@ -79,8 +81,10 @@ pub spec fn Blocker.is_correct(self, setup: Setup) -> Bool {
     and (@hides_left_edge or @hides_right_edge)
 }
 
-pub fn of(position: Position) -> View {
-  spec setup = setup_of(position)
+pub fn of(position: Position, target: Ball) -> View {
+  spec setup = setup_of(position, target)
+  proved require position.targets.has(target)
+  claim result.target == target
   claim shadow.are_edges(result.whole.left.ray(), result.whole.right.ray(), setup)
   claim result.is_true_of(position)
 
@@ -88,7 +92,7 @@ pub fn of(position: Position) -> View {
   claim never panics except ["deep recursion"]
 
   // Rule 1: a shot is called open exactly when it is.
-  claim every aim: Aim { result.calls_open(aim) == is_open(aim, position) }
+  claim every aim: Aim { result.calls_open(aim) == is_open(aim, position, target) }
 
   // Rule 3: a ball is named exactly when some shot at the target meets it no later than the target.
   claim every named in result.blockers { position.is_other(named.ball) and named.is_correct(setup) }
@@ -106,19 +110,18 @@ pub fn of(position: Position) -> View {
 
   // Rule 4: access is full exactly when neither edge is hidden, and then every shot at the target
   // is open. It's none exactly when no shot is.
-  claim (result.access() == :full) == has_both_edges_open(position)
+  claim (result.access() == :full) == has_both_edges_open(position, target)
   claim (result.access() == :full)
-    == every aim: Aim { is_open(aim, position) == setup.is_on_target(aim) }
-  claim (result.access() == :hidden) == every aim: Aim { not is_open(aim, position) }
-  claim result.access() == true_access(position)
+    == every aim: Aim { is_open(aim, position, target) == setup.is_on_target(aim) }
+  claim (result.access() == :hidden) == every aim: Aim { not is_open(aim, position, target) }
+  claim result.access() == true_access(position, target)
 
-  target = position.target().center
   diameter = position.layout.diameter
-  left_edge = shadow.left_edge(position.cue, target, diameter)
+  left_edge = shadow.left_edge(position.cue, target.center, diameter)
   whole = Lane { left: left_edge, right: left_edge.mirrored() }
 
   var open = copy whole, blockers = List<Blocker>()
-  others = position.others()
+  others = position.others
   prove setup.is_legal()
   for at, ball in others {
     // The lane and the blockers are exact for the balls so far.
@@ -133,7 +136,7 @@ pub fn of(position: Position) -> View {
 
     prove setup.has_room_for(ball.center)
     proof one_more_ball(setup, others, at)
-    cast = shadow.cast(position.cue, target, ball.center, diameter) else {
+    cast = shadow.cast(position.cue, target.center, ball.center, diameter) else {
       prove not setup.is_blocked_by(ball.center) by { unfold setup.is_blocked_by(ball.center) }
       continue
     }
@@ -150,11 +153,11 @@ pub fn of(position: Position) -> View {
   blockers.sort_by(each_one => position.cue.distance_squared(each_one.ball.center))
   proof order_is_ignored(unsorted, blockers)
   proof empty_lane_admits_nothing(open, whole, blockers, setup)
-  proof open_shots_get_past_all(others, position)
-  proof blockers_are_named(unsorted, blockers, others, position)
-  proof blockers_settle_access(blockers, position)
+  proof open_shots_get_past_all(others, position, target)
+  proof blockers_are_named(unsorted, blockers, others, position, target)
+  proof blockers_settle_access(blockers, position, target)
 
-  View { whole, open: if open.left.is_left_of(open.right) { open } else { none }, blockers }
+  View { target, whole, open: if open.left.is_left_of(open.right) { open } else { none }, blockers }
 }
 
 // Every blocker hides an edge, so both edges can be struck just when there's no blocker.

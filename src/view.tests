@@ -1,8 +1,13 @@
 import ./layout_file
 
+fn view_of_red(text: Str) -> View {
+  position = layout_file.parse(text, "red")
+  of(position, position.targets[0])
+}
+
 // The balls are 50 mm across, the cue ball is at (0, 0), and semicolons separate the lines.
 fn view_of(balls: Str) -> View {
-  of(layout_file.parse("diameter 50\ncue 0 0\n{balls.replace(";", "\n")}", "red"))
+  view_of_red("diameter 50\ncue 0 0\n{balls.replace(";", "\n")}")
 }
 
 // Such as "partial blue:L", where L and R are the edges that a blocker hides.
@@ -58,6 +63,6 @@ test "a cue ball may play away from a ball that it touches, but not along it" {
 
 test "a graze is exact at the far corners of the range" {
   corners = "diameter 1000\ncue -1000000 -999000\nred 1000000 -1000000\nblue 999999"
-  expect of(layout_file.parse("{corners} -998000", "red")).access() == :partial
-  expect of(layout_file.parse("{corners} -997999", "red")).access() == :full
+  expect view_of_red("{corners} -998000").access() == :partial
+  expect view_of_red("{corners} -997999").access() == :full
 }

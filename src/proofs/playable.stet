@@ -104,25 +104,42 @@ proof fn empty_fan_admits_nothing(fan: Fan, whole: Lane, setup: Setup) {
 }
 
 // The shot is open, and none of these cushions stops it.
-spec fn gets_past(aim: Aim, position: Position, area: Table, sides: [Cushion]) -> Bool {
+spec fn gets_past(
+  aim: Aim,
+  position: Position,
+  target: Ball,
+  area: Table,
+  sides: [Cushion],
+) -> Bool {
   opaque
-  view.is_open(aim, position) and every side in sides {
-    not view.setup_of(position).is_stopped_by_cushion(aim, side, area)
+  view.is_open(aim, position, target) and every side in sides {
+    not view.setup_of(position, target).is_stopped_by_cushion(aim, side, area)
   }
 }
 
-proof fn one_more_cushion(position: Position, area: Table, sides: [Cushion], at: Int) {
+proof fn one_more_cushion(
+  position: Position,
+  target: Ball,
+  area: Table,
+  sides: [Cushion],
+  at: Int,
+) {
   require 0 <= at < sides.size
   claim every aim: Aim {
-    gets_past(aim, position, area, sides[..at + 1])
-      == (gets_past(aim, position, area, sides[..at])
-        and not view.setup_of(position).is_stopped_by_cushion(aim, sides[at], area))
+    gets_past(aim, position, target, area, sides[..at + 1])
+      == (gets_past(aim, position, target, area, sides[..at])
+        and not view.setup_of(position, target).is_stopped_by_cushion(aim, sides[at], area))
   }
 }
 
-proof fn playable_shots_get_past_all(position: Position, area: Table, sides: [Cushion]) {
+proof fn playable_shots_get_past_all(
+  position: Position,
+  target: Ball,
+  area: Table,
+  sides: [Cushion],
+) {
   require position.layout.bounds == area, every side: Cushion { sides.has(side) }
   claim every aim: Aim {
-    gets_past(aim, position, area, sides) == is_playable(aim, position)
+    gets_past(aim, position, target, area, sides) == is_playable(aim, position, target)
   }
 }

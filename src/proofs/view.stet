@@ -67,13 +67,13 @@ proof fn one_more_ball(setup: Setup, balls: [Ball], at: Int) {
   }
 }
 
-proof fn open_shots_get_past_all(others: [Ball], position: Position) {
+proof fn open_shots_get_past_all(others: [Ball], position: Position, target: Ball) {
   require every ball: Ball { others.has(ball) == position.is_other(ball) }
   claim every aim: Aim {
-    gets_past(aim, setup_of(position), others) == is_open(aim, position)
+    gets_past(aim, setup_of(position, target), others) == is_open(aim, position, target)
   } by {
     // Without this, the search is slow.
-    unfold gets_past(aim, setup_of(position), others)
+    unfold gets_past(aim, setup_of(position, target), others)
   }
 }
 
@@ -169,8 +169,8 @@ proof fn blocker_is_added(
   claim are_blockers_among(blockers, balls[..at + 1], setup)
 }
 
-spec fn are_blockers_of(blockers: [Blocker], position: Position) -> Bool {
-  setup = setup_of(position)
+spec fn are_blockers_of(blockers: [Blocker], position: Position, target: Ball) -> Bool {
+  setup = setup_of(position, target)
   (every named in blockers { position.is_other(named.ball) and named.is_correct(setup) })
     and every ball in position.layout.balls {
       if position.is_other(ball) and setup.is_blocked_by(ball.center) {
@@ -184,20 +184,22 @@ proof fn blockers_are_named(
   blockers: [Blocker],
   others: [Ball],
   position: Position,
+  target: Ball,
 ) {
-  require are_blockers_among(unsorted, others, setup_of(position)),
+  require are_blockers_among(unsorted, others, setup_of(position, target)),
     is_permutation(blockers, unsorted)
   require every ball: Ball { others.has(ball) == position.is_other(ball) }
-  claim are_blockers_of(blockers, position)
+  claim are_blockers_of(blockers, position, target)
 }
 
-proof fn blockers_settle_access(blockers: [Blocker], position: Position) {
-  spec setup = setup_of(position)
+proof fn blockers_settle_access(blockers: [Blocker], position: Position, target: Ball) {
+  spec setup = setup_of(position, target)
 
-  require are_blockers_of(blockers, position)
+  require are_blockers_of(blockers, position, target)
 
-  claim blockers.is_empty() == has_both_edges_open(position)
-  claim blockers.is_empty() == every aim: Aim { is_open(aim, position) == setup.is_on_target(aim) }
+  claim blockers.is_empty() == has_both_edges_open(position, target)
+  claim blockers.is_empty()
+    == every aim: Aim { is_open(aim, position, target) == setup.is_on_target(aim) }
 }
 
 proof fn blocker_is_correct(named: Blocker, cast: Shadow, whole: Lane, setup: Setup) {
