@@ -19,22 +19,15 @@ data Draft {
   first_words: Set<Text> = Set(),
 }
 
-pub fn parse(text: Str, target: Str) -> Position {
+// `target` is one ball's name, or if `is_any`, words with commas between them.
+pub fn parse(text: Str, target: Str, is_any: Bool = false) -> Position {
   var draft = Draft {}
   lines = text.lines().flat_map(line => unicode.split_where(line, c => is_rare_line_end(c)))
   for index, line in lines { draft.add_line(line, index + 1) }
 
   cue = draft.cue else fail Refusal { line_number: none, message: "no ball is named cue" }
-  if target == "cue" {
-    fail Refusal { line_number: none, message: "the cue ball can't be the target" }
-  }
-
-  if not draft.balls.any(line => line.ball.name == target) {
-    fail Refusal { line_number: none, message: "no ball is named {target}" }
-  }
-
-  var names_on = Set<Text>()
-  names_on.add(target)
+  names = draft.balls.map(line => line.ball.name)
+  names_on = if is_any { names_put_on(target, names) } else { only_name(target, names) }
 
   var objects = Layout(draft.diameter, draft.bounds)
   for line in draft.balls {
@@ -42,6 +35,45 @@ pub fn parse(text: Str, target: Str) -> Position {
   }
 
   Position(objects, cue.ball.center, names_on) catch reason { fail misplaced(cue, reason) }
+}
+
+fn only_name(target: Str, names: [Text]) -> Set<Text> {
+  if target == "cue" {
+    fail Refusal { line_number: none, message: "the cue ball can't be the target" }
+  }
+
+  name = names.first_where(each_one => each_one == target)
+    else fail Refusal { line_number: none, message: "no ball is named {target}" }
+  Set.of([name])
+}
+
+fn names_put_on(target: Str, names: [Text]) -> Set<Text> {
+  var names_on = Set<Text>(), faults = Set<Text>()
+  for word in target.split(',') {
+    found = names.filter(name => puts_on(word, name))
+    if word.is_empty() {
+      faults.add("TARGET has an empty word")
+    } else if word == "cue" {
+      faults.add("the cue ball can't be on")
+    } else if found.is_empty() {
+      faults.add("`{word}` puts no ball on")
+    } else {
+      names_on.extend(found)
+    }
+  }
+
+  if not faults.is_empty() {
+    fail Refusal { line_number: none, message: faults.keys().join("; ") }
+  }
+
+  names_on
+}
+
+// So `red` puts on red and red07, but `red1` doesn't put on red10.
+fn puts_on(word: Str, name: Str) -> Bool {
+  rest = name.strip_prefix(word) else return false
+  ends_in_digit = word.bytes.last() is some(last) and last.is_digit()
+  rest.is_empty() or (not ends_in_digit and rest.bytes.all(byte => byte.is_digit()))
 }
 
 // Besides LF and CR LF, an editor may start a new line at these, so a comment has to stop there.

@@ -162,3 +162,74 @@ test "damaged input is read or refused, and never panics" (place: u8, piece: Tex
   at = Int(place) % text.size
   _ = refusal("{text[..at]}{piece}{text[at + 1..]}")
 }
+
+// The names of the balls on, or else the refusal. Spaces separate the names.
+fn put_on(words: Str, names: Str) -> Text {
+  var text = "cue 0 0"
+  for index, name in names.words().list() { text.add("\n{name} {100 * (index + 1)} 0") }
+  position = parse(text, words, is_any: true) catch e { return e.message }
+  position.targets.map(ball => ball.name).join(" ")
+}
+
+test "a word puts on the ball with its name, and those that add only digits to it" {
+  expect put_on("red", "red07 reds red red1x Red1 red-1 red٣ bred2 red10") == "red07 red red10"
+  expect put_on("r2d", "r2d r2d2 r2") == "r2d r2d2"
+  expect put_on("grün", "grün1 grun2") == "grün1"
+}
+
+test "a word that ends in a digit puts on just one ball" {
+  expect put_on("1,2", "10 2 1 21") == "2 1"
+  expect put_on("red1", "red10 red1") == "red1"
+  expect put_on("red1", "red10") == "`red1` puts no ball on"
+}
+
+test "a ball that's put on twice counts once, and keeps its place in the file" {
+  expect put_on("pink,red2,red,pink", "red1 blue red2 pink") == "red1 red2 pink"
+}
+
+test "an empty word, cue, and a word that puts no ball on are refused" {
+  expect put_on(each("", ",", "red,", ",red", "red,,1"), "red 1") == "TARGET has an empty word"
+  expect put_on(each("cue", "red,cue"), "red cue1") == "the cue ball can't be on"
+  expect put_on("cue1", "red cue1") == "cue1"
+  expect put_on("red, pink", "red pink") == "` pink` puts no ball on"
+  expect put_on("pink,red,cue,,blue,pink", "red1")
+    == "`pink` puts no ball on; the cue ball can't be on; TARGET has an empty word; `blue` puts no ball on"
+}
+
+test "a single target is a whole name, even with a comma in it" {
+  text = "cue 0 0\nred1 100 0\na,b 200 0"
+  expect refusal(text, "red") == "no ball is named red"
+  expect parse(text, "a,b").targets.map(ball => ball.name) == ["a,b"]
+}
+
+test "the balls on are those whose names are words, with or without their last digits" (seed: u64) {
+  var rng = random.new(seed)
+  pieces = ["r", "é", "0", "19"]
+  drawn =
+    List.filled_by(15, _ => List.filled_by(1 + rng.below(3), _ => pieces[rng.below(4)]).join(""))
+  (words, names) = (drawn[..1 + rng.below(3)], Set.of(drawn[3..]).keys())
+
+  var expected = List<Text>(), idle = Set.of(words)
+  for name in names {
+    var stem = copy name
+    while stem.bytes.last() is some('0'..='9') { _ = stem.pop() }
+    if words.has(name) or words.has(stem) { expected.push(name) }
+    idle.retain(word => word != name and word != stem)
+  }
+
+  faults = idle.map(word => "`{word}` puts no ball on")
+  expect put_on(words.join(","), names.join(" "))
+    == if faults.is_empty() { expected.join(" ") } else { faults.join("; ") }
+}
+
+test "balls on are refused if they overlap" {
+  expect parse("cue 0 0\nred1 500 0\nred2 500 52", "red", is_any: true) fails Refusal {
+    line_number: 3,
+    message: "red2 overlaps red1",
+  }
+
+  expect parse("cue 0 0\nred1 500 0\nred2 0 52", "red", is_any: true) fails Refusal {
+    line_number: 1,
+    message: "cue overlaps red2",
+  }
+}
