@@ -6,8 +6,8 @@ import ./diagram
 import ./layout_file { Refusal }
 import ./practice
 import ./report
+import ./ruling
 import ./sketch
-import ./view
 
 const picture_start = "<svg"
 
@@ -49,7 +49,7 @@ fn run(options: Options) {
 
   if options.svg is some(file) { check_replaceable(file.path(), input) }
 
-  seen = view.of(position, position.targets[0])
+  seen = ruling.most_open(position)
   search = practice.Search { within: options.within, step: options.step, count: options.count }
   drills = practice.drills(position, search)
 

@@ -3,6 +3,7 @@ import ./direction { Direction }
 import ./layout { Layout, Millimeters, Position }
 import ./playable
 import ./practice { Drill, Search, Spot }
+import ./share { Share }
 import ./view { Access, Blocker, Lane, View }
 
 table headline(access: Access) -> Str {
@@ -20,7 +21,7 @@ table difficulty(access: Access) -> Str {
 pub fn verdict(position: Position, seen: View) -> Text {
   proved require seen.is_true_of(position)
 
-  lane = seen.open.map(open => describe_lane(open, open_share(seen))) else "none"
+  lane = seen.open.map(open => describe_lane(open, share.of_open_shots(seen))) else "none"
   var text = """
     {seen.target.name}: {headline(seen.access())}
 
@@ -49,9 +50,9 @@ pub fn practice_list(drills: [Drill], position: Position, search: Search) -> Tex
       line = "cue {spot.center.x} {spot.center.y}"
       distance = F64(spot.center.distance_squared(position.cue)).sqrt().to_fixed(0)
       text.add(
-        "    {line.pad_end(14)} {distance.pad_start(4)} mm away, {open_share(spot.seen)} open"
+        "    {line.pad_end(14)} {distance.pad_start(4)} mm away, {share.of_open_shots(spot.seen)} open"
       )
-      if playable_share(spot, position) is some(share) { text.add(", {share} playable") }
+      if playable_share(spot, position) is some(shots) { text.add(", {shots} playable") }
       if not spot.seen.blockers.is_empty() { text.add(", blocked by {names(spot.seen.blockers)}") }
       text.add("\n")
     }
@@ -60,37 +61,18 @@ pub fn practice_list(drills: [Drill], position: Position, search: Search) -> Tex
   text
 }
 
-fn open_share(seen: View) -> Text {
-  lane = seen.open else return "0%"
-  if seen.blockers.is_empty() { "100%" } else { partial_share(lane, seen.whole) }
-}
-
 // Returns none if every open shot is playable.
-fn playable_share(spot: Spot, position: Position) -> Text? {
+fn playable_share(spot: Spot, position: Position) -> Share? {
   proved require position.with_cue_at(spot.center) is some(there) and spot.seen.is_true_of(there)
 
   moved = position.with_cue_at(spot.center) else panic("a spot has room for the cue ball")
   match playable.of(moved, spot.seen) {
     :all => none
-    :only(fan) => partial_share(fan.lane, spot.seen.whole)
-    :nothing => "0%"
+    :only(fan) => share.of_part(fan.lane, spot.seen.whole)
+    :nothing => :nothing
   }
 }
 
-// How much of the angle between the target's edges the lane takes up. Rounding never makes some of
-// the shots look like all of them or none.
-fn partial_share(lane: Lane, whole: Lane) -> Text {
-  percent = 100.0 * width(lane) / width(whole)
-  if percent < 1.0 {
-    "under 1%"
-  } else if percent > 99.0 {
-    "over 99%"
-  } else {
-    "{percent.round()}%"
-  }
-}
-
-fn width(lane: Lane) -> F64 { lane.left.degrees() - lane.right.degrees() }
 fn names(blockers: [Blocker]) -> Text { blockers.map(blocker => blocker.ball.name).join(", ") }
 
 fn describe_edge(blockers: [Blocker]) -> Text {
@@ -108,13 +90,13 @@ fn describe_playable(position: Position, seen: View) -> Text? {
 
   match playable.of(position, seen) {
     :all => none
-    :only(fan) => describe_lane(fan.lane, partial_share(fan.lane, seen.whole))
+    :only(fan) => describe_lane(fan.lane, share.of_part(fan.lane, seen.whole))
     :nothing => "none"
   }
 }
 
-fn describe_lane(lane: Lane, share: Str) -> Text {
-  "{describe_aim(lane.left)} to {describe_aim(lane.right)}, {share} of the target"
+fn describe_lane(lane: Lane, part: Share) -> Text {
+  "{describe_aim(lane.left)} to {describe_aim(lane.right)}, {part} of the target"
 }
 
 fn describe_aim(aim: Direction) -> Text {

@@ -1,0 +1,21 @@
+// Judges each ball on as if the other balls on were off the table, and ranks them.
+import ./layout { Position }
+import ./share
+import ./view { View }
+
+// A view of each ball on: the largest open share first, then the nearest, and then in the file's
+// order, since the sort is stable.
+pub fn ranked(position: Position) -> List<View> {
+  var views = position.targets.map(target => view.of(position, target))
+  views.sort_by(seen => {
+    (-share.of_open_shots(seen).level(), position.cue.distance_squared(seen.target.center))
+  })
+
+  views
+}
+
+// Its access is the player's.
+pub fn most_open(position: Position) -> View {
+  var views = ranked(position)
+  views.swap_remove(0)
+}
