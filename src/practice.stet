@@ -1,7 +1,8 @@
-// Finds other places for the cue ball, near its own, that give each kind of access to the target.
+// Finds other places for the cue ball, near its own, that give each kind of access.
 part proofs/practice
 
 import ./layout { Coordinate, Point, Position }
+import ./ruling
 import ./view { Access, View }
 
 // In millimeters. Five meters spans any table.
@@ -11,6 +12,7 @@ pub type Count = Int where 0 <= it
 // Tries a square grid around the cue ball, with lines `step` apart.
 pub data Search { within: Distance, step: Distance, count: Count }
 
+// The view is of the most open ball from there.
 pub data Spot { center: Point, seen: View }
 
 // The nearest spots with one kind of access, nearest first.
@@ -93,7 +95,7 @@ pub spec fn suits(center: Point, access: Access, position: Position, search: Sea
     and up % search.step == 0
     and 0 < across * across + up * up <= search.within * search.within
     and position.with_cue_at(center) is some(moved)
-    and view.true_access(moved, moved.targets[0]) == access
+    and ruling.true_access(moved) == access
 }
 
 // Each spot comes strictly before the next, so none is there twice.
@@ -122,11 +124,11 @@ pub spec fn is_sound(drill: Drill, position: Position, within: Int) -> Bool {
   }
 }
 
-// The spot is nearby and has room for the cue ball, and its view is the one from there.
+// The spot is nearby and has room for the cue ball, and its view is the best one from there.
 pub spec fn is_fit(spot: Spot, position: Position, within: Int) -> Bool {
   position.layout.has_room(spot.center)
     and position.with_cue_at(spot.center) is some(moved)
-    and spot.seen == view.of(moved, moved.targets[0])
+    and spot.seen == ruling.most_open(moved)
     and spot.seen.is_true_of(moved)
     and spot.center.distance_squared(position.cue) <= within * within
 }
@@ -141,8 +143,7 @@ fn try_spot(position: Position, across: Int, up: Int, within: Distance) -> Spot?
   }
 
   if center.distance_squared(position.cue) > within * within { return none }
-  moved = try position.with_cue_at(center)
-  Spot { center, seen: view.of(moved, moved.targets[0]) }
+  Spot { center, seen: ruling.most_open(try position.with_cue_at(center)) }
 }
 
 // The grid points on the border of the square that's `ring` steps out from the middle.

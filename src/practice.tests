@@ -44,3 +44,42 @@ test "the search stays inside the range of coordinates" {
   expect centers(drills(position, Search { within: 1, step: 1, count: 9 })[0])
     == [(999_999, 1_000_000), (1_000_000, 999_999)]
 }
+
+// The best of the balls on, each in a file without the others.
+fn best_access(reds: [Text], rest: Str) -> Access {
+  found = reds.map(red => {
+    position = layout_file.parse("{rest}\nred {red}", "red")
+    view.of(position, position.targets[0]).access()
+  })
+
+  if found.has(:full) { :full } else if found.has(:partial) { :partial } else { :hidden }
+}
+
+test "with several balls on, matches trying each one alone from every grid point" (seed: u64) {
+  var rng = random.new(seed)
+  rest = "table 400 250\nblue 200 {60 + rng.below(130)}\npink 260 {60 + rng.below(130)}"
+  reds: List<Text> = ["340 {30 + rng.below(70)}", "{315 + rng.below(50)} {155 + rng.below(60)}"]
+  balls = "{rest}\nred1 {reds[0]}\nred2 {reds[1]}"
+  (x, y) = (27 + rng.below(110), 27 + rng.below(196))
+  search = Search { within: 100 + rng.below(250), step: 35 + rng.below(30), count: rng.below(40) }
+
+  var expected = List<(Access, Int, Int, Int)>()
+  for across in -10..=10 {
+    for up in -10..=10 {
+      distance_squared = (across * across + up * up) * search.step * search.step
+      if not (0 < distance_squared <= search.within * search.within) { continue }
+      (spot_x, spot_y) = (x + across * search.step, y + up * search.step)
+      cue = "cue {spot_x} {spot_y}"
+
+      // A ball on takes up room, as any other does.
+      _ = layout_file.parse("{balls}\n{cue}", "blue") catch _ { continue }
+      expected.push((best_access(reds, "{rest}\n{cue}"), distance_squared, spot_x, spot_y))
+    }
+  }
+
+  expected.sort_by(row => (row.1, row.2, row.3))
+  for drill in drills(layout_file.parse("{balls}\ncue {x} {y}", "red", is_any: true), search) {
+    rows = expected.filter(row => row.0 == drill.access)
+    expect centers(drill) == rows.first_items(search.count).map(row => (row.2, row.3))
+  }
+}

@@ -1,7 +1,18 @@
 // Judges each ball on as if the other balls on were off the table, and ranks them.
 import ./layout { Position }
 import ./share
-import ./view { View }
+import ./view { Access, View }
+
+// The best access that the shots give to any ball on.
+pub spec fn true_access(position: Position) -> Access {
+  opaque
+  if any target in position.targets { view.true_access(position, target) == :full } { return :full }
+  if every target in position.targets { view.true_access(position, target) == :hidden } {
+    return :hidden
+  }
+
+  :partial
+}
 
 // A view of each ball on: the largest open share first, then the nearest, and then in the file's
 // order, since the sort is stable.
@@ -16,6 +27,9 @@ pub fn ranked(position: Position) -> List<View> {
 
 // Its access is the player's.
 pub fn most_open(position: Position) -> View {
+  claim result.is_true_of(position)
+  claim result.access() == true_access(position)
+
   var views = ranked(position)
   views.swap_remove(0)
 }

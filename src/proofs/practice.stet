@@ -89,7 +89,7 @@ spec fn is_spot_at(tried: Spot?, across: Int, up: Int, position: Position, withi
   some(moved) = position.with_cue_at(Point { x, y }) else return tried is none
   tried is some(spot)
     and spot.center == Point { x, y }
-    and spot.seen.access() == view.true_access(moved, moved.targets[0])
+    and spot.seen.access() == ruling.true_access(moved)
 }
 
 // The spot is the one place in the cell that suits a drill, if there is one.
