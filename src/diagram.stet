@@ -21,17 +21,25 @@ table drill_style(access: Access) -> (Str, Str) {
   :hidden  => ("hard", "#ff7ad9")
 }
 
-pub fn draw(position: Position, seen: View, drills: [Drill]) -> Text {
+// `ranked` has a view of each ball on, with the most open first.
+pub fn draw(position: Position, ranked: [View], drills: [Drill]) -> Text {
+  require not ranked.is_empty()
+
   diameter = F64(position.layout.diameter) / 100.0
   cloth = cloth_of(position, drills, diameter)
   letter = max(cloth.width, cloth.height) / 80.0
 
-  var parts: List<Html> = [
-    rectangle(cloth, "#17633a"),
-    wedge(position, seen.target, seen.whole, blocked_color),
-  ]
-  if seen.open is some(lane) { parts.push(wedge(position, seen.target, lane, open_color)) }
-  parts.extend(balls(position, seen, diameter / 2.0))
+  // One ball's blocked shots may be open to another, so all the open lanes go on top.
+  var parts: List<Html> = [rectangle(cloth, "#17633a")]
+  for seen in ranked {
+    parts.push(wedge(position, seen.target, seen.whole, blocked_color))
+  }
+
+  for seen in ranked {
+    if seen.open is some(lane) { parts.push(wedge(position, seen.target, lane, open_color)) }
+  }
+
+  parts.extend(balls(position, ranked, diameter / 2.0))
   for drill in drills {
     for spot in drill.spots {
       parts.push(disk(place_of(spot.center), diameter / 7.0, drill_style(drill.access).1))
@@ -49,8 +57,8 @@ pub fn draw(position: Position, seen: View, drills: [Drill]) -> Text {
 
   key_start = Place { x: cloth.left + letter, y: cloth.top + cloth.height + rail }
   parts.extend(key(key_start, letter))
-  if close_up.is_needed(position, seen) {
-    parts.extend(bar(seen, Place { ..key_start, y: key_start.y + rail }, letter))
+  if close_up.is_needed(position, ranked[0]) {
+    parts.extend(bar(ranked[0], Place { ..key_start, y: key_start.y + rail }, letter))
     page.height += rail
   }
 
@@ -87,13 +95,18 @@ fn cloth_of(position: Position, drills: [Drill], diameter: F64) -> Frame {
   }
 }
 
-fn balls(position: Position, seen: View, radius: F64) -> List<Html> {
-  blockers = Set.of(seen.blockers.map(blocker => blocker.ball.name))
+fn balls(position: Position, ranked: [View], radius: F64) -> List<Html> {
+  targets = Set.of(position.targets.map(ball => ball.name))
+  var blockers = Set<Text>()
+  for seen in ranked {
+    blockers.extend(seen.blockers.map(blocker => blocker.ball.name))
+  }
+
   var disks = List<Html>(), labels = List<Html>()
   for ball in position.layout.balls + [Ball { name: "cue", center: position.cue }] {
     color = if ball.name == "cue" {
       "#ffffff"
-    } else if ball.name == seen.target.name {
+    } else if targets.has(ball.name) {
       target_color
     } else if blockers.has(ball.name) {
       blocker_color

@@ -1,9 +1,10 @@
 import ./layout_file
+import ./ruling
 
 fn diagram_of(text: Str) -> Text {
-  position = layout_file.parse("diameter 50\n{text}", "red")
+  position = layout_file.parse("diameter 50\n{text}", "red", is_any: true)
   search = practice.Search { within: 300, step: 70, count: 1 }
-  draw(position, view.of(position, position.targets[0]), practice.drills(position, search))
+  draw(position, ruling.ranked(position), practice.drills(position, search))
 }
 
 test "balls and spots are to scale, with y up, and colored by their part in the shot" {
@@ -40,4 +41,25 @@ test "no character that XML forbids gets into the picture" {
     forbidden = Char.of(u32(code)) else continue
     expect diagram_of("cue 0 0\nred 500 0\nblue{forbidden} 0 500") fails layout_file.Refusal { .. }
   }
+}
+
+test "every ball on is a target, and whatever blocks any of them is a blocker" {
+  svg = diagram_of("cue 0 0\nred1 1000 0\nred2 500 10\nred3 0 900\nblue 0 400\npink -300 0")
+  for place in [`"1000" cy="0"`, `"500" cy="-10"`, `"0" cy="-900"`] {
+    expect svg.contains("<circle cx={place} r=\"25\" fill=\"{target_color}\"/>")
+  }
+
+  expect svg.contains("<circle cx=\"0\" cy=\"-400\" r=\"25\" fill=\"{blocker_color}\"/>")
+  expect svg.contains(`<circle cx="-300" cy="0" r="25" fill="#9aa8a0"/>`)
+}
+
+test "the blocked shots at one ball on never cover the open lane to another" {
+  svg = diagram_of("cue 0 0\nred1 500 0\nblue 750 0\nred2 1000 0")
+  wedges = svg.lines().filter(line => line.starts_with("<polygon"))
+  expect wedges.map(line => line.contains(open_color)) == [false, false, true]
+}
+
+test "only the most open ball gets a close-up" {
+  expect diagram_of("cue 0 0\nred1 -500 0\nred2 60 0").contains("Close up")
+  expect not diagram_of("cue 0 0\nred1 -500 0\nred2 60 0\nblue 30 50").contains("Close up")
 }

@@ -49,12 +49,12 @@ fn run(options: Options) {
 
   if options.svg is some(file) { check_replaceable(file.path(), input) }
 
-  seen = ruling.most_open(position)
+  ranked = ruling.ranked(position)
   search = practice.Search { within: options.within, step: options.step, count: options.count }
   drills = practice.drills(position, search)
 
   if options.svg is some(file) {
-    picture = diagram.draw(position, seen, drills)
+    picture = diagram.draw(position, ranked, drills)
 
     // The search can take minutes, and something may have been saved there since.
     path = file.path()
@@ -62,8 +62,8 @@ fn run(options: Options) {
     io.save_or_print(path, add => add(picture)) catch e { fail Failure.write_failed(e) }
   }
 
-  var output = report.verdict(position, seen)
-  output.add("\n{sketch.draw(position, seen)}")
+  var output = report.verdict(position, ranked[0])
+  output.add("\n{sketch.draw(position, ranked[0])}")
   if search.count > 0 {
     output.add("\n{report.practice_list(drills, position, search)}")
   }
