@@ -14,8 +14,10 @@ const picture_start = "<svg"
 // Says which straight shots reach the ball named TARGET before they touch any other.
 // FILE has a line such as `red 1500 930` for each ball, in whole millimeters. One is named `cue`.
 data Options {
-  file: cli.FileOrDash,             // the recorded positions, or - for standard input
-  target: Text,                     // the name of the ball to hit
+  file: cli.FileOrDash,  // the recorded positions, or - for standard input
+  target: Text,          // the name of the ball to hit
+  // TARGET lists the balls on, such as red,pink, where red gives red1, red2 and so on
+  is_any: Bool,
   count: practice.Count = 3,        // how many practice positions to list at each difficulty
   within: practice.Distance = 300,  // how far from the cue ball to look for them
   step: practice.Distance = 25,     // the spacing of the grid that they're on
@@ -25,6 +27,7 @@ data Options {
 Options is cli.Cli {
   file as "FILE",
   target as "TARGET",
+  is_any as "--any",
   count as "--count N",
   within as "--within MM",
   step as "--step MM"
@@ -45,7 +48,9 @@ fn run(options: Options) {
   input = io.reader_or_stdin(options.file.path()).read_all() catch e { fail Failure.read_failed(e) }
   text = input.utf8()
     else fail Failure.refused(Refusal { line_number: none, message: "the input isn't UTF-8 text" })
-  position = layout_file.parse(text, options.target) catch e { fail Failure.refused(e) }
+  position = layout_file.parse(text, options.target, options.is_any) catch e {
+    fail Failure.refused(e)
+  }
 
   if options.svg is some(file) { check_replaceable(file.path(), input) }
 
@@ -62,10 +67,15 @@ fn run(options: Options) {
     io.save_or_print(path, add => add(picture)) catch e { fail Failure.write_failed(e) }
   }
 
-  var output = report.verdict(position, ranked[0])
-  output.add("\n{sketch.draw(position, ranked[0])}")
+  var output = if options.is_any {
+    report.verdict_on_any(options.target, position, ranked)
+  } else {
+    report.verdict(position, ranked[0])
+  }
+
+  output.add("\n{sketch.draw(position, ranked[0], options.is_any)}")
   if search.count > 0 {
-    output.add("\n{report.practice_list(drills, position, search)}")
+    output.add("\n{report.practice_list(drills, position, search, options.is_any)}")
   }
 
   io.with_stdout(add => add(output)) catch e { fail Failure.write_failed(e) }

@@ -2,7 +2,8 @@
 import ./direction { Direction }
 import ./layout { Layout, Millimeters, Position }
 import ./playable
-import ./practice { Drill, Search, Spot }
+import ./practice { Drill, Search }
+import ./ruling
 import ./share { Share }
 import ./view { Access, Blocker, Lane, View }
 
@@ -21,10 +22,31 @@ table difficulty(access: Access) -> Str {
 pub fn verdict(position: Position, seen: View) -> Text {
   proved require seen.is_true_of(position)
 
+  "{seen.target.name}: {headline(seen.access())}\n\n{details(position, seen)}"
+}
+
+// `words` is TARGET as it was typed.
+pub fn verdict_on_any(words: Str, position: Position, ranked: [View]) -> Text {
+  proved require ranked.size > 0 and every seen in ranked { seen.is_true_of(position) }
+
+  most_open = ranked[0]
+  var text = "any {words}: {headline(most_open.access())}\n\nBalls on:\n"
+  for seen in ranked {
+    text.add("  {seen.target.name}: {summary(position, seen)}")
+    screens = ruling.screens(position, seen.target).map(ball => ball.name)
+    if not screens.is_empty() { text.add(", screened by {screens.join(", ")}") }
+    text.add("\n")
+  }
+
+  text.add("\nMost open:   {most_open.target.name}\n{details(position, most_open)}")
+  text
+}
+
+fn details(position: Position, seen: View) -> Text {
+  proved require seen.is_true_of(position)
+
   lane = seen.open.map(open => describe_lane(open, share.of_open_shots(seen))) else "none"
   var text = """
-    {seen.target.name}: {headline(seen.access())}
-
     Left edge:   {describe_edge(seen.blockers.filter(blocker => blocker.hides_left_edge))}
     Right edge:  {describe_edge(seen.blockers.filter(blocker => blocker.hides_right_edge))}
     Blockers:    {if seen.blockers.is_empty() { "none" } else { names(seen.blockers) }}
@@ -39,7 +61,7 @@ pub fn verdict(position: Position, seen: View) -> Text {
   text
 }
 
-pub fn practice_list(drills: [Drill], position: Position, search: Search) -> Text {
+pub fn practice_list(drills: [Drill], position: Position, search: Search, is_any: Bool) -> Text {
   proved require every drill in drills { practice.is_sound(drill, position, search.within) }
 
   var text = "Practice positions within {search.within} mm, on a {search.step} mm grid:\n"
@@ -49,28 +71,29 @@ pub fn practice_list(drills: [Drill], position: Position, search: Search) -> Tex
     for spot in drill.spots {
       line = "cue {spot.center.x} {spot.center.y}"
       distance = F64(spot.center.distance_squared(position.cue)).sqrt().to_fixed(0)
-      text.add(
-        "    {line.pad_end(14)} {distance.pad_start(4)} mm away, {share.of_open_shots(spot.seen)} open"
-      )
-      if playable_share(spot, position) is some(shots) { text.add(", {shots} playable") }
-      if not spot.seen.blockers.is_empty() { text.add(", blocked by {names(spot.seen.blockers)}") }
-      text.add("\n")
+      moved = position.with_cue_at(spot.center) else panic("a spot has room for the cue ball")
+      text.add("    {line.pad_end(14)} {distance.pad_start(4)} mm away, ")
+      if is_any { text.add("{spot.seen.target.name} ") }
+      text.add("{summary(moved, spot.seen)}\n")
     }
   }
 
   text
 }
 
-// Returns none if every open shot is playable.
-fn playable_share(spot: Spot, position: Position) -> Share? {
-  proved require position.with_cue_at(spot.center) is some(there) and spot.seen.is_true_of(there)
+// The shares and the blockers, for a line of a list.
+fn summary(position: Position, seen: View) -> Text {
+  proved require seen.is_true_of(position)
 
-  moved = position.with_cue_at(spot.center) else panic("a spot has room for the cue ball")
-  match playable.of(moved, spot.seen) {
-    :all => none
-    :only(fan) => share.of_part(fan.lane, spot.seen.whole)
-    :nothing => :nothing
+  var text = "{share.of_open_shots(seen)} open"
+  match playable.of(position, seen) {
+    :all => {}
+    :only(fan) => text.add(", {share.of_part(fan.lane, seen.whole)} playable")
+    :nothing => text.add(", {Share.nothing} playable")
   }
+
+  if not seen.blockers.is_empty() { text.add(", blocked by {names(seen.blockers)}") }
+  text
 }
 
 fn names(blockers: [Blocker]) -> Text { blockers.map(blocker => blocker.ball.name).join(", ") }

@@ -1,5 +1,6 @@
 // Judges each ball on as if the other balls on were off the table, and ranks them.
-import ./layout { Position }
+import ./layout { Ball, Position }
+import ./shadow
 import ./share
 import ./view { Access, View }
 
@@ -32,4 +33,14 @@ pub fn most_open(position: Position) -> View {
 
   var views = ranked(position)
   views.swap_remove(0)
+}
+
+// The other balls on that would be blockers if this one were the only target, nearest first.
+pub fn screens(position: Position, target: Ball) -> List<Ball> {
+  diameter = position.layout.diameter
+  position.targets
+    .filter(ball => {
+      ball != target and shadow.cast(position.cue, target.center, ball.center, diameter) is not none
+    })
+    .sorted_by(ball => position.cue.distance_squared(ball.center))
 }

@@ -35,3 +35,9 @@ test "shares that are shown alike are equal, though one lane is wider" {
   expect ranking("red1 -999 0; pink -498 50; red2 1000 0; blue 500 50") == ["red1 50%", "red2 50%"]
   expect ranking("red1 -1001 0; pink -502 50; red2 1000 0; blue 500 50") == ["red2 50%", "red1 50%"]
 }
+
+test "a ball on is screened by those that would block it, and not by one that's behind it" {
+  position =
+    any_red("red1 1000 0; red2 700 -40; red3 300 60; red4 1100 0; red5 500 200; blue 500 0")
+  expect screens(position, position.targets[0]).map(ball => ball.name) == ["red3", "red2"]
+}

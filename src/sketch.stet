@@ -13,7 +13,7 @@ const bar_columns = 40
 data Place { ahead: F64, left: F64 }
 data Disk { center: Place, mark: Char }
 
-pub fn draw(position: Position, seen: View) -> Text {
+pub fn draw(position: Position, seen: View, is_any: Bool) -> Text {
   distance = place_of(seen.target.center, position, seen).ahead
 
   // A character is about twice as tall as it's wide, so a short shot is drawn to scale.
@@ -39,12 +39,9 @@ pub fn draw(position: Position, seen: View) -> Text {
     picture.add("\n\n  Close up:  left edge {bar(seen)} right edge")
   }
 
-  """
-    {picture}
-
-      C cue ball   T target   B blocker   o other   = open lane   . blocked
-
-    """
+  picture.add("\n\n  C cue ball   T target   B blocker   o other   = open lane   . blocked\n")
+  if is_any { picture.add("  t another ball on\n") }
+  picture
 }
 
 // Any part of a column counts, so that even the thinnest lane shows.
@@ -64,6 +61,7 @@ fn disks_of(position: Position, seen: View) -> List<Disk> {
   ends: List<(Point, Char)> = [(position.cue, 'C'), (seen.target.center, 'T')]
   marked = ends
     + seen.blockers.map(blocker => (blocker.ball.center, 'B'))
+    + position.targets.map(ball => (ball.center, 't'))
     + position.others.map(ball => (ball.center, 'o'))
   marked.map(((center, mark)) => Disk { center: place_of(center, position, seen), mark })
 }

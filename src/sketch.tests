@@ -2,7 +2,7 @@ import ./layout_file
 
 fn sketch_of(text: Str) -> Text {
   position = layout_file.parse(text, "red")
-  draw(position, view.of(position, position.targets[0]))
+  draw(position, view.of(position, position.targets[0]), is_any: false)
 }
 
 // Leaves out the key, which has every mark.
@@ -42,4 +42,14 @@ test "no ball is squeezed out of a very long shot" {
 test "a lane is drawn when the cue ball is close to the target" {
   expect picture_of("cue 0 0\nred 60 0\nblue 30 50")
     .contains("Close up:  left edge .............=========================== right edge")
+}
+
+test "another ball on is marked t, even where it shares a character with an idle ball" {
+  position =
+    layout_file.parse("cue 0 0\nred1 100000 0\npink 50000 105\nred2 50053 105", "red", is_any: true)
+
+  (picture, key) =
+    draw(position, view.of(position, position.targets[0]), is_any: true).cut_text("\n\n  C")
+  expect picture.contains("t") and not picture.contains("o")
+  expect key is some(lines) and lines.ends_with(". blocked\n  t another ball on\n")
 }
