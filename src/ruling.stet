@@ -31,6 +31,8 @@ pub fn most_open(position: Position) -> View {
   claim result.is_true_of(position)
   claim result.access() == true_access(position)
 
+  // A search may ask this millions of times, so a single ball on skips the list.
+  if position.targets is [only] { return view.of(position, only) }
   var views = ranked(position)
   views.swap_remove(0)
 }
