@@ -618,7 +618,7 @@ fn check_output(scene: Scene) {
   read_report.check_verdict(scene, headline, verdict)
   spots = read_report.check_practice(scene, practice)
   read_sketch.check(scene, parts[2..parts.size - 2].join("\n\n"))
-  read_diagram.check(scene, read_file("shot.svg") else panic("there's no picture"), spots)
+  read_diagram.check([scene], read_file("shot.svg") else panic("there's no picture"), spots)
 }
 
 test "what's shown agrees with the shots, on generated positions" (seed: u64) with scenarios {
@@ -636,6 +636,52 @@ test "what's shown agrees with the shots, on generated tables" (seed: u64) with 
     check_output(referee.close_shot(seed).on_tight_table(seed))
     check_output(referee.short_shot(seed).on_tight_table(seed))
     check_output(referee.real_shot(seed).on_tight_table(seed))
+  })
+}
+
+// The same, when any red is on.
+fn check_any_red(scene: Scene) {
+  options = "--any --count 2 --step 40 --within 80 --svg shot.svg"
+  parts = report_on(scene.file(), "red {options}").split_text("\n\n").map(part => Text(part))
+  [headline, list, verdict, .., _key, practice] = parts else panic("there's no report")
+  ranked = read_report.check_ruling(scene, headline, list, verdict)
+  spots = read_report.check_practice(scene, practice, is_any: true)
+
+  drawing = parts[3..parts.size - 2].join("\n\n")
+  read_sketch.check(scene.alone(ranked[0]), drawing, also_on: ranked[1..])
+  picture = read_file("shot.svg") else panic("there's no picture")
+  read_diagram.check(ranked.map(red => scene.alone(red)), picture, spots)
+  expect picture.contains("Close up") == drawing.contains("Close up")
+
+  // Running from a practice position puts the same ball first, with the same shares and blockers.
+  for index, line in practice.lines().filter(line => line.starts_with("    cue ")) {
+    there = report_on(Scene { ..scene, cue: spots[index].0 }.file(), "red --any --count 0")
+    first = there.lines()[3].cut_text(", screened by ").0
+    expect line.ends_with(" mm away, {first.trim().replace(":", "")}")
+  }
+}
+
+fn generated_scenes(seed: u64) -> List<Scene> {
+  [
+    referee.tiny_crowd(seed),
+    referee.close_shot(seed),
+    referee.short_shot(seed),
+    referee.real_shot(seed),
+  ]
+}
+
+test "with any red on, what's shown agrees with the shots" (seed: u64) with scenarios {
+  with_tool(() => {
+    for scene in generated_scenes(seed) { check_any_red(scene.with_more_reds(seed)) }
+  })
+}
+
+test "with any red on, what's shown agrees with the shots, on generated tables" (seed: u64)
+    with scenarios {
+  with_tool(() => {
+    for scene in generated_scenes(seed) {
+      check_any_red(scene.with_more_reds(seed).on_tight_table(seed))
+    }
   })
 }
 

@@ -1,11 +1,12 @@
-// Checks views against the referee's single shots. Only the parser, `view.of` and `playable.of`
-// are called here, so the program's own comparison of directions and its list of the other balls
-// are under test too.
+// Checks views against the referee's single shots. Only the parser, `view.of`, `ruling.ranked` and
+// `playable.of` are called here, so the program's own comparison of directions and its list of the
+// other balls are under test too.
 import random
 import ./direction { Direction }
 import ./layout_file
 import ./playable { Fan }
 import ./referee { Disk, Scene, scene_of }
+import ./ruling
 import ./view { Lane, View }
 
 // Returns 1 if the shot is left of the bound, -1 if it's right of it, or 0 if it's along it. The
@@ -143,4 +144,24 @@ test "cushions and balls together" (seed: u64) {
   check_cushions(referee.tiny_crowd(seed).on_tight_table(seed))
   check_cushions(referee.close_shot(seed).on_tight_table(seed))
   check_cushions(referee.real_shot(seed).on_tight_table(seed))
+}
+
+test "a shot is in the lane of some red just if it touches a red before any other ball" (
+  seed: u64,
+) {
+  drawn = each(referee.tiny_crowd(seed), referee.close_shot(seed), referee.real_shot(seed))
+  scene = drawn.with_more_reds(seed)
+  views = ruling.ranked(layout_file.parse(scene.file(), "red", is_any: true))
+  shots = scene.reds().map(red => {
+    seen = views.first_where(each_one => each_one.target.name == red.name) else panic("a red is on")
+    (scene.alone(red), seen)
+  })
+
+  for aim in shots.flat_map(((alone, seen)) => aims(alone, seen.open)) {
+    expect shots.any(((alone, seen)) => is_called_open(alone, seen, aim))
+      == scene.hits_red_first(aim)
+    if views[0].access() == :hidden { expect not scene.hits_red_first(aim) }
+  }
+
+  expect (views[0].access() == :full) == shots.any(((alone, _)) => alone.blockers().is_empty())
 }

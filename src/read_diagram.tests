@@ -8,19 +8,32 @@ const rounding = 0.002
 // On the table, where y runs up.
 data Place { x: F64, y: F64 }
 
-// `spots` has each practice position that's printed, and the name of its difficulty.
-pub fn check(scene: Scene, svg: Str, spots: [(Disk, Text)]) {
+// `ranked` has the shot at each ball on, with the most open first. `spots` has each practice
+// position that's printed, and the name of its difficulty.
+pub fn check(ranked: [Scene], svg: Str, spots: [(Disk, Text)]) {
   shapes = svg.lines()
-  wedges = shapes.filter(shape => shape.starts_with("<polygon"))
-  edge = scene.edge_degrees()
-  expect wedges.size == if scene.lane() is none { 1 } else { 2 }
-  expect attribute(wedges[0], "fill") == key_color(shapes, "blocked")
-  check_wedge(scene, wedges[0], Span { left: edge, right: -edge })
-  if scene.lane() is some(lane) {
-    expect attribute(wedges[1], "fill") == key_color(shapes, "open lane")
-    check_wedge(scene, wedges[1], lane)
+
+  // A later shape covers an earlier one, so the open lanes have to come last.
+  var expected = List<(Scene, Span, Text)>()
+  for shot in ranked {
+    expected.push(
+      (shot, Span { left: shot.edge_degrees(), right: -shot.edge_degrees() }, "blocked")
+    )
   }
 
+  for shot in ranked {
+    if shot.lane() is some(lane) { expected.push((shot, lane, "open lane")) }
+  }
+
+  wedges = shapes.filter(shape => shape.starts_with("<polygon"))
+  expect wedges.size == expected.size
+  for index, (shot, span, name) in expected {
+    expect attribute(wedges[index], "fill") == key_color(shapes, name)
+    check_wedge(shot, wedges[index], span)
+  }
+
+  scene = ranked[0]
+  edge = scene.edge_degrees()
   expect shows_open_lane(scene, shapes) == (scene.lane() is not none)
   if rectangle_of(shapes, "blocked") is some(whole) and scene.lane() is some(lane) {
     check_bar(
@@ -31,11 +44,13 @@ pub fn check(scene: Scene, svg: Str, spots: [(Disk, Text)]) {
     )
   }
 
-  for ball in scene.others + [scene.cue, scene.target] {
+  targets = ranked.map(shot => shot.target)
+  blockers = ranked.flat_map(shot => shot.blockers())
+  for ball in scene.others + [scene.cue] + targets {
     color = color_at(shapes, ball, scene.reach() / 2.0)
     expect color is not none
-    expect (color == key_color(shapes, "target")) == (ball == scene.target)
-    expect (color == key_color(shapes, "blocker")) == scene.blockers().has(ball)
+    expect (color == key_color(shapes, "target")) == targets.has(ball)
+    expect (color == key_color(shapes, "blocker")) == blockers.has(ball)
   }
 
   for (spot, difficulty) in spots {

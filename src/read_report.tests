@@ -3,6 +3,36 @@ import ./referee { Disk, Scene, Span, blur }
 
 pub fn check_verdict(scene: Scene, headline: Str, verdict: Str) {
   expect headline.starts_with("red: {access(scene)} access, ")
+  check_details(scene, verdict)
+}
+
+// For `red --any`. Returns the reds in the order that they're listed.
+pub fn check_ruling(scene: Scene, headline: Str, list: Str, verdict: Str) -> List<Disk> {
+  expect headline.starts_with("any red: {best_access(scene)} access, ")
+  expect list.starts_with("Balls on:\n")
+
+  var shown = List<(Disk, F64)>()
+  for line in list.lines()[1..] {
+    red = red_named(scene, after(line, "  ").cut(':').0)
+    (summary, screens) = after(line, ": ").cut_text(", screened by ")
+    check_summary(scene.alone(red), summary)
+    expect (screens is none) == scene.screens(red).is_empty()
+    if screens is some(listed) { expect listed == names(scene.screens(red)) }
+    shown.push((red, percent_of(summary.cut_text(" open").0)))
+  }
+
+  ranked = shown.map(((red, _)) => red)
+  expect ranked == scene.reds().sorted_by(red => {
+    (_, percent) = shown.first_where(row => row.0 == red) else panic("a red isn't listed")
+    (-percent, red.distance_squared(scene.cue))
+  })
+
+  expect verdict.starts_with("Most open:   {ranked[0].name}\n")
+  check_details(scene.alone(ranked[0]), after(verdict, "\n"))
+  ranked
+}
+
+fn check_details(scene: Scene, verdict: Str) {
   [left_edge, right_edge, blockers, lane, .., used] =
     verdict.lines() else panic("a verdict has five lines")
   expect left_edge == "Left edge:   {edge_words(scene.blockers([1.0]))}"
@@ -28,7 +58,7 @@ fn check_table(scene: Scene, text: Str) {
 
 // Each line has to be true of the cue ball at the place that it gives. Returns those places, each
 // with the name of its difficulty.
-pub fn check_practice(scene: Scene, list: Str) -> List<(Disk, Text)> {
+pub fn check_practice(scene: Scene, list: Str, is_any: Bool = false) -> List<(Disk, Text)> {
   var heading = "", spots = List<(Disk, Text)>()
   for line in list.lines()[1..] {
     ["cue", x, y, distance, ..] = line.words().list() else {
@@ -37,22 +67,34 @@ pub fn check_practice(scene: Scene, list: Str) -> List<(Disk, Text)> {
     }
 
     moved = Scene { ..scene, cue: Disk { name: "cue", x: whole(x), y: whole(y) } }
-    expect heading.ends_with(" ({access(moved)} access)")
     expect (number(distance) - F64(moved.cue.distance_squared(scene.cue)).sqrt()).abs() <= 0.5
-    (shares, blockers) = after(line, " mm away, ").cut_text(", blocked by ")
-    (open, playable) = shares.cut_text(", ")
-    check_share(moved, before(open, " open"), open_shots(moved))
-    expect (playable is not none) == moved.loses_a_shot()
-    if playable is some(share) {
-      check_share(moved, before(share, " playable"), playable_shots(moved))
+    summary = after(line, " mm away, ")
+    if is_any {
+      expect heading.ends_with(" ({best_access(moved)} access)")
+      check_summary(moved.alone(red_named(moved, summary.cut(' ').0)), after(summary, " "))
+    } else {
+      expect heading.ends_with(" ({access(moved)} access)")
+      check_summary(moved, summary)
     }
 
-    expect (blockers is none) == (access(moved) == "full")
-    if blockers is some(listed) { expect listed == names(moved.blockers()) }
     spots.push((moved.cue, heading.trim().cut(' ').0.lower_ascii()))
   }
 
   spots
+}
+
+// The shares and the blockers of a line in a list.
+fn check_summary(scene: Scene, text: Str) {
+  (shares, blockers) = text.cut_text(", blocked by ")
+  (open, playable) = shares.cut_text(", ")
+  check_share(scene, before(open, " open"), open_shots(scene))
+  expect (playable is not none) == scene.loses_a_shot()
+  if playable is some(share) {
+    check_share(scene, before(share, " playable"), playable_shots(scene))
+  }
+
+  expect (blockers is none) == (access(scene) == "full")
+  if blockers is some(listed) { expect listed == names(scene.blockers()) }
 }
 
 // Some of the shots at the target, or every one.
@@ -103,6 +145,23 @@ fn check_share(scene: Scene, text: Str, shots: Shots) {
 
 fn access(scene: Scene) -> Str {
   if scene.blockers().is_empty() { "full" } else if scene.lane() is none { "no" } else { "partial" }
+}
+
+fn best_access(scene: Scene) -> Text {
+  found = scene.reds().map(red => Text(access(scene.alone(red))))
+  if found.has("full") { "full" } else if found.has("partial") { "partial" } else { "no" }
+}
+
+fn red_named(scene: Scene, name: Str) -> Disk {
+  scene.reds().first_where(red => red.name == name) else panic("that isn't a ball on")
+}
+
+fn percent_of(share: Str) -> F64 {
+  match share {
+    "under 1%" => 0.5
+    "over 99%" => 99.5
+    else => number(before(share, "%"))
+  }
 }
 
 // Reads "1.250° left" as 1.25, and "1.250° right" as -1.25.

@@ -4,14 +4,15 @@ import ./referee { Disk, Scene, blur }
 // From the cue ball, in balls' widths. The target is to the right, so the player's left is up.
 data Cell { ahead: F64, left: F64, mark: Char }
 
-pub fn check(scene: Scene, drawing: Str) {
+// `also_on` has the balls on that aren't in the scene.
+pub fn check(scene: Scene, drawing: Str, also_on: [Disk] = []) {
   (picture, close_up) = drawing.cut_text("\n\n  Close up:  left edge ")
   if close_up is some(rest) { check_bar(scene, rest.trim_suffix(" right edge")) }
 
   distance = place(scene, scene.target).0
   column_width = max((distance + 3.0) / 71.0, 1.0 / 6.0)
   cells = cells_of(picture, column_width)
-  check_balls(scene, cells, column_width)
+  check_balls(scene, also_on, cells, column_width)
 
   lane = scene.lane()
   for cell in cells {
@@ -53,12 +54,16 @@ fn cells_of(picture: Str, column_width: F64) -> List<Cell> {
   cells
 }
 
-fn check_balls(scene: Scene, cells: [Cell], column_width: F64) {
+fn check_balls(scene: Scene, also_on: [Disk], cells: [Cell], column_width: F64) {
   blockers = scene.blockers()
   ends: List<(Disk, Char)> = [(scene.cue, 'C'), (scene.target, 'T')]
-  balls = (ends + scene.others.map(ball => (ball, if blockers.has(ball) { 'B' } else { 'o' }))).map(
-    ((ball, mark)) => Cell { ahead: place(scene, ball).0, left: place(scene, ball).1, mark }
-  )
+  others = scene.others.map(ball => (ball, if blockers.has(ball) { Char('B') } else { Char('o') }))
+  balls = (ends + also_on.map(ball => (ball, Char('t'))) + others).map(((ball, mark)) => Cell {
+    ahead: place(scene, ball).0,
+    left: place(scene, ball).1,
+    mark,
+  })
+
   for cell in cells {
     // A letter is on a ball of its kind.
     if cell.mark is not '=' | '.' | ' ' {
@@ -121,6 +126,7 @@ table rank(mark: Char) -> Int {
   'C'  => 0
   'T'  => 1
   'B'  => 2
-  'o'  => 3
-  else => 4
+  't'  => 3
+  'o'  => 4
+  else => 5
 }

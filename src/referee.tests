@@ -26,6 +26,36 @@ pub fn Scene.file(self) -> Text {
   text
 }
 
+// In the file's order.
+fn Scene.object_balls(self) -> List<Disk> {
+  half = @others.size / 2
+  @others[..half] + [@target] + @others[half..]
+}
+
+// Renames about half of the other balls, so that `red` puts them on too.
+pub fn Scene.with_more_reds(self, seed: u64) -> Scene {
+  var rng = random.new(seed), scene = copy self
+  for edit ball in scene.others {
+    if rng.below(2) == 0 { ball.name = ball.name.replace("ball", "red") }
+  }
+
+  scene
+}
+
+pub fn Disk.is_red(self) -> Bool { @name.starts_with("red") }
+pub fn Scene.reds(self) -> List<Disk> { @object_balls().filter(ball => ball.is_red()) }
+
+// The shot at one red, with the other reds off the table.
+pub fn Scene.alone(self, red: Disk) -> Scene {
+  Scene { ..self, target: red, others: @others.filter(ball => not ball.is_red()) }
+}
+
+// The other reds that would block this one if it were the only target.
+pub fn Scene.screens(self, red: Disk) -> List<Disk> {
+  only = Scene { ..self, target: red, others: @object_balls().filter(ball => ball != red) }
+  only.blockers().filter(ball => ball.is_red())
+}
+
 pub fn Disk.distance_squared(self, other: Disk) -> Int {
   (@x - other.x).pow(2) + (@y - other.y).pow(2)
 }
@@ -55,6 +85,19 @@ pub fn Scene.balls_in_the_way(self, aim: (Int, Int)) -> List<Disk>? {
 
 pub fn Scene.is_open(self, aim: (Int, Int)) -> Bool {
   @balls_in_the_way(aim) is some(balls) and balls.is_empty()
+}
+
+// With every ball on the table, the shot touches some ball, and all that it touches first are reds.
+pub fn Scene.hits_red_first(self, aim: (Int, Int)) -> Bool {
+  var first = List<Disk>(), least: Integer? = none
+  for ball in @object_balls() {
+    to_ball = @roll(ball, aim) else continue
+    order = least.map(to_first => to_ball.compare(to_first)) else -1
+    if order < 0 { (first, least) = ([], to_ball) }
+    if order <= 0 { first.push(ball) }
+  }
+
+  not first.is_empty() and first.all(ball => ball.is_red())
 }
 
 // The points (x, y) of a cushion have x·out_x + y·out_y = level, and the table's have less.
