@@ -1,4 +1,6 @@
 // Judges each ball on as if the other balls on were off the table, and ranks them.
+part proofs/ruling
+
 import ./layout { Ball, Position }
 import ./shadow
 import ./share
@@ -15,14 +17,57 @@ pub spec fn true_access(position: Position) -> Access {
   :partial
 }
 
+// The view's lane, blockers and access are those that the shots at its ball give.
+pub spec fn is_judged(seen: View, position: Position) -> Bool {
+  seen.is_true_of(position)
+    and position.targets.has(seen.target)
+    and view.are_blockers_of(seen.blockers, position, seen.target)
+    and seen.access() == view.true_access(position, seen.target)
+    and (seen.access() == :full) == view.has_both_edges_open(position, seen.target)
+}
+
+// There's one view for each ball on.
+pub spec fn are_views_of(views: [View], position: Position) -> Bool {
+  views.size == position.targets.size
+    and (every seen in views { is_judged(seen, position) })
+    and every target in position.targets {
+      any seen in views { seen.target == target }
+    }
+}
+
 // A view of each ball on: the largest open share first, then the nearest, and then in the file's
 // order, since the sort is stable.
 pub fn ranked(position: Position) -> List<View> {
-  var views = position.targets.map(target => view.of(position, target))
+  claim are_views_of(result, position)
+
+  // The first ball's access is the player's, however the shares are rounded.
+  claim result[0].access() == true_access(position)
+
+  // Rule 11: a ball on is never a blocker, and the player isn't snookered exactly when some ball on
+  // has both edges clear.
+  claim every seen in result {
+    every named in seen.blockers { not position.targets.has(named.ball) }
+  }
+
+  claim (result[0].access() == :full)
+    == any target in position.targets { view.has_both_edges_open(position, target) }
+
+  var views = List<View>()
+  for at, target in position.targets {
+    invariant views.size == at and every i, seen in views {
+      seen.target == position.targets[i] and is_judged(seen, position)
+    }
+
+    views.push(view.of(position, target))
+  }
+
+  spec unsorted = views
   views.sort_by(seen => {
     (-share.of_open_shots(seen).level(), position.cue.distance_squared(seen.target.center))
   })
 
+  proof order_is_ignored(unsorted, views, position)
+  proof first_has_best_access(views, position)
   views
 }
 
@@ -39,6 +84,13 @@ pub fn most_open(position: Position) -> View {
 
 // The other balls on that would be blockers if this one were the only target, nearest first.
 pub fn screens(position: Position, target: Ball) -> List<Ball> {
+  spec setup = view.setup_of(position, target)
+  proved require position.targets.has(target)
+  claim every ball: Ball {
+    result.has(ball)
+      == (position.targets.has(ball) and ball != target and setup.is_blocked_by(ball.center))
+  }
+
   diameter = position.layout.diameter
   position.targets
     .filter(ball => {

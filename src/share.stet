@@ -6,12 +6,17 @@ pub type Percent = Int where 1 <= it <= 99
 pub type Share = nothing | under_one | about(Percent) | over_ninety_nine | all
 
 pub fn of_open_shots(seen: View) -> Share {
+  claim (result == :nothing) == (seen.access() == :hidden)
+  claim (result == :all) == (seen.access() == :full)
+
   lane = seen.open else return :nothing
   if seen.blockers.is_empty() { :all } else { of_part(lane, seen.whole) }
 }
 
 // The lane has some of the shots at the target, but not all.
 pub fn of_part(lane: Lane, whole: Lane) -> Share {
+  claim result is not :nothing | :all
+
   percent = 100.0 * width(lane) / width(whole)
   if percent < 1.0 { return :under_one }
   if percent > 99.0 { return :over_ninety_nine }

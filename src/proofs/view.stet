@@ -169,7 +169,7 @@ proof fn blocker_is_added(
   claim are_blockers_among(blockers, balls[..at + 1], setup)
 }
 
-spec fn are_blockers_of(blockers: [Blocker], position: Position, target: Ball) -> Bool {
+pub spec fn are_blockers_of(blockers: [Blocker], position: Position, target: Ball) -> Bool {
   setup = setup_of(position, target)
   (every named in blockers { position.is_other(named.ball) and named.is_correct(setup) })
     and every ball in position.layout.balls {
