@@ -4,7 +4,35 @@ part proofs/ruling
 import ./layout { Ball, Position }
 import ./shadow
 import ./share
+import ./shot { Heading, Shot }
 import ./view { Access, View }
+
+// The shot touches the target before it touches any ball that isn't on.
+pub spec fn hits_first(heading: Heading, position: Position, target: Ball) -> Bool {
+  opaque
+  played = Shot {
+    cue: position.cue,
+    x: heading.x,
+    y: heading.y,
+    diameter: position.layout.diameter,
+  }
+
+  played.touches(target.center) and every ball in position.layout.balls {
+    if position.is_other(ball) { not played.is_stopped(target.center, ball.center) }
+  }
+}
+
+pub spec fn hits_ball_on_first(heading: Heading, position: Position) -> Bool {
+  any target in position.targets { hits_first(heading, position, target) }
+}
+
+// The shot is in the open lane of one of the views.
+pub spec fn is_in_some_lane(heading: Heading, views: [View], position: Position) -> Bool {
+  opaque
+  any seen in views {
+    seen.calls_open(view.setup_of(position, seen.target).aim_of(heading))
+  }
+}
 
 // The best access that the shots give to any ball on.
 pub spec fn true_access(position: Position) -> Access {
@@ -42,6 +70,19 @@ pub fn ranked(position: Position) -> List<View> {
 
   // The first ball's access is the player's, however the shares are rounded.
   claim result[0].access() == true_access(position)
+
+  // Rule 10: a shot is in some ball's open lane exactly when it touches a ball on first, and the
+  // player is fully snookered exactly when no shot does.
+  claim every heading: Heading {
+    is_in_some_lane(heading, result, position) == hits_ball_on_first(heading, position)
+  } by {
+    lanes_are_exact(heading, result, position)
+  }
+
+  claim (result[0].access() == :hidden)
+      == every heading: Heading { not hits_ball_on_first(heading, position) } by {
+    no_access_means_no_shot(position)
+  }
 
   // Rule 11: a ball on is never a blocker, and the player isn't snookered exactly when some ball on
   // has both edges clear.

@@ -33,6 +33,11 @@ pub spec fn Shot.roll(self, ball: Point) -> Number {
   Number { whole: @along(ball), scale: -1, radicand: @slack(ball) }
 }
 
+// The shot touches both, and the ball no later than the target.
+pub spec fn Shot.is_stopped(self, target: Point, ball: Point) -> Bool {
+  @touches(target) and @touches(ball) and @roll(target).minus(@roll(ball)).sign() >= 0
+}
+
 // With its center at (x, y)·steps/unit from its start, the cue ball touches or overlaps the ball.
 pub spec fn Shot.is_in_contact(self, ball: Point, steps: Int, unit: Int) -> Bool {
   across = @x * steps - 100 * (ball.x - @cue.x) * unit
@@ -223,4 +228,53 @@ pub spec fn Setup.is_stopped_from(self, aim: Aim, ball: Point, side: Int) -> Boo
   @is_stopped(aim, ball) and every outer: Aim {
     if @is_on_target(outer) and outer.versus_aim(aim) == side { @is_stopped(outer, ball) }
   }
+}
+
+// A direction on the table, of any size. Unlike an aim, it's the same whatever the target.
+pub spec data Heading { x: Int, y: Int }
+
+pub spec fn Setup.aim_of(self, heading: Heading) -> Aim {
+  opaque
+  shot = Shot { cue: @cue, x: heading.x, y: heading.y, diameter: @diameter }
+  Aim { ahead: shot.along(@target), left: -shot.aside(@target) }
+}
+
+// Turning a shot into an aim and back only makes (x, y) longer, which changes nothing.
+pub proof fn aim_is_the_same_shot(setup: Setup, heading: Heading, ball: Point) {
+  spec (x, y) = (heading.x, heading.y)
+  spec shot = Shot { cue: setup.cue, x, y, diameter: setup.diameter }
+  spec aim = setup.aim_of(heading)
+
+  require setup.is_legal()
+
+  claim setup.is_on_target(aim) == shot.touches(setup.target)
+  claim setup.is_stopped(aim, ball) == shot.is_stopped(setup.target, ball)
+
+  spec factor = 10_000 * setup.cue.distance_squared(setup.target)
+  spec longer = Shot { ..shot, x: x * factor, y: y * factor }
+  every_shot_has_an_aim(setup, x, y)
+  prove factor > 0
+  prove setup.shot(aim) == longer
+  length_is_ignored(shot, factor, setup.target)
+  length_is_ignored(shot, factor, ball)
+  if shot.touches(setup.target) and shot.touches(ball) {
+    prove longer.roll(setup.target) == shot.roll(setup.target).stretched(factor)
+    prove longer.roll(ball) == shot.roll(ball).stretched(factor)
+    exact.difference_scales(shot.roll(setup.target), shot.roll(ball), factor)
+  }
+
+  prove longer.is_stopped(setup.target, ball) == shot.is_stopped(setup.target, ball)
+}
+
+proof fn length_is_ignored(shot: Shot, factor: Int, ball: Point) {
+  spec longer = Shot { ..shot, x: shot.x * factor, y: shot.y * factor }
+
+  require factor > 0
+
+  claim longer.along(ball) == shot.along(ball) * factor
+  claim longer.slack(ball) == shot.slack(ball) * factor * factor
+  claim longer.touches(ball) == shot.touches(ball)
+
+  exact.sign_multiplies(shot.along(ball), factor)
+  exact.sign_multiplies(shot.slack(ball), factor * factor)
 }

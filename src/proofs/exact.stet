@@ -365,3 +365,57 @@ pub proof fn sign_with_factor(whole: Int, scale: Int, gap: Int, chord: Int) {
   spec squares = whole * whole.abs() * gap + scale * scale.abs() * chord
   claim number.sign() == squares.sign()
 }
+
+// The number times the factor, which goes under its root.
+pub spec fn Number.stretched(self, factor: Int) -> Number {
+  require factor > 0
+
+  Number { ..self, whole: @whole * factor, radicand: @radicand * factor * factor }
+}
+
+proof fn stretch_keeps_sign(x: Number, factor: Int) {
+  require factor > 0
+  claim x.stretched(factor).sign() == x.sign()
+
+  spec squares = x.whole * x.whole.abs() + x.scale * x.scale.abs() * x.radicand
+  sign_multiplies(x.whole, factor)
+  sign_multiplies(squares, factor * factor)
+}
+
+proof fn signed_square_stretches(x: Number, factor: Int) {
+  require factor > 0
+  claim x.stretched(factor).signed_square() == x.signed_square().stretched(factor).scaled(factor)
+
+  stretch_keeps_sign(x, factor)
+}
+
+pub proof fn difference_scales(a: Number, b: Number, factor: Int) {
+  require factor > 0
+  claim a.stretched(factor).minus(b.stretched(factor)).sign() == a.minus(b).sign()
+
+  spec (x, y) = (a.minus(b), a.stretched(factor).minus(b.stretched(factor)))
+  prove y.whole == x.whole.stretched(factor)
+  signed_square_stretches(x.whole, factor)
+  spec unit = -b.scale * b.scale.abs()
+  prove x.scale.signed_square() == Number { ..x.whole, whole: unit, scale: 0 }
+  prove y.scale.signed_square() == Number { ..y.whole, whole: unit, scale: 0 }
+  spec (square, stretched) = (x.whole.signed_square(), y.whole.signed_square())
+  prove x.sign() == square.plus_whole(unit * x.radicand).sign()
+  prove y.sign() == stretched.plus_whole(unit * y.radicand).sign()
+  prove stretched == square.stretched(factor).scaled(factor)
+  prove unit * y.radicand == unit * x.radicand * factor * factor
+  prove stretched.plus_whole(unit * y.radicand)
+    == square.stretched(factor).scaled(factor).plus_whole(unit * x.radicand * factor * factor)
+  stretched_sum_keeps_sign(square, unit * x.radicand, factor)
+}
+
+proof fn stretched_sum_keeps_sign(x: Number, n: Int, factor: Int) {
+  spec sum = x.stretched(factor).scaled(factor).plus_whole(n * factor * factor)
+
+  require factor > 0
+
+  claim sum.sign() == x.plus_whole(n).sign()
+
+  prove sum == x.plus_whole(n).stretched(factor).scaled(factor)
+  stretch_keeps_sign(x.plus_whole(n), factor)
+}
