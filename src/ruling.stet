@@ -63,10 +63,24 @@ pub spec fn are_views_of(views: [View], position: Position) -> Bool {
     }
 }
 
-// A view of each ball on: the largest open share first, then the nearest, and then in the file's
-// order, since the sort is stable.
+// The larger open share as it's shown, then the nearer ball, and then the earlier one in the file.
+pub spec fn ranks_before(a: View, b: View, position: Position) -> Bool {
+  (share_a, share_b) = (share.of_open_shots(a).level(), share.of_open_shots(b).level())
+  to_a = position.cue.distance_squared(a.target.center)
+  to_b = position.cue.distance_squared(b.target.center)
+  if share_a != share_b { return share_a > share_b }
+  if to_a != to_b { to_a < to_b } else { appears_before(position.targets, a.target, b.target) }
+}
+
+// A view of each ball on, with the most open first.
 pub fn ranked(position: Position) -> List<View> {
   claim are_views_of(result, position)
+  claim every seen in result { seen == view.of(position, seen.target) }
+
+  // They're in rank order.
+  claim every j in 0..result.size {
+    every i in 0..j { ranks_before(result[i], result[j], position) }
+  }
 
   // The first ball's access is the player's, however the shares are rounded.
   claim result[0].access() == true_access(position)
@@ -99,9 +113,12 @@ pub fn ranked(position: Position) -> List<View> {
       seen.target == position.targets[i] and is_judged(seen, position)
     }
 
+    invariant every seen in views { seen == view.of(position, seen.target) }
+
     views.push(view.of(position, target))
   }
 
+  // The sort is stable, so a tie keeps the file's order.
   spec unsorted = views
   views.sort_by(seen => {
     (-share.of_open_shots(seen).level(), position.cue.distance_squared(seen.target.center))
@@ -116,6 +133,7 @@ pub fn ranked(position: Position) -> List<View> {
 pub fn most_open(position: Position) -> View {
   claim result.is_true_of(position)
   claim result.access() == true_access(position)
+  claim if ranked(position) returns in_order { result == in_order[0] }
 
   // A search may ask this millions of times, so a single ball on skips the list.
   if position.targets is [only] { return view.of(position, only) }
@@ -130,6 +148,11 @@ pub fn screens(position: Position, target: Ball) -> List<Ball> {
   claim every ball: Ball {
     result.has(ball)
       == (position.targets.has(ball) and ball != target and setup.is_blocked_by(ball.center))
+  }
+
+  claim every i in 1..result.size {
+    position.cue.distance_squared(result[i - 1].center)
+      <= position.cue.distance_squared(result[i].center)
   }
 
   diameter = position.layout.diameter
