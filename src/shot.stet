@@ -252,8 +252,6 @@ pub proof fn aim_is_the_same_shot(setup: Setup, heading: Heading, ball: Point) {
 
   spec factor = 10_000 * setup.cue.distance_squared(setup.target)
   spec longer = Shot { ..shot, x: x * factor, y: y * factor }
-  every_shot_has_an_aim(setup, x, y)
-  prove factor > 0
   prove setup.shot(aim) == longer
   length_is_ignored(shot, factor, setup.target)
   length_is_ignored(shot, factor, ball)
@@ -274,7 +272,4 @@ proof fn length_is_ignored(shot: Shot, factor: Int, ball: Point) {
   claim longer.along(ball) == shot.along(ball) * factor
   claim longer.slack(ball) == shot.slack(ball) * factor * factor
   claim longer.touches(ball) == shot.touches(ball)
-
-  exact.sign_multiplies(shot.along(ball), factor)
-  exact.sign_multiplies(shot.slack(ball), factor * factor)
 }

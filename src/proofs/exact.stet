@@ -402,10 +402,7 @@ pub proof fn difference_scales(a: Number, b: Number, factor: Int) {
   spec (square, stretched) = (x.whole.signed_square(), y.whole.signed_square())
   prove x.sign() == square.plus_whole(unit * x.radicand).sign()
   prove y.sign() == stretched.plus_whole(unit * y.radicand).sign()
-  prove stretched == square.stretched(factor).scaled(factor)
   prove unit * y.radicand == unit * x.radicand * factor * factor
-  prove stretched.plus_whole(unit * y.radicand)
-    == square.stretched(factor).scaled(factor).plus_whole(unit * x.radicand * factor * factor)
   stretched_sum_keeps_sign(square, unit * x.radicand, factor)
 }
 

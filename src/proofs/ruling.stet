@@ -54,7 +54,6 @@ proof fn lanes_are_exact(heading: Heading, views: [View], position: Position) {
     seen.calls_open(view.setup_of(position, seen.target).aim_of(heading))
       == hits_first(heading, position, seen.target)
   } by {
-    unfold seen.is_true_of(position)
     shot_is_open_as_its_aim_is(heading, position, seen.target)
   }
 }
