@@ -46,6 +46,21 @@ for access in full partial no; do
   expect_text out "blue: $access access"
 done < spots
 
+# The same goes for any red, and the ball that was named is the most open from there.
+expect_exit 0 "$PROGRAM" break red --any --count 1
+[ "$(grep -c '^  red[0-9]*: ' out)" = 15 ]
+grep '^    cue ' out | awk '{ print $1, $2, $3, $7 }' > spots
+for access in full partial no; do
+  read -r cue x y most_open
+  sed "s/^cue .*/$cue $x $y/" break > moved
+  expect_exit 0 "$PROGRAM" - red --any < moved
+  expect_text out "any red: $access access"
+  expect_text out "Most open:   $most_open"
+done < spots
+
+expect_exit 1 "$PROGRAM" break '' --any
+expect_text err 'empty word'
+
 # The picture never replaces the positions that it's drawn from, by any route.
 cp break kept
 ln -s kept link
@@ -88,6 +103,12 @@ done
 } > crowd
 expect_exit 0 "$PROGRAM" crowd red --svg crowd.svg
 expect_text out 'red: no access'
+
+# All ten thousand can be on.
+expect_exit 0 "$PROGRAM" crowd b --any --svg crowd.svg
+expect_text out 'any b: full access'
+[ "$(grep -c '^  b[0-9]*: 100% open' out)" = 10000 ]
+[ "$(grep -c '<polygon' crowd.svg)" = 20000 ]
 
 # The largest balls, from one corner of the largest table to the other.
 printf '%s\n' 'table 1000000 1000000' 'diameter 1000' 'cue 500 500' 'red 999500 999500' > corners
