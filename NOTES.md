@@ -32,7 +32,7 @@ as if the other balls on were off the table.
   playing along the cushion, or along the two balls' common tangent, is a graze, and so it is one.
 - A `table` line limits where balls and practice positions can be, and which shots are playable.
   Without one, the cloth has no end.
-- A search of a whole table at 1 mm may take minutes.
+- A search of a whole table at 1 mm may take minutes. With `--any`, each ball on adds to the time.
 - Every ball that isn't on can block. Without `--any`, that includes another red.
 - With `--any`, the words of TARGET are taken just as they're typed, so a space after a comma is part
   of the next word, and a name with a comma in it can't be put on. `cue` is refused even if there's a

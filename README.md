@@ -2,7 +2,7 @@
 
 Decides which straight shots can reach a target ball before they touch any other. It reports full,
 partial or no access, names the blockers, draws the open lane, and lists nearby cue ball positions
-for practice.
+for practice. With `--any`, it rules on several balls on at once, such as any red.
 
 ## Running it
 Build it with `stet build -o snookered`. Then give it a file of positions, or `-` for standard
@@ -69,13 +69,70 @@ the drawings add a close-up: a bar from the target's left edge to its right, wit
 
 | Option | Default | |
 |-|-|-|
+| `--any` | | TARGET lists the balls on. See [Several balls on](#several-balls-on). |
 | `--count N` | 3 | Practice positions for each difficulty. 0 leaves them out. |
 | `--within MM` | 300 | How far from the cue ball to look for them, up to 5000. |
 | `--step MM` | 25 | The spacing of the grid that they're on. Try a finer one after "none found". A whole table at 1 mm takes minutes. |
 | `--svg FILE` | | Also draws the whole position to scale, with the practice positions. It replaces FILE only if that's empty or begins with `<svg`, and never if it holds the input. |
 
-It exits with 0 for any verdict, 1 if the position is refused, 2 for a wrong command line, a file
-that can't be read or an `--svg` file that isn't a picture, and 3 if it can't write.
+It exits with 0 for any verdict, 1 if the position or TARGET is refused, 2 for a wrong command line,
+a file that can't be read or an `--svg` file that isn't a picture, and 3 if it can't write.
+
+## Several balls on
+With `--any`, TARGET is one or more words with commas between them. A word puts *on* the ball with
+that name. Unless it ends in a digit, it also puts on each ball whose name is the word followed only
+by digits. So `red` gives red, red1 and red07, but not reds, and `1,2` doesn't give 10. An empty
+word, `cue`, or a word that puts no ball on is refused.
+
+```
+$ ./snookered examples/reds.txt red --any --count 1
+any red: partial access, snookered
+
+Balls on:
+  red1: 29% open, blocked by blue, pink, screened by red2
+  red3: 4% open, blocked by pink, screened by red1
+  red2: 0% open, blocked by blue
+
+Most open:   red1
+Left edge:   blocked by blue
+Right edge:  blocked by pink
+Blockers:    blue, pink
+Open lane:   0.435° right to 2.020° right, 29% of the target
+Table:       3569 by 1778 mm, with 52.5 mm balls
+
+                                                 t
+                                    B           ttt
+                                   BBB           tt        ..........
+                                   BB .............................
+      CC         .................................................  TT
+      CC==========================================================  TT
+      CC         ....=============================================  TT
+                                      ..........===================
+                                                           ..........
+                                                         BB
+                                                         BB
+                                                         BB
+
+  C cue ball   T target   B blocker   o other   = open lane   . blocked
+  t another ball on
+
+Practice positions within 300 mm, on a 25 mm grid:
+  Easy (full access)
+    cue 1900 870    250 mm away, red1 100% open
+  Medium (partial access)
+    cue 1875 620     25 mm away, red1 22% open, blocked by blue, pink
+  Hard (no access)
+    cue 1900 670     50 mm away, red2 0% open, blocked by blue
+```
+
+Each ball on is judged as if the other balls on were off the table, so a red never snookers another.
+They're ranked by open share as it's shown, then nearest first, and then in the file's order.
+Cushions never change that. The first is the *most open*: its access is the player's, and the lines
+from `Left edge:` on and the text drawing are about it.
+
+"screened by" warns that you may hit a different ball on first. It names those that would be
+blockers if this one were the only target. A practice position names the most open ball from there,
+and balls on still take up room. `--svg` draws every ball on as a target, with its own lanes.
 
 ## The file
 ```
@@ -91,7 +148,8 @@ named `cue`. Balls may touch each other or a cushion, but overlaps are refused. 
 `table` is taken for a ball's name, so check the report's `Table:` line, which says what was used.
 
 ## What's proved and what's tested
-Proved, for every position that's accepted:
+Proved, for every position that's accepted. With `--any`, the first four hold for each ball on, as
+if the other balls on were off the table.
 - **The lane.** A shot is inside the open lane, or along an edge that's reported as open, exactly
   when it reaches the target before it touches any other ball. A graze or a dead heat is a touch.
 - **The blockers.** A ball is named exactly when some shot at the target meets it no later than the
@@ -103,11 +161,19 @@ Proved, for every position that's accepted:
   other ball or any cushion. The cushions are blamed exactly when they take some open shot, and
   nothing is playable exactly when they take them all. The three rules above are about balls alone,
   so no cushion changes what they settle.
+- **Several balls on.** A shot is in the open lane of some ball on exactly when it touches a ball on
+  before any ball that isn't, and the player is fully snookered exactly when there's no such shot. A
+  ball on is never a blocker, and the player isn't snookered exactly when some ball on has both
+  edges clear. Rounding a share never changes any of that.
+- **The ranking.** Each ball on is listed once, by its share, then by distance, and then in the
+  file's order. Working out a share between 0% and 100% is only tested. A ball on is said to screen
+  another exactly when some shot at that other meets it no later, and they're named nearest first.
 - **No rounding.** One direction is put left of another exactly when a shot fits between them, and
   the arithmetic of a verdict never overflows.
 - **Practice positions.** Each difficulty lists the nearest places on the grid, within the given
   distance, that have room for the cue ball and give that access. It has as many as were asked for,
-  or all that there are. None is listed twice, and none is the cue ball's own.
+  or all that there are. None is listed twice, and none is the cue ball's own. With `--any`, that
+  access is the player's, and the ball that's named is the one that's ranked first from there.
 - **Overlaps.** No balls overlap or are in a cushion, and no ball is refused a place that has room
   for it.
 
@@ -120,15 +186,17 @@ Where the proofs stop:
   isn't proved to stay within the stack.
 
 Only tested:
-- Reading the file, by examples and on generated files, and the command line and exit codes, by
-  examples.
+- Reading the file and which balls TARGET puts on, by examples and on generated files, and the
+  command line and exit codes, by examples.
 - Which files `--svg` will replace, on generated files. It's proved only that nothing else is saved,
   and that the picture is saved only to a file that has passed that check.
-- That no blocker is named twice.
+- That no blocker or screen is named twice.
 - All that's shown: left and right, the angles, the percentages, the distances, the table and both
-  drawings. Floats are used only here. On generated positions, the real command's output is read back
-  and checked against a referee that plays single shots and shares no code with the program
-  (src/referee.tests). The verdicts are checked against it too, on small grids full of exact grazes
-  and at the ends of the ranges. So are the playable shots, on tables that barely hold the balls.
+  drawings. Floats are used only here, and the ranking goes by the percentages. On generated
+  positions, with `--any` and without, the real command's output is read back and checked against a
+  referee that plays single shots and shares no code with the program (src/referee.tests). The
+  verdicts are checked against it too, on small grids full of exact grazes and at the ends of the
+  ranges. So are the playable shots, on tables that barely hold the balls.
 
-Checked at run time: integer overflow outside the verdict, which would stop the program.
+Checked at run time: integer overflow outside the verdict, and that a percentage is a number. Either
+fault would stop the program.
