@@ -34,9 +34,9 @@ as if the other balls on were off the table.
   Without one, the cloth has no end.
 - A search of a whole table at 1 mm may take minutes. With `--any`, each ball on adds to the time.
 - Every ball that isn't on can block. Without `--any`, that includes another red.
-- With `--any`, the words of TARGET are taken just as they're typed, so a space after a comma is part
-  of the next word, and a name with a comma in it can't be put on. `cue` is refused even if there's a
-  `cue1`. The refusal names every word that's at fault, once each.
+- With `--any`, the words of TARGET are taken just as they're typed, so a space after a comma is
+  part of the next word, and a name with a comma in it can't be put on. `cue` is refused even if
+  there's a `cue1`. The refusal names every word that's at fault, once each.
 - Balls on are ranked by their shares as they're shown, so of two that show 29%, the nearer is first
   even if its lane is a little narrower. The order of TARGET's words never matters.
 - A blocker is named even if it's behind another blocker. Blockers are listed nearest first.
