@@ -1,5 +1,11 @@
 # Notes
 
+## Open question
+What should `--round` do with a position that can't be rounded? Its ticket rounds every one, but the
+rounded place may be in a ball or a cushion, or give another access, and that would break rule 6.
+For now such a position is listed where it was found, unrounded, so each difficulty keeps the
+positions that were chosen for it. It could instead be left out, or give way to a farther one.
+
 ## Rules that must always hold
 Without `--any`, the target is the only ball on. With it, rules 1, 3, 4 and 8 hold for each ball on,
 as if the other balls on were off the table.
@@ -11,7 +17,7 @@ as if the other balls on were off the table.
 4. Access is full exactly when both edges can be struck, and none exactly when no shot can.
 5. Balls that overlap are refused, and balls that only touch aren't.
 6. The cue ball can really be put on each practice position, and has the listed access from there,
-   with the same balls on.
+   with the same balls on. That goes for the place as it's listed, with `--round` or without.
 7. `--svg` never changes a file that holds anything but a picture, and never the input.
 8. A shot is called playable exactly when it reaches the target before it touches any other ball or
    any cushion, and rounding never decides that.
@@ -20,6 +26,7 @@ as if the other balls on were off the table.
     that isn't. So the player is fully snookered exactly when there's no such shot.
 11. A ball on is never a blocker, and the player isn't snookered exactly when some ball on has both
     edges clear of every ball that isn't on.
+12. `--round` changes nothing in the report above the practice positions.
 
 ## Other rules
 - A dead heat is blocked: a ball or a cushion that's reached at the same instant as the target stops
@@ -47,8 +54,10 @@ as if the other balls on were off the table.
 - The drawings widen a thin lane so that it shows, and the text one marks a character as open if any
   shot through it is. So a sliver that's blocked may not show, and only the words give it.
 - Where balls share a character of the text drawing, the first of `C`, `T`, `B`, `t` and `o` shows.
-- Practice positions are listed nearest first, then by x and then by y. The cue ball's own position
-  is never one of them.
+- Practice positions are listed nearest first, then by x and then by y, going by the places as
+  they're listed. The cue ball's own position is never one of them.
+- `--round` moves a position's x and y together or not at all. One whose rounded place has a
+  coordinate beyond a million stays unrounded too, since a file couldn't hold it.
 - A line, and so a comment, ends at any of Unicode's line endings, such as a bare carriage return.
 - Names are case-sensitive. `cue`, `table` and `diameter` can't name an object ball, and a word that
   differs from one only by capitals or hidden characters, such as `Table`, is refused.
