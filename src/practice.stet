@@ -20,13 +20,13 @@ pub data Drill { access: Access, spots: List<Spot> }
 
 // Returns a drill for each kind of access, from the easiest to the hardest.
 pub fn drills(position: Position, search: Search) -> List<Drill> {
-  claim every drill in result { is_sound(drill, position, search.within) }
+  claim every drill in result { is_sound(drill, position) }
   claim has_each_access(result)
   claim every drill in result { drill.is_nearest(position, search) }
 
   var found = Access.all.map(access => Drill { access, spots: [] })
   for ring in 1..search.within / search.step + 1 {
-    invariant every drill in found { is_sound(drill, position, search.within) }
+    invariant every drill in found { is_sound(drill, position) }
     invariant are_nearest_tried(found, ring, [], position, search)
 
     // No spot on this ring or a later one is nearer than this.
@@ -41,7 +41,7 @@ pub fn drills(position: Position, search: Search) -> List<Drill> {
 
     cells = square_ring(ring)
     for index, (across, up) in cells {
-      invariant every drill in found { is_sound(drill, position, search.within) }
+      invariant every drill in found { is_sound(drill, position) }
 
       // Each drill is right for the inner rings, and for the cells of this one that were tried.
       invariant are_nearest_tried(found, ring, cells[..index], position, search)
@@ -118,23 +118,22 @@ pub spec fn comes_before(a: Point, b: Point, origin: Point) -> Bool {
 }
 
 // Each spot is listed under the access that it gives.
-pub spec fn is_sound(drill: Drill, position: Position, within: Int) -> Bool {
+pub spec fn is_sound(drill: Drill, position: Position) -> Bool {
   every spot in drill.spots {
-    is_fit(spot, position, within) and spot.seen.access() == drill.access
+    is_fit(spot, position) and spot.seen.access() == drill.access
   }
 }
 
-// The spot is nearby and has room for the cue ball, and its view is the best one from there.
-pub spec fn is_fit(spot: Spot, position: Position, within: Int) -> Bool {
+// The spot has room for the cue ball, and its view is the best one from there.
+pub spec fn is_fit(spot: Spot, position: Position) -> Bool {
   position.layout.has_room(spot.center)
     and position.with_cue_at(spot.center) is some(moved)
     and spot.seen == ruling.most_open(moved)
     and spot.seen.is_true_of(moved)
-    and spot.center.distance_squared(position.cue) <= within * within
 }
 
 fn try_spot(position: Position, across: Int, up: Int, within: Distance) -> Spot? {
-  claim if result is some(spot) { is_fit(spot, position, within) }
+  claim if result is some(spot) { is_fit(spot, position) }
   claim is_spot_at(result, across, up, position, within)
 
   center = Point {

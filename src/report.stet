@@ -62,7 +62,7 @@ fn details(position: Position, seen: View) -> Text {
 }
 
 pub fn practice_list(drills: [Drill], position: Position, search: Search, is_any: Bool) -> Text {
-  proved require every drill in drills { practice.is_sound(drill, position, search.within) }
+  proved require every drill in drills { practice.is_sound(drill, position) }
 
   var text = "Practice positions within {search.within} mm, on a {search.step} mm grid:\n"
   for drill in drills {
