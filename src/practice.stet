@@ -184,6 +184,6 @@ fn Drill.is_settled(self, origin: Point, least: Int, count: Count) -> Bool {
   @spots.size == count and @spots.all(spot => spot.center.distance_squared(origin) < least * least)
 }
 
-fn Spot.rank(self, origin: Point) -> (Int, Int, Int) {
+pub fn Spot.rank(self, origin: Point) -> (Int, Int, Int) {
   (@center.distance_squared(origin), @center.x, @center.y)
 }
