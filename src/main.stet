@@ -6,6 +6,7 @@ import ./diagram
 import ./layout_file { Refusal }
 import ./practice
 import ./report
+import ./rounding
 import ./ruling
 import ./sketch
 
@@ -21,8 +22,10 @@ data Options {
   count: practice.Count = 3,        // how many practice positions to list at each difficulty
   within: practice.Distance = 300,  // how far from the cue ball to look for them
   step: practice.Distance = 25,     // the spacing of the grid that they're on
-  svg: cli.File?,                   // also draw the whole position to scale, in this file
-}
+  // round each to multiples of this, up to --step, if it keeps its access and has room
+  round: practice.Distance?,
+  svg: cli.File?,  // also draw the whole position to scale, in this file
+} where (round else step) <= step, "--round can't be more than --step"
 
 Options is cli.Cli {
   file as "FILE",
@@ -30,7 +33,8 @@ Options is cli.Cli {
   is_any as "--any",
   count as "--count N",
   within as "--within MM",
-  step as "--step MM"
+  step as "--step MM",
+  round as "--round MM"
 }
 
 type Failure =
@@ -56,7 +60,10 @@ fn run(options: Options) {
 
   ranked = ruling.ranked(position)
   search = practice.Search { within: options.within, step: options.step, count: options.count }
-  drills = practice.drills(position, search)
+  var drills = practice.drills(position, search)
+  if options.round is some(unit) {
+    drills = drills.map(drill => rounding.of(drill, position, unit))
+  }
 
   if options.svg is some(file) {
     picture = diagram.draw(position, ranked, drills)
@@ -75,7 +82,7 @@ fn run(options: Options) {
 
   output.add("\n{sketch.draw(position, ranked[0], options.is_any)}")
   if search.count > 0 {
-    output.add("\n{report.practice_list(drills, position, search, options.is_any)}")
+    output.add("\n{report.practice_list(drills, position, search, options.round, options.is_any)}")
   }
 
   io.with_stdout(add => add(output)) catch e { fail Failure.write_failed(e) }

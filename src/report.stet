@@ -2,7 +2,7 @@
 import ./direction { Direction }
 import ./layout { Layout, Millimeters, Position }
 import ./playable
-import ./practice { Drill, Search }
+import ./practice { Distance, Drill, Search }
 import ./ruling
 import ./share { Share }
 import ./view { Access, Blocker, Lane, View }
@@ -61,10 +61,18 @@ fn details(position: Position, seen: View) -> Text {
   text
 }
 
-pub fn practice_list(drills: [Drill], position: Position, search: Search, is_any: Bool) -> Text {
+pub fn practice_list(
+  drills: [Drill],
+  position: Position,
+  search: Search,
+  rounded_to: Distance?,
+  is_any: Bool,
+) -> Text {
   proved require every drill in drills { practice.is_sound(drill, position) }
 
-  var text = "Practice positions within {search.within} mm, on a {search.step} mm grid:\n"
+  var text = "Practice positions within {search.within} mm, on a {search.step} mm grid"
+  if rounded_to is some(unit) { text.add(", rounded to {unit} mm") }
+  text.add(":\n")
   for drill in drills {
     text.add("  {difficulty(drill.access)}\n")
     if drill.spots.is_empty() { text.add("    none found\n") }
