@@ -751,8 +751,9 @@ test "--round is in the help, and the heading gives it even if it's 1" with scen
 }
 
 // Everything that a user reads is checked against the referee's shots.
-fn check_output(scene: Scene) {
-  outcome = run_command("- red --count 2 --step 40 --within 80 --svg shot.svg", input: scene.file())
+fn check_output(scene: Scene, more_options: Str = "") {
+  options = "--count 2 --step 40 --within 80 --svg shot.svg {more_options}"
+  outcome = run_command("- red {options}".trim(), input: scene.file())
   expect outcome.exit_code == 0 and outcome.stderr == ""
   parts = outcome.stdout.split_text("\n\n").list()
   [headline, verdict, .., _key, practice] = parts else panic("there's no report")
@@ -781,9 +782,9 @@ test "what's shown agrees with the shots, on generated tables" (seed: u64) with 
 }
 
 // The same, when any red is on.
-fn check_any_red(scene: Scene) {
-  options = "--any --count 2 --step 40 --within 80 --svg shot.svg"
-  parts = report_on(scene.file(), "red {options}").split_text("\n\n").map(part => Text(part))
+fn check_any_red(scene: Scene, more_options: Str = "") {
+  options = "--any --count 2 --step 40 --within 80 --svg shot.svg {more_options}"
+  parts = report_on(scene.file(), "red {options}".trim()).split_text("\n\n").map(part => Text(part))
   [headline, list, verdict, .., _key, practice] = parts else panic("there's no report")
   ranked = read_report.check_ruling(scene, headline, list, verdict)
   spots = read_report.check_practice(scene, practice, is_any: true)
@@ -823,6 +824,39 @@ test "with any red on, what's shown agrees with the shots, on generated tables" 
     for scene in generated_scenes(seed) {
       check_any_red(scene.with_more_reds(seed).on_tight_table(seed))
     }
+  })
+}
+
+// Anything up to the step that these tests use.
+fn generated_unit(seed: u64) -> Int { 1 + Int(seed % 40) }
+
+test "with --round, what's shown agrees with the shots" (seed: u64, has_table: Bool)
+    with scenarios {
+  with_tool(() => {
+    for drawn in generated_scenes(seed) {
+      scene = if has_table { drawn.on_tight_table(seed) } else { drawn }
+      check_output(scene, "--round {generated_unit(seed)}")
+    }
+  })
+}
+
+test "with --round and any red on, what's shown agrees with the shots" (seed: u64, has_table: Bool)
+    with scenarios {
+  with_tool(() => {
+    for drawn in generated_scenes(seed).map(scene => scene.with_more_reds(seed)) {
+      scene = if has_table { drawn.on_tight_table(seed) } else { drawn }
+      check_any_red(scene, "--round {generated_unit(seed)}")
+    }
+  })
+}
+
+test "--round changes nothing above the practice positions, and loses none of them" (seed: u64)
+    with scenarios {
+  arguments = "{each("red", "red --any")} --count 2 --step 40 --within 80"
+  file = referee.real_shot(seed).with_more_reds(seed).on_tight_table(seed).file()
+  with_tool(() => {
+    expect rounded_list(file, arguments, generated_unit(seed)).count("    cue ")
+      == report_on(file, arguments).count("    cue ")
   })
 }
 

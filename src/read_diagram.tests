@@ -56,6 +56,13 @@ pub fn check(ranked: [Scene], svg: Str, spots: [(Disk, Text)]) {
   for (spot, difficulty) in spots {
     expect color_at(shapes, spot, scene.reach() / 7.0) == key_color(shapes, difficulty)
   }
+
+  // Nothing else is marked as a practice position. The key has a dot of each color too.
+  for difficulty in ["easy", "medium", "hard"] {
+    color = key_color(shapes, difficulty)
+    expect shapes.count(shape => shape.starts_with("<circle") and attribute(shape, "fill") == color)
+      == 1 + spots.count(spot => spot.1 == difficulty)
+  }
 }
 
 // Apart from the key's dot, something of the lane's color is out from under the balls.
