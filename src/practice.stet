@@ -130,6 +130,7 @@ pub spec fn is_fit(spot: Spot, position: Position) -> Bool {
     and position.with_cue_at(spot.center) is some(moved)
     and spot.seen == ruling.most_open(moved)
     and spot.seen.is_true_of(moved)
+    and spot.seen.access() == ruling.true_access(moved)
 }
 
 fn try_spot(position: Position, across: Int, up: Int, within: Distance) -> Spot? {
