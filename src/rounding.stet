@@ -43,7 +43,6 @@ pub fn of(drill: Drill, position: Position, unit: Distance) -> Drill {
     }
   } by {
     spots_stay_apart(drill, unsorted, position, search, unit)
-    sorted_spots_are_ranked(unsorted, rounded, position.cue, search.count)
   }
 
   rounded
