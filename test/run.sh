@@ -17,6 +17,11 @@ expect_text() {
   grep -qF -- "$2" "$1" || { echo "expected '$2' in $1, but got: $(head -c 2000 "$1")"; exit 1; }
 }
 
+expect_places() {
+  places=$(awk '/^    cue / { print $2, $3 }' out | sort -u | wc -l)
+  [ "$places" -eq "$1" ] || { echo "expected $1 different practice positions, but got $places"; exit 1; }
+}
+
 # At the break in snooker, the brown, the blue and the pink are all in line with the first red.
 {
   echo 'table 3569 1778'
@@ -57,6 +62,26 @@ for access in full partial no; do
   expect_text out "any red: $access access"
   expect_text out "Most open:   $most_open"
 done < spots
+
+# The same goes for rounded positions. Two of these would change their access, so they stay put.
+expect_exit 0 "$PROGRAM" break blue --count 12 --step 45
+found=$(grep -c '^    cue ' out)
+expect_exit 0 "$PROGRAM" break blue --count 12 --step 45 --round 40
+expect_places "$found"
+expect_text out 'cue 510 979 '
+expect_text out 'cue 600 619 '
+awk '/access\)$/ { access = substr($2, 2) } /^    cue / { print access, $2, $3 }' out > spots
+while read -r access x y; do
+  sed "s/^cue .*/cue $x $y/" break > moved
+  expect_exit 0 "$PROGRAM" - blue < moved
+  expect_text out "blue: $access access"
+done < spots
+
+# Every place on the table is listed, and rounding neither loses one nor makes two the same.
+expect_exit 0 "$PROGRAM" break blue --within 5000 --step 11 --count 1000000
+found=$(grep -c '^    cue ' out)
+expect_exit 0 "$PROGRAM" break blue --within 5000 --step 11 --count 1000000 --round 11
+expect_places "$found"
 
 expect_exit 1 "$PROGRAM" break '' --any
 expect_text err 'empty word'
@@ -116,6 +141,12 @@ expect_exit 0 "$PROGRAM" corners red
 expect_text out 'red: full access'
 expect_text out '71% of the target, because of a cushion'
 expect_text out 'Table:       1000000 by 1000000 mm, with 1000 mm balls'
+
+# With the largest unit, only the place that's clear of both cushions can be rounded.
+sed 's/^cue .*/cue 2600 500/' corners > moved
+expect_exit 0 "$PROGRAM" moved red --within 5000 --step 5000 --round 5000
+expect_text out 'cue 5000 5000 '
+expect_text out 'cue 7600 500 '
 
 printf 'cue 0 0\nred 52 0\n' > overlap
 expect_exit 1 "$PROGRAM" overlap red
