@@ -73,10 +73,34 @@ the drawings add a close-up: a bar from the target's left edge to its right, wit
 | `--count N` | 3 | Practice positions for each difficulty. 0 leaves them out. |
 | `--within MM` | 300 | How far from the cue ball to look for them, up to 5000. |
 | `--step MM` | 25 | The spacing of the grid that they're on. Try a finer one after "none found". A whole table at 1 mm takes minutes. |
+| `--round MM` | | Rounds them to multiples of MM, which is from 1 up to the step. See [Round numbers](#round-numbers). |
 | `--svg FILE` | | Also draws the whole position to scale, with the practice positions. It replaces FILE only if that's empty or begins with `<svg`, and never if it holds the input. |
 
 It exits with 0 for any verdict, 1 if the position or TARGET is refused, 2 for a wrong command line,
 a file that can't be read or an `--svg` file that isn't a picture, and 3 if it can't write.
+
+## Round numbers
+With `--round MM`, the practice positions are chosen as usual, and then each one's x and y go to the
+nearest multiple of MM. A half goes to the larger number, and a position may end up a little beyond
+`--within`. Its line, its place in the list and its mark in the picture go by the rounded place. The
+recorded balls are never rounded, so the rest of the report stays the same.
+
+```
+$ ./snookered examples/frame.txt red --count 2 --round 20 | tail
+Practice positions within 300 mm, on a 25 mm grid, rounded to 20 mm:
+  Easy (full access)
+    cue 1900 880    260 mm away, 100% open
+    cue 1880 880    261 mm away, 100% open
+  Medium (partial access)
+    cue 1880 620     20 mm away, 24% open, blocked by blue, pink
+    cue 1900 600     20 mm away, 45% open, blocked by blue, pink
+  Hard (no access)
+    cue 1850 645     56 mm away, 0% open, blocked by blue, pink
+    cue 1900 680     60 mm away, 0% open, blocked by blue, pink
+```
+
+A position is left unrounded if the rounded place has no room for the cue ball, or gives another
+access. That's why 1850 645 is here: from 1860 640, part of the red can be hit.
 
 ## Several balls on
 With `--any`, TARGET is one or more words with commas between them. A word puts *on* the ball with
@@ -168,12 +192,16 @@ if the other balls on were off the table.
 - **The ranking.** Each ball on is listed once, by its share, then by distance, and then in the
   file's order. Working out a share between 0% and 100% is only tested. A ball on is said to screen
   another exactly when some shot at that other meets it no later, and they're named nearest first.
-- **No rounding.** One direction is put left of another exactly when a shot fits between them, and
+- **Exact verdicts.** One direction is put left of another exactly when a shot fits between them, and
   the arithmetic of a verdict never overflows.
-- **Practice positions.** Each difficulty lists the nearest places on the grid, within the given
+- **Practice positions.** Each difficulty gets the nearest places on the grid, within the given
   distance, that have room for the cue ball and give that access. It has as many as were asked for,
   or all that there are. None is listed twice, and none is the cue ball's own. With `--any`, that
   access is the player's, and the ball that's named is the one that's ranked first from there.
+- **Round numbers.** Rounding moves a practice position to the nearest multiples exactly when the
+  cue ball can be put there and has the same access, and otherwise leaves it. Its lane, blockers and
+  most open ball are those from where it ends up. None is lost or added, and with an MM up to the
+  step, each list is still nearest first, with no place twice and never the cue ball's own.
 - **Overlaps.** No balls overlap or are in a cushion, and no ball is refused a place that has room
   for it.
 
@@ -191,12 +219,14 @@ Only tested:
 - Which files `--svg` will replace, on generated files. It's proved only that nothing else is saved,
   and that the picture is saved only to a file that has passed that check.
 - That no blocker or screen is named twice.
+- That the command rounds just when it's asked to, that the picture marks the positions as they're
+  listed, and that `--round` changes nothing above them in the report.
 - All that's shown: left and right, the angles, the percentages, the distances, the table and both
   drawings. Floats are used only here, and the ranking goes by the percentages. On generated
-  positions, with `--any` and without, the real command's output is read back and checked against a
-  referee that plays single shots and shares no code with the program (src/referee.tests). The
-  verdicts are checked against it too, on small grids full of exact grazes and at the ends of the
-  ranges. So are the playable shots, on tables that barely hold the balls.
+  positions, with and without `--any` and `--round`, the real command's output is read back and
+  checked against a referee that plays single shots and shares no code with the program
+  (src/referee.tests). The verdicts are checked against it too, on small grids full of exact grazes
+  and at the ends of the ranges. So are the playable shots, on tables that barely hold the balls.
 
 Checked at run time: integer overflow outside the verdict, and that a percentage is a number. Either
 fault would stop the program.
