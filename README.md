@@ -175,7 +175,8 @@ named `cue`. Balls may touch each other or a cushion, but overlaps are refused. 
 Proved, for every position that's accepted. With `--any`, the first four hold for each ball on, as
 if the other balls on were off the table.
 - **The lane.** A shot is inside the open lane, or along an edge that's reported as open, exactly
-  when it reaches the target before it touches any other ball. A graze or a dead heat is a touch.
+  when it reaches the target before it touches any other ball. A graze is a touch, and a ball that's
+  reached at the same instant as the target stops the shot.
 - **The blockers.** A ball is named exactly when some shot at the target meets it no later than the
   target, and they're named nearest first. It's said to hide an edge exactly when it stops some shot
   and every one from there out to that edge.
@@ -183,25 +184,27 @@ if the other balls on were off the table.
   open. It's none exactly when no shot is open.
 - **Cushions.** A shot is called playable exactly when it reaches the target before it touches any
   other ball or any cushion. The cushions are blamed exactly when they take some open shot, and
-  nothing is playable exactly when they take them all. The three rules above are about balls alone,
-  so no cushion changes what they settle.
+  nothing is playable exactly when they take them all. No cushion changes the lane, the blockers or
+  the access.
 - **Several balls on.** A shot is in the open lane of some ball on exactly when it touches a ball on
   before any ball that isn't, and the player is fully snookered exactly when there's no such shot. A
   ball on is never a blocker, and the player isn't snookered exactly when some ball on has both
   edges clear. Rounding a share never changes any of that.
-- **The ranking.** Each ball on is listed once, by its share, then by distance, and then in the
-  file's order. Working out a share between 0% and 100% is only tested. A ball on is said to screen
-  another exactly when some shot at that other meets it no later, and they're named nearest first.
-- **Exact verdicts.** One direction is put left of another exactly when a shot fits between them, and
-  the arithmetic of a verdict never overflows.
-- **Practice positions.** Each difficulty gets the nearest places on the grid, within the given
-  distance, that have room for the cue ball and give that access. It has as many as were asked for,
-  or all that there are. None is listed twice, and none is the cue ball's own. With `--any`, that
-  access is the player's, and the ball that's named is the one that's ranked first from there.
+- **The ranking.** Each ball on is listed once, and the first has the best access that any has. Balls
+  with the same share go nearest first, and then in the file's order. Among balls with partial
+  access, it's only tested that the shares are right and that the larger comes first.
+- **Screens.** A ball on is said to screen another exactly when it would be a blocker if that other
+  were the only target. They're named nearest first.
+- **Exact verdicts.** A gap is open exactly when a shot fits through it, however thin it is, and the
+  arithmetic of a verdict never overflows.
+- **Practice positions.** Before any rounding, each difficulty gets the nearest places on the grid,
+  within the given distance, that have room for the cue ball and give that access. It has as many as
+  were asked for, or all that there are. None is listed twice, and none is the cue ball's own. With
+  `--any`, that access is the player's, and the ball that's named is ranked first from there.
 - **Round numbers.** Rounding moves a practice position to the nearest multiples exactly when the
   cue ball can be put there and has the same access, and otherwise leaves it. Its lane, blockers and
-  most open ball are those from where it ends up. None is lost or added, and with an MM up to the
-  step, each list is still nearest first, with no place twice and never the cue ball's own.
+  most open ball are those from where it ends up. None is lost or added, and each list is still
+  nearest first, with no place twice and never the cue ball's own.
 - **Overlaps.** No balls overlap or are in a cushion, and no ball is refused a place that has room
   for it.
 
@@ -216,11 +219,13 @@ Where the proofs stop:
 Only tested:
 - Reading the file and which balls TARGET puts on, by examples and on generated files, and the
   command line and exit codes, by examples.
-- Which files `--svg` will replace, on generated files. It's proved only that nothing else is saved,
-  and that the picture is saved only to a file that has passed that check.
+- The check that lets `--svg` replace only an empty file or a picture, on generated files. It's
+  proved that no file is saved without passing that check.
 - That no blocker or screen is named twice.
-- That the command rounds just when it's asked to, that the picture marks the positions as they're
-  listed, and that `--round` changes nothing above them in the report.
+- That the command rounds just when it's asked to, and refuses a `--round` that's more than the step,
+  which could make two positions the same.
+- That the picture marks the positions as they're listed, and that `--round` changes nothing above
+  them in the report.
 - All that's shown: left and right, the angles, the percentages, the distances, the table and both
   drawings. Floats are used only here, and the ranking goes by the percentages. On generated
   positions, with and without `--any` and `--round`, the real command's output is read back and
