@@ -78,3 +78,55 @@ README.md said that the ranking by share is proved, apart from working out a sha
 orders the shares by `Share.level`, as the code does. In a copy where that put 4% above 29%, all the
 claims of `ranked` were still proved, and five tests failed. README.md now says that this order is
 only tested. The other rules match their claims.
+
+## 2027-01-09, a second review, of 91eb3ff
+Two small bugs, both in the names on the `--svg` picture. No verdict was wrong. The code hasn't
+changed since the review above, so its two bugs stand. Again, `/` starts a new line.
+
+### What was tried
+- Looking at eleven pictures: the break, close shots, thin lanes, balls on a cushion, an upright
+  table and no table. There's no browser here, so a small renderer written for this review drew
+  them, in DejaVu Sans. A narrower font would cut off a little less of a name.
+- 12,000 frames of up to 22 balls, half with `--any`. Each was turned, mirrored and scaled by 7, and
+  kept its access, angles, shares, blockers and ranking. Where `--round 10` listed positions, one
+  was pasted back into the file, and gave the shares and blockers that it was listed with.
+- The tickets' promise that nothing else changes. For those frames, the report and the picture were
+  byte for byte those of a build from before `--round`, and without `--any`, of one from before that.
+  A whole table at 4 mm took 3 s with all three builds.
+- 18,600 text drawings of partial access, to see how much blocked lane can go unmarked.
+- Closed standard streams, `--svg` onto redirected output, options given twice, UTF-16, names that
+  look like options or markup, and `--any` with 15 reds at fine steps. Nothing panicked or was slow.
+
+### Bugs
+**1. The picture cuts off a name near the right cushion, so a ball can show another ball's name.**
+
+    printf 'table 3569 1778\ncue 1900 620\nred1 2950 1010\nred12 3542 500\n' |
+      snookered - red --any --count 0 --svg shot.svg
+
+The ball on the cushion should be marked `red12`, as the report calls it. The picture shows two balls
+marked `red1`, since the name starts at x = 3568.25 in letters of size 44.6, and the picture ends at
+3658.2. The same goes for red10 to red15, and `yellow` there shows as `yello`. Of 1,026 scattered
+frames of 22 balls, 79 had a name that lost at least half of its last letter.
+
+**2. Some names in the picture can't be read at all.** Each should be legible, since only the name
+ties a ball to its line in the report.
+- In a pack, the names are printed over each other and over the balls. Take the `break` frame of
+  test/run.sh, with `cue 600 700` and `red --any --svg shot.svg`. The names of pink and of red1 to
+  red10 run together into one white tangle, on top of the reds.
+- Over an open lane, a name is white on pale cream, and all but vanishes. For
+  `table 3569 1778 / cue 600 900 / red1 3000 1000 / red2 2400 920 / red3 2700 905`, with `red --any`,
+  that's the name of red2, the most open ball.
+
+### For the owner to decide
+1. **A ball that's tight on a cushion, or against another, may be refused when it's measured to the
+   nearest millimeter.** A snooker ball on a cushion is 26.25 mm from it, but `red 2000 26` "isn't
+   inside the cushions". Two that touch at 45° are 37.1 mm apart each way, but
+   `red1 2000 900 / red2 2037 937` overlap. That follows SPEC.md, and the coach has to nudge a ball.
+2. **With `--any`, a ball on that's next to the cue ball has no lane in the picture,** unless it's the
+   most open, which alone gets the close-up. For
+   `table 3569 1778 / cue 1900 620 / red1 1953 620 / red2 1300 620 / blue 1905 673`, red1 is 83% open,
+   but only red2's lane shows. The ticket for `--any` asked for just that one close-up.
+3. **The blocked "sliver" that the text drawing may leave out can be 8% of a near target.** For
+   `cue 100 900 / red 218 900 / blue 159 816 / pink 143 977`, it has no `.`, and the words say 92%.
+   Beyond a meter, it was never more than about 1%.
+4. **`--svg out > out` loses the report, and exits with 0.** The file holds only the picture.
