@@ -290,6 +290,36 @@ test "a refused position prints no verdict, and exits with 1" with scenarios {
   })
 }
 
+test "a name with an unseen character is refused, with its line and the code" with scenarios {
+  (input, line, code) = each(
+    ("cue 500 900\nred1\u{a0} 1000 900\nred2 1500 900\n", 2, "U+00A0"),
+    ("cue 500 900\nred2 1500 900\n\u{feff}red1 1000 900\n", 3, "U+FEFF"),
+    ("cue 500 900\nred 1500 900\nbl\u{200b}ue 1000 300\n", 3, "U+200B"),
+  )
+  arguments = each("- red --any --count 0", "- red --count 0")
+  with_tool(() => {
+    expect run_command(arguments, input: input) == CommandResult {
+      exit_code: 1,
+      stderr: "snookered: line {line}: a name can't have the unseen character {code}\n",
+    }
+  })
+}
+
+test "a byte order mark, a pasted comment and other alphabets are fine" with scenarios {
+  balls = "\u{feff}röd1 1500 900;cue 500 900 # pasted\u{a0}note\u{200b};röd2 1000 900;蓝 1250 940"
+  with_tool(() => {
+    expect report_on(balls, "röd --any --count 0").starts_with("""
+      any röd: full access, not snookered
+
+      Balls on:
+        röd2: 100% open
+        röd1: 34% open, blocked by 蓝, screened by röd2
+
+      Most open:   röd2
+      """)
+  })
+}
+
 test "a missing file or a wrong command line exits with 2" with scenarios {
   with_tool(() => {
     expect run_command("x red")
