@@ -1,4 +1,5 @@
 // Where the balls are. A Layout is always one that could be set up on a real table.
+import unicode
 
 // A kilometer either way keeps a squared distance, in hundredths of a millimeter, inside an Int.
 pub type Coordinate = Int where -1_000_000 <= it <= 1_000_000
@@ -13,7 +14,12 @@ pub type Millimeters = Decimal(2)
 // In millimeters. Seen from above, x runs to the right and y runs up.
 pub data Point { x: Coordinate, y: Coordinate }
 
-pub data Ball { name: Text, center: Point }
+// Which balls are on goes by their names, so a name has nothing in it that a reader can't see.
+pub type Name = Text where not it.chars.any(c => is_unseen(c))
+
+pub fn is_unseen(c: Char) -> Bool { c.is_space() or unicode.is_default_ignorable(c) }
+
+pub data Ball { name: Name, center: Point }
 
 // The playing area inside the cushions, with one corner at (0, 0).
 pub data Table { length: Length, width: Length }

@@ -153,6 +153,35 @@ test "any other word names a ball, just as it's spelled" (seed: u64) {
   expect parse("cue 0 0\n{name} 500 0", name).targets.map(ball => ball.name) == [name]
 }
 
+// White_Space and Default_Ignorable_Code_Point, as Unicode lists them.
+table is_listed_as_unseen(code: Int) -> Bool {
+  0x9..=0xd or 0x20 or 0x85 or 0xa0 or 0x1680 or 0x2000..=0x200a => true
+  0x2028 or 0x2029 or 0x202f or 0x205f or 0x3000 => true
+  0xad or 0x34f or 0x61c or 0x115f or 0x1160 or 0x17b4 or 0x17b5 or 0x180b..=0x180f => true
+  0x200b..=0x200f or 0x202a..=0x202e or 0x2060..=0x206f or 0x3164 or 0xfe00..=0xfe0f => true
+  0xfeff or 0xffa0 or 0xfff0..=0xfff8 or 0x1bca0..=0x1bca3 or 0x1d173..=0x1d17a => true
+  0xe0000..=0xe0fff => true
+  else              => false
+}
+
+test "of all characters, a name is refused for just the unseen ones and the controls" {
+  set_time_limit(120s)
+  (before, after) = each(("", "blue"), ("bl", "ue"), ("blue", ""))
+  for code in 0x80..=0x10ffff {
+    c = Char.of(u32(code)) else continue
+    if is_rare_line_end(c) { continue }
+    expected = if c.is_unsafe_to_print() or code is 0xfffe | 0xffff {
+      "3: a name can't have a control character"
+    } else if is_listed_as_unseen(code) {
+      "3: a name can't have the unseen character U+{code.hex(4).upper_ascii()}"
+    } else {
+      "accepted"
+    }
+
+    expect refusal("cue 0 0\nred 500 0\n{before}{c}{after} 0 500") == expected
+  }
+}
+
 test "a name can't send commands to the terminal" {
   expect refusal("r\u{1b}[2J 0 0") == "1: a name can't have a control character"
 }

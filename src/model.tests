@@ -3,6 +3,7 @@
 // other balls are under test too.
 import random
 import ./direction { Direction }
+import ./layout { Name }
 import ./layout_file
 import ./playable { Fan }
 import ./referee { Disk, Scene, scene_of }
@@ -72,7 +73,7 @@ fn check_against_models(scene: Scene) {
     }
   }
 
-  var expected = List<(Text, Bool, Bool)>()
+  var expected = List<(Name, Bool, Bool)>()
   for ball in scene.others.sorted_by(ball => ball.distance_squared(scene.cue)) {
     (left, right) = (scene.stops_edge_shot(ball, 1.0), scene.stops_edge_shot(ball, -1.0))
     if left or right { expected.push((ball.name, left, right)) }
