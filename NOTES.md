@@ -27,6 +27,7 @@ as if the other balls on were off the table.
 11. A ball on is never a blocker, and the player isn't snookered exactly when some ball on has both
     edges clear of every ball that isn't on.
 12. `--round` changes nothing in the report above the practice positions.
+13. No ball that's accepted has a Unicode space or a default-ignorable character in its name.
 
 ## Other rules
 - A dead heat is blocked: a ball or a cushion that's reached at the same instant as the target stops
@@ -59,8 +60,10 @@ as if the other balls on were off the table.
 - `--round` moves a position's x and y together or not at all. One whose rounded place has a
   coordinate beyond a million stays unrounded too, since a file couldn't hold it.
 - A line, and so a comment, ends at any of Unicode's line endings, such as a bare carriage return.
-- Names are case-sensitive. `cue`, `table` and `diameter` can't name an object ball, and a word that
-  differs from one only by capitals or hidden characters, such as `Table`, is refused.
+- `cue`, `table` and `diameter` can't name an object ball, and a word that differs from one only by
+  capitals or hidden characters, such as `Table`, is refused.
+- The refusal of a name gives the code of its first unseen character. It gives none if the name has a
+  control character, or reads as one of those three words.
 - A picture is known only by its first four bytes, `<svg`. If an `--svg` file has something in it
   that can't be read, it's left alone, and that counts as a failure to write.
 - `--svg /dev/stdout` prints the picture, wherever standard output leads, as do `/dev/fd/1` and

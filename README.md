@@ -171,6 +171,10 @@ millimeters, up to a million either way. Seen from above, x runs right and y run
 named `cue`. Balls may touch each other or a cushion, but overlaps are refused. A misspelled
 `table` is taken for a ball's name, so check the report's `Table:` line, which says what was used.
 
+A name can be in any alphabet. It's refused if it has a Unicode space, or a character that Unicode
+ignores by default, such as U+00A0 or U+200B in pasted text. **Capitals and look-alike letters still
+make another name,** so `red` doesn't put on `Red1`, or a `red1` with a Cyrillic e, and either can block.
+
 ## What's proved and what's tested
 Proved, for every position that's accepted. With `--any`, the first four hold for each ball on, as
 if the other balls on were off the table.

@@ -108,6 +108,11 @@ fn Draft.add_line(edit self, line: Str, line_number: Int) {
     }
   }
 
+  if name.chars.first_where(c => layout.is_unseen(c)) is some(unseen) {
+    code = Int(unseen).hex(4).upper_ascii()
+    fail Refusal { line_number, message: "a name can't have the unseen character U+{code}" }
+  }
+
   if @first_words.has(name) {
     fail Refusal { line_number, message: "{name} is given twice" }
   }

@@ -148,8 +148,14 @@ test "what reads as a keyword never names an object ball" (seed: u64) {
   }
 }
 
-test "any other word names a ball, just as it's spelled" (seed: u64) {
-  name = disguised(each("red", "cue2", "tables", "stable", "grün"), seed)
+test "any other word names a ball, just as it's spelled, unless some of it is unseen" (seed: u64) {
+  word = disguised(each("red", "cue2", "tables", "stable", "grün"), seed)
+  if word.chars.first_where(c => is_listed_as_unseen(Int(c))) is some(unseen) {
+    expect refusal("cue 0 0\n{word} 500 0", word)
+      == "2: a name can't have the unseen character U+{Int(unseen).hex(4).upper_ascii()}"
+  }
+
+  name = unicode.split_where(word, c => is_listed_as_unseen(Int(c))).join("")
   expect parse("cue 0 0\n{name} 500 0", name).targets.map(ball => ball.name) == [name]
 }
 
