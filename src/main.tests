@@ -320,6 +320,27 @@ test "a byte order mark, a pasted comment and other alphabets are fine" with sce
   })
 }
 
+test "a pool ball that's written with # is refused, and isn't dropped" with scenarios {
+  (input, line, number) = each(
+    ("cue 500 900\n#8 1000 900\n9 1500 900\n", 2, 8),
+    ("cue 500 900\n9 1500 900\n  #12 -1000 900  # by the rail\n", 3, 12),
+  )
+  advice = "write `{number}` for a ball, or `# {number}` for a comment"
+  with_tool(() => {
+    expect run_command("- 9 --count 0", input: input) == CommandResult {
+      exit_code: 1,
+      stderr: "snookered: line {line}: `#{number}` is unclear: {advice}\n",
+    }
+  })
+}
+
+test "every other comment is still one" with scenarios {
+  lines = "#1 shot today;cue 500 900 #7 800 900;# 8 1000 900;#blue 1200 900;#3 10 20 30;9 1500 900"
+  with_tool(() => {
+    expect report_on(lines, "9 --count 0") == report_on("cue 500 900;9 1500 900", "9 --count 0")
+  })
+}
+
 test "a missing file or a wrong command line exits with 2" with scenarios {
   with_tool(() => {
     expect run_command("x red")
