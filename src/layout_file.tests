@@ -44,6 +44,42 @@ test "comments and the way that lines end change nothing" (seed: u64) {
   expect refusal("{text}pink 300 100") == "6: pink overlaps blue"
 }
 
+fn one_of(edit rng: random.Rng, choices: [Str]) -> Text { choices[rng.below(choices.size)] }
+
+// The line is built from its parts, so the test knows what it is without reading it.
+test "a line that starts with # is refused just if it reads as a numbered ball" (seed: u64) {
+  var rng = random.new(seed)
+  is_numbered = each(true, false)
+  (field_count, has_other_field) = (each(0..4), each(false, true))
+  label = if is_numbered {
+    one_of(edit rng, ["8", "0", "15", "007", "99999999999999999999"])
+  } else {
+    one_of(edit rng, ["", " 8", "blue", "8a", "a8", "-8", "#8", "8#", "8.", "٨"])
+  }
+
+  whole_numbers = ["900", "0", "-1000", "+5", "0012", "1000001", "-99999999999999999999"]
+  var fields = List.filled_by(field_count, _ => one_of(edit rng, whole_numbers))
+  if has_other_field {
+    other = one_of(edit rng, ["shot", "1.5", "-", "+-5", "9mm", "1,000"])
+    fields.insert(rng.below(field_count + 1), other)
+  }
+
+  var line = "{one_of(edit rng, ["", " ", "\t "])}#{label}"
+  for field in fields { line.add("{one_of(edit rng, [" ", "   ", "\t"])}{field}") }
+  line.add(one_of(edit rng, ["", " ", "#", "# 5", " # by the rail", " #9 1 2"]))
+
+  var lines: List<Text> = ["cue 0 0", "red 500 0"]
+  at = rng.below(3)
+  lines.insert(at, line)
+  text = one_of(edit rng, ["", "\u{feff}"]) + lines.join(one_of(edit rng, ["\n", "\r\n", "\r"]))
+  if is_numbered and field_count == 2 and not has_other_field {
+    expect refusal(text)
+      == "{at + 1}: `#{label}` is unclear: write `{label}` for a ball, or `# {label}` for a comment"
+  } else {
+    expect parse(text, "red") == parse("cue 0 0\nred 500 0", "red")
+  }
+}
+
 test "the default is snooker balls with no cushions" {
   position = parse("cue -1000000 0\nred 1000000 0", "red")
   expect position.layout.diameter == 5250
