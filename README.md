@@ -175,6 +175,11 @@ A name can be in any alphabet. It's refused if it has a Unicode space, or a char
 ignores by default, such as U+00A0 or U+200B in pasted text. **Capitals and look-alike letters still
 make another name,** so `red` doesn't put on `Red1`, or a `red1` with a Cyrillic e, and either can block.
 
+A `#` starts a comment. But a line such as `#8 1000 900` is refused, since it may be meant as a pool
+ball. That's any line whose first word is `#` joined to digits, followed by just two whole numbers
+and perhaps a comment. Write `8` for a ball, or `# 8` for a comment. `#blue 1200 900` and
+`#1 shot today` are comments.
+
 ## What's proved and what's tested
 Proved, for every position that's accepted. With `--any`, the first four hold for each ball on, as
 if the other balls on were off the table.

@@ -91,6 +91,13 @@ fn misplaced(line: BallLine, reason: Misplaced) -> Refusal {
 }
 
 fn Draft.add_line(edit self, line: Str, line_number: Int) {
+  if pool_ball_number(line) is some(number) {
+    fail Refusal {
+      line_number,
+      message: "`#{number}` is unclear: write `{number}` for a ball, or `# {number}` for a comment",
+    }
+  }
+
   words = line.cut('#').0.words().list()
   name = words.first() else return
 
@@ -138,6 +145,23 @@ fn Draft.add_line(edit self, line: Str, line_number: Int) {
       if name == "cue" { @cue = entry } else { @balls.push(entry) }
     }
   }
+}
+
+// Finds the 8 in `#8 1000 900`. Taken for a comment, such a line would quietly lose a ball.
+fn pool_ball_number(line: Str) -> Str? {
+  rest = try line.trim_start().strip_prefix("#")
+  [number, x, y] = rest.cut('#').0.words().list() else return none
+  is_ball = rest.starts_with(number) and is_digits(number) and is_whole(x) and is_whole(y)
+  if is_ball { number } else { none }
+}
+
+fn is_digits(word: Str) -> Bool {
+  not word.is_empty() and word.bytes.all(byte => byte.is_digit())
+}
+
+// Of any size, and with or without a sign.
+fn is_whole(word: Str) -> Bool {
+  is_digits(word.strip_prefix("-") else word.strip_prefix("+") else word)
 }
 
 // The word in lower case, without the characters that a reader can't see.
