@@ -3,6 +3,7 @@ import server/scenarios {
   CommandResult, main_host, read_file, read_file_bytes, run_command, write_file,
 }
 import ./read_diagram
+import ./read_names
 import ./read_report
 import ./read_sketch
 import ./referee { Scene }
@@ -657,6 +658,20 @@ test "a word that's refused is named, and exits with 1" with scenarios {
   with_tool(() => {
     expect run_command("- {words} --any", input: three_reds.replace(";", "\n"))
       == CommandResult { exit_code: 1, stderr: "snookered: {message}\n" }
+  })
+}
+
+fn picture_of(lines: Str, arguments: Str) -> Text {
+  expect report_on(lines, "{arguments} --svg shot.svg") == report_on(lines, arguments)
+  read_file("shot.svg") else panic("there's no picture")
+}
+
+test "a name on the right cushion is whole in the picture" with scenarios {
+  balls = "table 3569 1778; cue 1900 620; red1 2950 1010; red12 3542 500"
+  with_tool(() => {
+    expect report_on(balls, "red --any --count 1")
+      .contains("Balls on:\n  red1: 100% open\n  red12: 100% open, over 99% playable\n")
+    read_names.check_whole(picture_of(balls, "red --any --count 1"), ["cue", "red1", "red12"])
   })
 }
 

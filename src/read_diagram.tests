@@ -143,10 +143,10 @@ fn key_color(shapes: [Str], name: Str) -> Text {
   attribute(shapes[at - 1], "fill")
 }
 
-fn attribute(shape: Str, name: Str) -> Text {
+pub fn attribute(shape: Str, name: Str) -> Text {
   (shape.cut_text(" {name}=\"").1 else panic("a shape lacks an attribute")).cut('"').0
 }
 
 fn place(x: Str, y: Str) -> Place { Place { x: number(x), y: -number(y) } }
 fn center(ball: Disk) -> Place { Place { x: F64(ball.x), y: F64(ball.y) } }
-fn number(text: Str) -> F64 { text.to_float() else panic("expected a number") }
+pub fn number(text: Str) -> F64 { text.to_float() else panic("expected a number") }

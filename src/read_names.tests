@@ -1,0 +1,88 @@
+// Measures the names in an SVG, as DejaVu Sans would set them. It shares no code with the program.
+import ./read_diagram { attribute, number }
+
+// In the SVG, where y runs down.
+data Area { left: F64, top: F64, right: F64, bottom: F64 }
+
+data Writing { text: Text, area: Area }
+
+// In thousandths of the font's size: how far the pen moves, and how far the ink may go before it,
+// after it, above the baseline and below it.
+data Glyph { advance: Int, before: Int = 55, after: Int = 25, above: Int = 929, below: Int = 236 }
+
+// From ! to ~.
+const ascii_advances = [
+  401, 460, 838, 637, 951, 780, 275, 391, 391, 500, 838, 318, 361, 318, 337, 637, 637, 637, 637,
+  637, 637, 637, 637, 637, 637, 337, 337, 838, 838, 838, 531, 1000, 685, 687, 699, 771, 632, 576,
+  775, 752, 295, 295, 656, 558, 863, 749, 788, 604, 788, 695, 635, 611, 732, 685, 989, 686, 611,
+  686, 391, 337, 391, 838, 500, 500, 613, 635, 550, 635, 616, 353, 635, 634, 278, 278, 580, 278,
+  975, 634, 612, 635, 635, 412, 521, 393, 634, 592, 818, 592, 592, 525, 637, 337, 637, 838,
+]
+
+// Beyond ASCII, these are the font's widest and tallest, and the ones that reach farthest sideways.
+table glyph(c: Char) -> Glyph {
+  ' '       => Glyph { advance: 318 }
+  'Œ'       => Glyph { advance: 1070 }
+  'Љ'       => Glyph { advance: 1094 }
+  'Ǆ'       => Glyph { advance: 1423 }
+  '‱'       => Glyph { advance: 1736 }
+  'Ẳ'       => Glyph { advance: 685, above: 1075 }
+  '\u{6b8}' => Glyph { advance: 727, below: 395 }
+  '\u{488}' => Glyph { advance: 418, before: 1025, above: 1000, below: 300 }
+  else      => Glyph { advance: ascii_advances[Int(c) - Int('!')] }
+}
+
+// Each of these balls is named once, and every word in the picture is wholly inside it.
+pub fn check_whole(svg: Str, names: [Text]) {
+  (labels, key) = writings(svg)
+  expect labels.map(label => label.text).sorted() == names.sorted()
+
+  page = page_of(svg)
+  for writing in labels + key {
+    area = writing.area
+    expect page.left <= area.left and area.right <= page.right
+    expect page.top <= area.top and area.bottom <= page.bottom
+  }
+}
+
+fn page_of(svg: Str) -> Area {
+  [left, top, width, height] =
+    attribute(svg, "viewBox").words().map(word => number(word)) else panic("expected four numbers")
+  Area { left, top, right: left + width, bottom: top + height }
+}
+
+// The balls' names, and then the words of the key and the close-up.
+fn writings(svg: Str) -> (List<Writing>, List<Writing>) {
+  size = number(attribute(svg, "font-size"))
+  all = svg.lines()
+    .filter(shape => shape.starts_with("<text"))
+    .map(shape => writing_of(shape, size))
+  key_start = all.find_last_where(writing => writing.text == "target") else panic("there's no key")
+  (copy all[..key_start], copy all[key_start..])
+}
+
+fn writing_of(shape: Str, size: F64) -> Writing {
+  escaped = (shape.cut('>').1 else panic("a tag isn't closed")).cut('<').0
+  text = escaped.replace("&lt;", "<").replace("&gt;", ">").replace("&amp;", "&")
+  (x, y) = (number(attribute(shape, "x")), number(attribute(shape, "y")))
+
+  var pen = 0, left = 0, right = 0, above = 0, below = 0
+  for c in text.chars {
+    ink = glyph(c)
+    left = min(left, pen - ink.before)
+    pen += ink.advance
+    right = max(right, pen + ink.after)
+    above = max(above, ink.above)
+    below = max(below, ink.below)
+  }
+
+  unit = size / 1000.0
+  area = Area {
+    left: x + F64(left) * unit,
+    top: y - F64(above) * unit,
+    right: x + F64(right) * unit,
+    bottom: y + F64(below) * unit,
+  }
+
+  Writing { text, area }
+}
