@@ -1,8 +1,12 @@
+import ./crowds
 import ./layout_file
+import ./read_names
 import ./ruling
 
-fn diagram_of(text: Str) -> Text {
-  position = layout_file.parse("diameter 50\n{text}", "red", is_any: true)
+fn diagram_of(text: Str) -> Text { diagram_of_file("diameter 50\n{text}") }
+
+fn diagram_of_file(file: Str) -> Text {
+  position = layout_file.parse(file, "red", is_any: true)
   search = practice.Search { within: 300, step: 70, count: 1 }
   draw(position, ruling.ranked(position), practice.drills(position, search))
 }
@@ -62,4 +66,16 @@ test "the blocked shots at one ball on never cover the open lane to another" {
 test "only the most open ball gets a close-up" {
   expect diagram_of("cue 0 0\nred1 -500 0\nred2 60 0").contains("Close up")
   expect not diagram_of("cue 0 0\nred1 -500 0\nred2 60 0\nblue 30 50").contains("Close up")
+}
+
+test "every name is whole, however long it is and however crowded the balls are" (seed: u64) {
+  (ball_count, longest_name) = each((2, 8), (22, 8), (6, 200), (30, 12))
+  crowd = crowds.draw(seed, ball_count, longest_name)
+  read_names.check_whole(diagram_of_file(crowd.file), crowd.names)
+}
+
+test "names are whole in the smallest picture, whose lengths are rounded the most" {
+  name = "W".repeat(each(1, 8, 200))
+  svg = diagram_of_file("diameter 0.01\ntable {each(4..9)} 2\ncue 1 1\nred 2 1\n{name} 3 1")
+  read_names.check_whole(svg, ["cue", "red", name])
 }

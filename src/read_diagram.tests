@@ -3,7 +3,7 @@
 import ./referee { Disk, Scene, Span, blur }
 
 // The SVG gives lengths to a thousandth of a millimeter.
-const rounding = 0.002
+pub const rounding = 0.002
 
 // On the table, where y runs up.
 data Place { x: F64, y: F64 }

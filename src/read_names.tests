@@ -1,5 +1,5 @@
 // Measures the names in an SVG, as DejaVu Sans would set them. It shares no code with the program.
-import ./read_diagram { attribute, number }
+import ./read_diagram { attribute, number, rounding }
 
 // In the SVG, where y runs down.
 data Area { left: F64, top: F64, right: F64, bottom: F64 }
@@ -43,6 +43,22 @@ pub fn check_whole(svg: Str, names: [Text]) {
     expect page.left <= area.left and area.right <= page.right
     expect page.top <= area.top and area.bottom <= page.bottom
   }
+
+  check_letter_size(svg)
+}
+
+// A letter is 1/80 of the cloth's longer side. A picture has 1200 pixels for the cloth, or the key
+// if that's wider, and for the rails, so one that grows has to have more.
+fn check_letter_size(svg: Str) {
+  cloth = svg.lines().filter(shape => shape.starts_with("<rect"))[1]
+  (width, height) = (number(attribute(cloth, "width")), number(attribute(cloth, "height")))
+  letter = max(width, height) / 80.0
+  expect number(attribute(svg, "font-size")) >= letter - rounding
+
+  page = page_of(svg)
+  pixel = (max(width, 60.0 * letter) + 4.0 * letter + rounding) / 1200.0
+  expect page.right - page.left <= number(attribute(svg, "width")) * pixel + rounding
+  expect page.bottom - page.top <= (number(attribute(svg, "height")) + 0.5) * pixel + rounding
 }
 
 fn page_of(svg: Str) -> Area {
