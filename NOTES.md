@@ -28,6 +28,7 @@ as if the other balls on were off the table.
     edges clear of every ball that isn't on.
 12. `--round` changes nothing in the report above the practice positions.
 13. No ball that's accepted has a Unicode space or a default-ignorable character in its name.
+14. Every ball's name is whole in the picture, in a font as wide as DejaVu Sans.
 
 ## Other rules
 - A dead heat is blocked: a ball or a cushion that's reached at the same instant as the target stops
@@ -66,6 +67,7 @@ as if the other balls on were off the table.
   capitals or hidden characters, such as `Table`, is refused.
 - The refusal of a name gives the code of its first unseen character. It gives none if the name has a
   control character, or reads as one of those three words.
+- A picture is 1200 pixels wide, unless it grows to hold a name. Then it gains pixels, and keeps its scale.
 - A picture is known only by its first four bytes, `<svg`. If an `--svg` file has something in it
   that can't be read, it's left alone, and that counts as a failure to write.
 - `--svg /dev/stdout` prints the picture, wherever standard output leads, as do `/dev/fd/1` and

@@ -2,8 +2,10 @@
 // verdict, so it works in floats.
 import markup
 import ./close_up
+import ./label { Label }
 import ./layout { Ball, Point, Position }
 import ./practice { Drill }
+import ./shape { Frame, Place }
 import ./view { Access, Lane, View }
 
 const target_color = "#ffd400"
@@ -11,9 +13,8 @@ const blocker_color = "#e5352b"
 const open_color = "#f5eeb0"
 const blocked_color = "#0b3a21"
 
-// In the SVG, where y runs down.
-data Place { x: F64, y: F64 }
-data Frame { left: F64, top: F64, width: F64, height: F64 }
+// The page's width, before it grows to hold the names.
+const usual_pixels = 1200.0
 
 table drill_style(access: Access) -> (Str, Str) {
   :full    => ("easy", "#7ee0ff")
@@ -39,7 +40,15 @@ pub fn draw(position: Position, ranked: [View], drills: [Drill]) -> Text {
     if seen.open is some(lane) { parts.push(wedge(position, seen.target, lane, open_color)) }
   }
 
-  parts.extend(balls(position, ranked, diameter / 2.0))
+  radius = diameter / 2.0
+  all_balls = position.layout.balls + [Ball { name: "cue", center: position.cue }]
+  labels = all_balls.map(ball => {
+    at = place_of(ball.center)
+    Label { text: ball.name, at: Place { x: at.x + radius, y: at.y - radius } }
+  })
+
+  parts.extend(disks(all_balls, position, ranked, radius))
+  parts.extend(labels.map(name => caption(name.at, name.text)))
   for drill in drills {
     for spot in drill.spots {
       parts.push(disk(place_of(spot.center), diameter / 7.0, drill_style(drill.access).1))
@@ -62,13 +71,34 @@ pub fn draw(position: Position, ranked: [View], drills: [Drill]) -> Text {
     page.height += rail
   }
 
-  height = (1200.0 * page.height / page.width).round()
+  // The font's size is written to a thousandth, which in a tiny picture makes it much larger.
+  pixel = page.width / usual_pixels
+  page = grown(page, labels.map(name => name.frame(letter + 0.0005)), pixel)
+  (width, height) = ((page.width / pixel).round(), (page.height / pixel).round())
   svg: Html = """
-    <svg xmlns="http://www.w3.org/2000/svg" width="1200" height="{height}" viewBox="{mm(page.left)} {mm(page.top)} {mm(page.width)} {mm(page.height)}" font-family="sans-serif" font-size="{mm(letter)}">
+    <svg xmlns="http://www.w3.org/2000/svg" width="{width}" height="{height}" viewBox="{mm(page.left)} {mm(page.top)} {mm(page.width)} {mm(page.height)}" font-family="sans-serif" font-size="{mm(letter)}">
     {rectangle(page, "#6b4226")}{parts}</svg>
 
     """
   svg.text()
+}
+
+// The page grows by whole pixels to hold the frames, so that nothing on it is shown any smaller.
+fn grown(page: Frame, frames: [Frame], pixel: F64) -> Frame {
+  var left = 0.0, right = 0.0, top = 0.0, bottom = 0.0
+  for frame in frames {
+    left = max(left, ((page.left - frame.left) / pixel).ceil())
+    right = max(right, ((frame.right() - page.right()) / pixel).ceil())
+    top = max(top, ((page.top - frame.top) / pixel).ceil())
+    bottom = max(bottom, ((frame.bottom() - page.bottom()) / pixel).ceil())
+  }
+
+  Frame {
+    left: page.left - left * pixel,
+    top: page.top - top * pixel,
+    width: page.width + (left + right) * pixel,
+    height: page.height + (top + bottom) * pixel,
+  }
 }
 
 // The table, or if there's none, enough to hold all that's drawn.
@@ -95,15 +125,14 @@ fn cloth_of(position: Position, drills: [Drill], diameter: F64) -> Frame {
   }
 }
 
-fn balls(position: Position, ranked: [View], radius: F64) -> List<Html> {
+fn disks(balls: [Ball], position: Position, ranked: [View], radius: F64) -> List<Html> {
   targets = Set.of(position.targets.map(ball => ball.name))
   var blockers = Set<Text>()
   for seen in ranked {
     blockers.extend(seen.blockers.map(blocker => blocker.ball.name))
   }
 
-  var disks = List<Html>(), labels = List<Html>()
-  for ball in position.layout.balls + [Ball { name: "cue", center: position.cue }] {
+  balls.map(ball => {
     color = if ball.name == "cue" {
       "#ffffff"
     } else if targets.has(ball.name) {
@@ -114,12 +143,8 @@ fn balls(position: Position, ranked: [View], radius: F64) -> List<Html> {
       "#9aa8a0"
     }
 
-    at = place_of(ball.center)
-    disks.push(disk(at, radius, color))
-    labels.push(label(Place { x: at.x + radius, y: at.y - radius }, ball.name))
-  }
-
-  disks + labels
+    disk(place_of(ball.center), radius, color)
+  })
 }
 
 // The paths of the cue ball's center, as far as its contact with the target.
@@ -158,7 +183,7 @@ fn key(start: Place, letter: F64) -> List<Html> {
   for index, (name, color) in fixed + Access.all.map(access => drill_style(access)) {
     x = start.x + F64(index) * 8.0 * letter
     parts.push(disk(Place { x, y: start.y }, letter / 2.0, color))
-    parts.push(label(Place { x: x + letter, y: start.y + letter / 3.0 }, name))
+    parts.push(caption(Place { x: x + letter, y: start.y + letter / 3.0 }, name))
   }
 
   parts
@@ -174,8 +199,8 @@ fn bar(seen: View, start: Place, letter: F64) -> List<Html> {
 
   baseline = start.y + letter / 3.0
   var parts: List<Html> = [
-    label(Place { x: start.x - letter / 2.0, y: baseline }, "Close up: left edge"),
-    label(Place { x: whole.left + whole.width + letter, y: baseline }, "right edge"),
+    caption(Place { x: start.x - letter / 2.0, y: baseline }, "Close up: left edge"),
+    caption(Place { x: whole.left + whole.width + letter, y: baseline }, "right edge"),
     rectangle(whole, blocked_color),
   ]
 
@@ -197,7 +222,7 @@ fn disk(at: Place, radius: F64, color: Str) -> Html {
   "<circle cx=\"{mm(at.x)}\" cy=\"{mm(at.y)}\" r=\"{mm(radius)}\" fill=\"{color}\"/>\n"
 }
 
-fn label(at: Place, text: Str) -> Html {
+fn caption(at: Place, text: Str) -> Html {
   "<text x=\"{mm(at.x)}\" y=\"{mm(at.y)}\" fill=\"#ffffff\">{text}</text>\n"
 }
 
