@@ -675,6 +675,35 @@ test "a name on the right cushion is whole in the picture" with scenarios {
   })
 }
 
+test "at the break, the names are clear of each other and the balls" with scenarios {
+  var file = """
+    table 3569 1778
+    cue 600 700
+    yellow 737 597
+    green 737 1181
+    brown 737 889
+    blue 1784 889
+    pink 2676 889
+    black 3245 889
+    """
+  for row in 0..5 {
+    for i in 0..=row {
+      file.add("\nred{row * (row + 1) / 2 + i + 1} {2730 + 46 * row} {889 + 27 * (2 * i - row)}")
+    }
+  }
+
+  with_tool(() => read_names.check_clear(picture_of(file, "red --any"), file))
+}
+
+test "a name stands out on an open lane" with scenarios {
+  file = "table 3569 1778\ncue 600 900\nred1 3000 1000\nred2 2400 920\nred3 2700 905"
+  with_tool(() => {
+    picture = picture_of(file, "red --any")
+    read_names.check_contrast(picture)
+    read_names.check_clear(picture, file)
+  })
+}
+
 const odd_frame = "table 3569 1778; cue 1903 621; red 2950 1010; blue 2380 850; pink 2790 860"
 
 test "--round lists the practice positions in round numbers" with scenarios {

@@ -4,7 +4,8 @@ import ./read_diagram { attribute, number, rounding }
 // In the SVG, where y runs down.
 data Area { left: F64, top: F64, right: F64, bottom: F64 }
 
-data Writing { text: Text, area: Area }
+data Writing { text: Text, area: Area, shape: Text }
+data Circle { x: F64, y: F64, radius: F64 }
 
 // In thousandths of the font's size: how far the pen moves, and how far the ink may go before it,
 // after it, above the baseline and below it.
@@ -61,6 +62,99 @@ fn check_letter_size(svg: Str) {
   expect page.bottom - page.top <= (number(attribute(svg, "height")) + 0.5) * pixel + rounding
 }
 
+// No name overlaps another, a ball, the key or the close-up, and it's plain whose each one is.
+// `file` is the position that was drawn, with no comments.
+pub fn check_clear(svg: Str, file: Str) {
+  shapes = svg.lines()
+  size = number(attribute(svg, "font-size"))
+  balls = balls_of(file, shapes)
+  (labels, key) = writings(svg)
+  check_whole(svg, balls.keys())
+
+  // The key's first dot is just before its first word.
+  first_dot = (shapes.find(key[0].shape) else panic("there's no key")) - 1
+  key_shapes = shapes[first_dot..].filter_map(shape => area_of(shape))
+  taken = key.map(writing => writing.area) + key_shapes
+  ties = shapes.filter(shape => shape.starts_with("<line"))
+  for index, label in labels {
+    expect not labels[..index].any(other => other.area.overlaps(label.area))
+    expect not taken.any(area => area.overlaps(label.area))
+    expect balls.all((_, ball) => label.area.gap_to(ball) > 0.0)
+
+    own = balls[label.text]
+    gap = label.area.gap_to(own)
+    is_nearest = balls.all((name, ball) => name == label.text or label.area.gap_to(ball) > gap)
+    expect (gap <= size and is_nearest) or ties.any(tie => is_tied(tie, own, label, labels, size))
+  }
+}
+
+// The line is thin, starts inside the ball, and ends at this name and no nearer to another.
+fn is_tied(tie: Str, ball: Circle, label: Writing, labels: [Writing], size: F64) -> Bool {
+  (x, y) = (number(attribute(tie, "x1")), number(attribute(tie, "y1")))
+  end = Circle { x: number(attribute(tie, "x2")), y: number(attribute(tie, "y2")), radius: 0.0 }
+  gap = label.area.gap_to(end)
+  0.0 < number(attribute(tie, "stroke-width")) <= size / 5.0
+    and (x - ball.x).hypot(y - ball.y) < ball.radius
+    and gap <= size / 2.0
+    and labels.all(other => other.area.gap_to(end) >= gap)
+}
+
+// No one color stands out on both the cloth and a lane, so a name needs an outline behind it. The
+// least contrast is the one that WCAG asks of text.
+pub fn check_contrast(svg: Str) {
+  size = number(attribute(svg, "font-size"))
+  for label in writings(svg).0 {
+    expect label.shape.contains(` paint-order="stroke"`)
+    expect number(attribute(label.shape, "stroke-width")) >= size / 6.0
+    (fill, outline) = (attribute(label.shape, "fill"), attribute(label.shape, "stroke"))
+    expect (luminance(fill) + 0.05) / (luminance(outline) + 0.05) >= 4.5
+  }
+}
+
+fn luminance(color: Str) -> F64 {
+  levels = [1, 3, 5].map(at => {
+    (F64(color[at..at + 2].parse_digits(16) else panic("expected a color")) / 255.0).pow(2.2)
+  })
+
+  0.2126 * levels[0] + 0.7152 * levels[1] + 0.0722 * levels[2]
+}
+
+// The first circle is a ball's.
+fn balls_of(file: Str, shapes: [Str]) -> Map<Text, Circle> {
+  circle = shapes.first_where(shape => shape.starts_with("<circle")) else panic("there's no ball")
+  radius = number(attribute(circle, "r"))
+  var balls = Map<Text, Circle>()
+  for line in file.lines() {
+    if line.words().list() is [name, x, y] and name != "table" {
+      balls[name] = Circle { x: number(x), y: -number(y), radius }
+    }
+  }
+
+  balls
+}
+
+fn area_of(shape: Str) -> Area? {
+  if shape.starts_with("<circle") {
+    (x, y) = (number(attribute(shape, "cx")), number(attribute(shape, "cy")))
+    radius = number(attribute(shape, "r"))
+    return Area { left: x - radius, top: y - radius, right: x + radius, bottom: y + radius }
+  }
+
+  if not shape.starts_with("<rect") { return none }
+  (left, top) = (number(attribute(shape, "x")), number(attribute(shape, "y")))
+  (width, height) = (number(attribute(shape, "width")), number(attribute(shape, "height")))
+  Area { left, top, right: left + width, bottom: top + height }
+}
+
+fn Area.overlaps(self, other: Area) -> Bool {
+  @left < other.right and other.left < @right and @top < other.bottom and other.top < @bottom
+}
+
+fn Area.gap_to(self, circle: Circle) -> F64 {
+  (x, y) = (circle.x.clamp(@left, @right), circle.y.clamp(@top, @bottom))
+  (x - circle.x).hypot(y - circle.y) - circle.radius
+}
+
 fn page_of(svg: Str) -> Area {
   [left, top, width, height] =
     attribute(svg, "viewBox").words().map(word => number(word)) else panic("expected four numbers")
@@ -93,12 +187,13 @@ fn writing_of(shape: Str, size: F64) -> Writing {
   }
 
   unit = size / 1000.0
+  start = if shape.contains(` text-anchor="end"`) { x - F64(pen) * unit } else { x }
   area = Area {
-    left: x + F64(left) * unit,
+    left: start + F64(left) * unit,
     top: y - F64(above) * unit,
-    right: x + F64(right) * unit,
+    right: start + F64(right) * unit,
     bottom: y + F64(below) * unit,
   }
 
-  Writing { text, area }
+  Writing { text, area, shape }
 }
