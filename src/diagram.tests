@@ -68,14 +68,22 @@ test "only the most open ball gets a close-up" {
   expect not diagram_of("cue 0 0\nred1 -500 0\nred2 60 0\nblue 30 50").contains("Close up")
 }
 
-test "every name is whole, however long it is and however crowded the balls are" (seed: u64) {
+test "every name is whole and stands out, however long it is and however crowded" (seed: u64) {
   (ball_count, longest_name) = each((2, 8), (22, 8), (6, 200), (30, 12))
   crowd = crowds.draw(seed, ball_count, longest_name)
-  read_names.check_whole(diagram_of_file(crowd.file), crowd.names)
+  svg = diagram_of_file(crowd.file)
+  read_names.check_whole(svg, crowd.names)
+  read_names.check_contrast(svg)
 }
 
-test "names are whole in the smallest picture, whose lengths are rounded the most" {
+test "with up to 22 balls, each name is clear of all else, and it's plain whose it is" (seed: u64) {
+  set_time_limit(120s)
+  crowd = crowds.draw(seed, each(2 + Int(seed % 20), 22), 8)
+  read_names.check_clear(diagram_of_file(crowd.file), crowd.file)
+}
+
+test "names are whole and clear in the smallest picture, whose lengths are rounded the most" {
   name = "W".repeat(each(1, 8, 200))
-  svg = diagram_of_file("diameter 0.01\ntable {each(4..9)} 2\ncue 1 1\nred 2 1\n{name} 3 1")
-  read_names.check_whole(svg, ["cue", "red", name])
+  file = "diameter 0.01\ntable {each(4..9)} 2\ncue 1 1\nred 2 1\n{name} 3 1"
+  read_names.check_clear(diagram_of_file(file), file)
 }
