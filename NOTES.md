@@ -28,7 +28,9 @@ as if the other balls on were off the table.
     edges clear of every ball that isn't on.
 12. `--round` changes nothing in the report above the practice positions.
 13. No ball that's accepted has a Unicode space or a default-ignorable character in its name.
-14. Every ball's name is whole in the picture, in a font as wide as DejaVu Sans.
+14. Every ball's name is whole in the picture, in a font as wide as DejaVu Sans. With up to 22
+    balls and names of up to eight characters, it's also clear of the other names, the balls, the
+    key and the close-up.
 
 ## Other rules
 - A dead heat is blocked: a ball or a cushion that's reached at the same instant as the target stops
@@ -67,7 +69,10 @@ as if the other balls on were off the table.
   capitals or hidden characters, such as `Table`, is refused.
 - The refusal of a name gives the code of its first unseen character. It gives none if the name has a
   control character, or reads as one of those three words.
-- A picture is 1200 pixels wide, unless it grows to hold a name. Then it gains pixels, and keeps its scale.
+- A picture is 1200 pixels wide, unless it grows to hold a name. Then it gains pixels and keeps its
+  scale, and the key moves down to stay below the names.
+- A name keeps off the practice marks and other names' lines if there's room nearby, but may be on a
+  lane. With more than 100 balls, each name just goes up and to the right of its ball.
 - A picture is known only by its first four bytes, `<svg`. If an `--svg` file has something in it
   that can't be read, it's left alone, and that counts as a failure to write.
 - `--svg /dev/stdout` prints the picture, wherever standard output leads, as do `/dev/fd/1` and

@@ -79,6 +79,13 @@ the drawings add a close-up: a bar from the target's left edge to its right, wit
 It exits with 0 for any verdict, 1 if the position or TARGET is refused, 2 for a wrong command line,
 a file that can't be read or an `--svg` file that isn't a picture, and 3 if it can't write.
 
+## Names in the picture
+Every ball's name is whole in the `--svg` picture, which grows if it has to. A name is white with a
+dark outline. It stands beside its own ball and nearest to it, or else a thin line ties it to a dot on
+that ball. With up to 22 balls, counting the cue ball, and names of up to eight characters, no name
+overlaps another, a ball, the key or the close-up. A more crowded position still gets every name, but
+they may overlap. The viewer picks the font, and there's room for one as wide as DejaVu Sans.
+
 ## Round numbers
 With `--round MM`, the practice positions are chosen as usual, and then each one's x and y go to the
 nearest multiple of MM. A half goes to the larger number, and a position may end up a little beyond

@@ -4,14 +4,16 @@ import markup
 import ./close_up
 import ./label { Label }
 import ./layout { Ball, Point, Position }
+import ./placement { NamedBall, Picture }
 import ./practice { Drill }
-import ./shape { Frame, Place }
+import ./shape { Circle, Frame, Place, Segment }
 import ./view { Access, Lane, View }
 
 const target_color = "#ffd400"
 const blocker_color = "#e5352b"
 const open_color = "#f5eeb0"
 const blocked_color = "#0b3a21"
+const outline_color = "#101010"
 
 // The page's width, before it grows to hold the names.
 const usual_pixels = 1200.0
@@ -40,40 +42,47 @@ pub fn draw(position: Position, ranked: [View], drills: [Drill]) -> Text {
     if seen.open is some(lane) { parts.push(wedge(position, seen.target, lane, open_color)) }
   }
 
-  radius = diameter / 2.0
-  all_balls = position.layout.balls + [Ball { name: "cue", center: position.cue }]
-  labels = all_balls.map(ball => {
-    at = place_of(ball.center)
-    Label { text: ball.name, at: Place { x: at.x + radius, y: at.y - radius } }
+  balls = (position.layout.balls + [Ball { name: "cue", center: position.cue }]).map(ball => {
+    NamedBall {
+      name: ball.name,
+      disk: Circle { center: place_of(ball.center), radius: diameter / 2.0 },
+    }
   })
 
-  parts.extend(disks(all_balls, position, ranked, radius))
-  parts.extend(labels.map(name => caption(name.at, name.text)))
+  parts.extend(colored_balls(balls, position, ranked))
+  var marks = List<Circle>()
   for drill in drills {
     for spot in drill.spots {
-      parts.push(disk(place_of(spot.center), diameter / 7.0, drill_style(drill.access).1))
+      mark = Circle { center: place_of(spot.center), radius: diameter / 7.0 }
+      parts.push(disk(mark, drill_style(drill.access).1))
+      marks.push(mark)
     }
   }
 
-  // The rail around the cloth has room for the key below it.
+  // The cloth and its rails, down to where the key begins.
   rail = 2.0 * letter
   var page = Frame {
     left: cloth.left - rail,
     top: cloth.top - rail,
     width: max(cloth.width, 60.0 * letter) + 2.0 * rail,
-    height: cloth.height + 3.0 * rail,
+    height: cloth.height + rail + letter,
   }
 
-  key_start = Place { x: cloth.left + letter, y: cloth.top + cloth.height + rail }
+  // The font's size is written to a thousandth, which in a tiny picture can add several percent.
+  labels = placement.labels(Picture { balls, marks, page, letter: letter + 0.0005 })
+  parts.extend(names(labels, letter, diameter))
+  pixel = page.width / usual_pixels
+  page = grown(page, labels.map(name => name.frame), pixel)
+
+  // The key and the close-up go below all the names.
+  key_start = Place { x: cloth.left + letter, y: page.bottom() + letter }
   parts.extend(key(key_start, letter))
+  page.height += letter + rail
   if close_up.is_needed(position, ranked[0]) {
     parts.extend(bar(ranked[0], Place { ..key_start, y: key_start.y + rail }, letter))
     page.height += rail
   }
 
-  // The font's size is written to a thousandth, which in a tiny picture makes it much larger.
-  pixel = page.width / usual_pixels
-  page = grown(page, labels.map(name => name.frame(letter + 0.0005)), pixel)
   (width, height) = ((page.width / pixel).round(), (page.height / pixel).round())
   svg: Html = """
     <svg xmlns="http://www.w3.org/2000/svg" width="{width}" height="{height}" viewBox="{mm(page.left)} {mm(page.top)} {mm(page.width)} {mm(page.height)}" font-family="sans-serif" font-size="{mm(letter)}">
@@ -125,7 +134,7 @@ fn cloth_of(position: Position, drills: [Drill], diameter: F64) -> Frame {
   }
 }
 
-fn disks(balls: [Ball], position: Position, ranked: [View], radius: F64) -> List<Html> {
+fn colored_balls(balls: [NamedBall], position: Position, ranked: [View]) -> List<Html> {
   targets = Set.of(position.targets.map(ball => ball.name))
   var blockers = Set<Text>()
   for seen in ranked {
@@ -143,8 +152,28 @@ fn disks(balls: [Ball], position: Position, ranked: [View], radius: F64) -> List
       "#9aa8a0"
     }
 
-    disk(place_of(ball.center), radius, color)
+    disk(ball.disk, color)
   })
+}
+
+// Names and their ties are white with a dark outline, so they show on the cloth and on a lane.
+fn names(labels: [Label], letter: F64, diameter: F64) -> List<Html> {
+  ties = labels.filter_map(name => name.tie)
+  var parts = ties.map(tie => line(tie, outline_color, letter / 8.0))
+  parts.extend(ties.map(tie => line(tie, "#ffffff", letter / 16.0)))
+
+  // A tie may pass over other balls, so a dot shows where it starts.
+  radius = min(letter / 6.0, diameter / 7.0)
+  parts.extend(ties.map(tie => disk(Circle { center: tie.start, radius }, outline_color)))
+  for name in labels {
+    anchor = if name.runs_left { "end" } else { "start" }
+    parts.push("""
+      <text x="{mm(name.anchor.x)}" y="{mm(name.anchor.y)}" text-anchor="{anchor}" fill="#ffffff" stroke="{outline_color}" stroke-width="{mm(letter / 4.0)}" stroke-linejoin="round" paint-order="stroke">{name.text}</text>
+
+      """)
+  }
+
+  parts
 }
 
 // The paths of the cue ball's center, as far as its contact with the target.
@@ -182,7 +211,7 @@ fn key(start: Place, letter: F64) -> List<Html> {
   var parts = List<Html>()
   for index, (name, color) in fixed + Access.all.map(access => drill_style(access)) {
     x = start.x + F64(index) * 8.0 * letter
-    parts.push(disk(Place { x, y: start.y }, letter / 2.0, color))
+    parts.push(disk(Circle { center: Place { x, y: start.y }, radius: letter / 2.0 }, color))
     parts.push(caption(Place { x: x + letter, y: start.y + letter / 3.0 }, name))
   }
 
@@ -218,8 +247,14 @@ fn rectangle(frame: Frame, color: Str) -> Html {
   "<rect x=\"{mm(frame.left)}\" y=\"{mm(frame.top)}\" width=\"{mm(frame.width)}\" height=\"{mm(frame.height)}\" fill=\"{color}\"/>\n"
 }
 
-fn disk(at: Place, radius: F64, color: Str) -> Html {
+fn disk(circle: Circle, color: Str) -> Html {
+  Circle { center: at, radius } = circle
   "<circle cx=\"{mm(at.x)}\" cy=\"{mm(at.y)}\" r=\"{mm(radius)}\" fill=\"{color}\"/>\n"
+}
+
+fn line(segment: Segment, color: Str, width: F64) -> Html {
+  Segment { start, end } = segment
+  "<line x1=\"{mm(start.x)}\" y1=\"{mm(start.y)}\" x2=\"{mm(end.x)}\" y2=\"{mm(end.y)}\" stroke=\"{color}\" stroke-width=\"{mm(width)}\"/>\n"
 }
 
 fn caption(at: Place, text: Str) -> Html {

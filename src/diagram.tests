@@ -87,3 +87,16 @@ test "names are whole and clear in the smallest picture, whose lengths are round
   file = "diameter 0.01\ntable {each(4..9)} 2\ncue 1 1\nred 2 1\n{name} 3 1"
   read_names.check_clear(diagram_of_file(file), file)
 }
+
+test "a crowd that's too large to arrange still has every name, whole" {
+  crowd = crowds.draw(each(0, 1, 2, 3), 120, 8)
+  svg = diagram_of_file(crowd.file)
+  read_names.check_whole(svg, crowd.names)
+  read_names.check_contrast(svg)
+}
+
+test "a ball that's alone has its name beside it, and those in a pack are tied to theirs" {
+  apart = "table 3569 1778\ncue 500 500\nred 2000 500"
+  expect not diagram_of(apart).contains("<line")
+  expect diagram_of("{apart}\npink 1950 500\nblue 2050 500").contains("<line")
+}

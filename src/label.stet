@@ -1,23 +1,36 @@
-// The balls' names in the picture. The viewer picks the font, so each name is given room for one as
+// A ball's name in the picture. The viewer picks the font, so each name is given room for one as
 // wide as DejaVu Sans.
 import unicode
-import ./shape { Frame, Place }
+import ./shape { Frame, Place, Segment }
 
-// `at` is the start of the baseline.
-pub data Label { text: Text, at: Place }
+pub data Label {
+  text: Text,
+  anchor: Place,  // the end of the baseline that's nearer to the ball
+  runs_left: Bool,
+  frame: Frame,   // holds all of the ink, with its outline
+  tie: Segment?,  // a line from the ball
+}
 
-// The room that a text needs around the start of its baseline, in units of the font's size.
+// The room that a text needs around its baseline, in units of the font's size.
 data Extent { length: F64, margin: F64, above: F64, below: F64 }
 
-// None of the label's ink is outside this. `letter` is the font's size.
-pub fn Label.frame(self, letter: F64) -> Frame {
-  extent = extent_of(@text)
-  Frame {
-    left: @at.x - extent.margin * letter,
-    top: @at.y - extent.above * letter,
+// The text is level with the end of the tie, and runs away from its start. So however much narrower
+// the font is, the two stay together. `letter` is the font's size.
+pub fn Label.new(text: Str, tie: Segment, letter: F64) -> Label {
+  runs_left = tie.end.x < tie.start.x
+  space = if runs_left { -0.15 } else { 0.15 }
+  anchor = Place { x: tie.end.x + space * letter, y: tie.end.y + letter / 3.0 }
+
+  extent = extent_of(text)
+  start = if runs_left { anchor.x - extent.length * letter } else { anchor.x }
+  frame = Frame {
+    left: start - extent.margin * letter,
+    top: anchor.y - extent.above * letter,
     width: (extent.length + 2.0 * extent.margin) * letter,
     height: (extent.above + extent.below) * letter,
   }
+
+  Label { text, anchor, runs_left, frame, tie }
 }
 
 fn extent_of(text: Str) -> Extent {

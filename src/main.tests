@@ -692,7 +692,11 @@ test "at the break, the names are clear of each other and the balls" with scenar
     }
   }
 
-  with_tool(() => read_names.check_clear(picture_of(file, "red --any"), file))
+  with_tool(() => {
+    picture = picture_of(file, "red --any --count {each(3, 30)}")
+    read_names.check_clear(picture, file)
+    read_names.check_tidy(picture)
+  })
 }
 
 test "a name stands out on an open lane" with scenarios {

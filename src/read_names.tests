@@ -99,6 +99,28 @@ fn is_tied(tie: Str, ball: Circle, label: Writing, labels: [Writing], size: F64)
     and labels.all(other => other.area.gap_to(end) >= gap)
 }
 
+// No name has a practice position under it, or another name's line through it. That isn't always
+// possible.
+pub fn check_tidy(svg: Str) {
+  shapes = svg.lines()
+  labels = writings(svg).0
+  for shape in shapes.filter(shape => shape.starts_with("<circle")) {
+    (x, y) = (number(attribute(shape, "cx")), number(attribute(shape, "cy")))
+    circle = Circle { x, y, radius: number(attribute(shape, "r")) }
+    expect labels.all(label => label.area.gap_to(circle) > 0.0)
+  }
+
+  for tie in shapes.filter(shape => shape.starts_with("<line")) {
+    [x1, y1, x2, y2] = ["x1", "y1", "x2", "y2"].map(name => number(attribute(tie, name)))
+      else panic("there are four")
+    for step in 0..=100 {
+      part = F64(step) / 100.0
+      point = Circle { x: x1 + part * (x2 - x1), y: y1 + part * (y2 - y1), radius: 0.0 }
+      expect labels.all(label => label.area.gap_to(point) > 0.0)
+    }
+  }
+}
+
 // No one color stands out on both the cloth and a lane, so a name needs an outline behind it. The
 // least contrast is the one that WCAG asks of text.
 pub fn check_contrast(svg: Str) {
