@@ -24,39 +24,37 @@ pub fn drills(position: Position, search: Search) -> List<Drill> {
   claim has_each_access(result)
   claim every drill in result { drill.is_nearest(position, search) }
 
+  // Each ring is farther out than all the ones before it, so its spots go at the ends of the lists.
   var found = Access.all.map(access => Drill { access, spots: [] })
+  proof search_starts_empty(found, position, search)
   for ring in 1..search.within / search.step + 1 {
     invariant every drill in found { is_sound(drill, position) }
-    invariant are_nearest_tried(found, ring, [], position, search)
+    invariant has_each_access(found)
+    invariant every drill in found { drill.is_nearest_inside(ring, position, search) }
 
-    // No spot on this ring or a later one is nearer than this.
-    least = ring * search.step
-    if found.all(drill => drill.is_settled(position.cue, least, search.count)) {
+    wanted =
+      found.filter_map(drill => if drill.spots.size < search.count { drill.access } else { none })
+    if wanted.is_empty() {
       prove every drill in found { drill.is_nearest(position, search) } by {
-        settled_drill_is_nearest(drill, ring, position, search)
+        full_drill_is_nearest(drill, ring, position, search)
       }
 
       return found
     }
 
-    cells = square_ring(ring)
-    for index, (across, up) in cells {
-      invariant every drill in found { is_sound(drill, position) }
+    spots = spots_on_ring(ring, wanted, position, search)
+    spec before = found
+    for at in 0..found.size {
+      invariant found.size == before.size and found[at..] == before[at..]
+      invariant every i in 0..at {
+        found[i].access == before[i].access
+          and is_sound(found[i], position)
+          and found[i].is_nearest_inside(ring + 1, position, search)
+      }
 
-      // Each drill is right for the inner rings, and for the cells of this one that were tried.
-      invariant are_nearest_tried(found, ring, cells[..index], position, search)
-
-      tried = try_spot(position, across * search.step, up * search.step, search.within)
-      proof cell_is_tried(found, tried, ring, cells, index, position, search)
-      spot = tried else continue
-      at = found.find_where(drill => drill.access == spot.seen.access())
-        else panic("there's a drill for each kind of access")
-      spec before = found[at]
-      found[at].offer(spot, position.cue, search.count)
-      proof offered_drill_is_nearest(before, found[at], spot, ring, cells, index, position, search)
+      found[at].fill(spots, position.cue, search.count)
+      proof filled_drill_is_nearest(before[at], found[at], spots, ring, wanted, position, search)
     }
-
-    proof ring_is_tried_for_all(found, ring, cells, position, search)
   }
 
   prove every drill in found { drill.is_nearest(position, search) } by {
@@ -133,6 +131,31 @@ pub spec fn is_fit(spot: Spot, position: Position) -> Bool {
     and spot.seen.access() == ruling.true_access(moved)
 }
 
+// The spots on one ring of the grid that give a wanted access, in no order.
+fn spots_on_ring(
+  ring: Distance,
+  wanted: [Access],
+  position: Position,
+  search: Search,
+) -> List<Spot> {
+  claim every spot in result { is_fit(spot, position) }
+  claim are_spots_on_ring(result, ring, wanted, position, search)
+
+  var spots = List<Spot>()
+  cells = ring_cells(ring)
+  for index, (across, up) in cells {
+    invariant every spot in spots { is_fit(spot, position) }
+    invariant are_spots_in(spots, cells[..index], wanted, position, search)
+
+    tried = try_spot(position, across * search.step, up * search.step, search.within)
+    proof cell_is_tried(spots, tried, ring, cells, index, wanted, position, search)
+    if take tried is some(spot) and wanted.has(spot.seen.access()) { spots.push(spot) }
+  }
+
+  proof ring_is_tried(spots, ring, cells, wanted, position, search)
+  spots
+}
+
 fn try_spot(position: Position, across: Int, up: Int, within: Distance) -> Spot? {
   claim if result is some(spot) { is_fit(spot, position) }
   claim is_spot_at(result, across, up, position, within)
@@ -146,43 +169,62 @@ fn try_spot(position: Position, across: Int, up: Int, within: Distance) -> Spot?
   Spot { center, seen: ruling.most_open(try position.with_cue_at(center)) }
 }
 
-// The grid points on the border of the square that's `ring` steps out from the middle.
-fn square_ring(ring: Int) -> List<(Int, Int)> {
-  claim if ring > 0 { is_ring(result, ring) }
+// The grid points that are at least `ring` steps from the middle, and less than one step more.
+fn ring_cells(ring: Distance) -> List<(Int, Int)> {
+  claim is_ring(result, ring)
 
-  var points = List<(Int, Int)>()
-  for i in -ring..ring {
-    // The four sides take turns, so a point's index says where it is.
-    invariant points.size == 4 * (i + ring)
-      and every at, point in points { point == ring_cell(ring, at) }
+  // These loops go over one quarter of the ring, and turn each cell to the other three.
+  var cells = List<(Int, Int)>()
+  cells.reserve(8 * ring)
+  for across in 1..ring + 1 {
+    invariant is_ring_before(cells, ring, across, 0)
 
-    points.extend([(i, -ring), (ring, i), (-i, ring), (-ring, -i)])
+    inner = least_root(ring * ring - across * across)
+    outer = least_root((ring + 1) * (ring + 1) - across * across)
+    proof column_of_ring(ring, across, inner, outer)
+    proof gap_is_skipped(cells, ring, across, inner, outer)
+    for up in inner..outer {
+      invariant is_ring_before(cells, ring, across, up)
+
+      proof cell_is_added(cells, ring, across, up)
+      cells.extend([(across, up), (-up, across), (-across, -up), (up, -across)])
+    }
+
+    proof gap_is_skipped(cells, ring, across, inner, outer)
   }
 
-  proof if ring > 0 { cells_make_ring(points, ring) }
-  points
+  proof columns_make_ring(cells, ring)
+  cells
 }
 
-fn Drill.offer(edit self, spot: Spot, origin: Point, count: Count) {
+// The least size that a whole number can have, if its square is at least `square`.
+fn least_root(square: Int) -> Int {
+  claim is_least_root(result, square)
+
+  if square <= 0 { 0 } else { (square - 1).isqrt() + 1 }
+}
+
+// Adds the nearest of these spots that have the drill's access, until it has `count`.
+fn Drill.fill(edit self, farther: [Spot], origin: Point, count: Count) {
   claim @access == old @access
-  claim every kept in @spots { kept == spot or (old @spots).has(kept) }
-  claim if (old self).is_ranked(origin, count)
-      and not (old @spots).any(kept => kept.center == spot.center) {
+  claim every kept in @spots {
+    (old @spots).has(kept) or (farther.has(kept) and kept.seen.access() == @access)
+  }
+
+  claim if (old self).is_ranked(origin, count) and are_beyond(farther, old @spots, origin) {
     @is_ranked(origin, count)
-      and @accounts_for(spot.center, origin, count)
+      and (every spot in farther {
+        if spot.seen.access() == @access { @accounts_for(spot.center, origin, count) }
+      })
       and every center: Point {
         if (old self).accounts_for(center, origin, count) { @accounts_for(center, origin, count) }
       }
   }
 
-  at = @spots.partition_point(kept => kept.rank(origin) < spot.rank(origin))
-  if at >= count { return }
-  @spots.insert(at, spot)
+  var added = farther.filter(spot => spot.seen.access() == @access)
+  added.sort_by(spot => spot.rank(origin))
+  @spots.append(added)
   @spots.truncate(count)
-}
-
-fn Drill.is_settled(self, origin: Point, least: Int, count: Count) -> Bool {
-  @spots.size == count and @spots.all(spot => spot.center.distance_squared(origin) < least * least)
 }
 
 pub fn Spot.rank(self, origin: Point) -> (Int, Int, Int) {

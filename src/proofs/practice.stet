@@ -8,74 +8,113 @@ spec fn cell_of(center: Point, position: Position, search: Search) -> (Int, Int)
   ((center.x - position.cue.x) / search.step, (center.y - position.cue.y) / search.step)
 }
 
-spec fn ring_of(cell: (Int, Int)) -> Int { max(cell.0.abs(), cell.1.abs()) }
-
-spec fn is_tried(cell: (Int, Int), ring: Int, cells: [(Int, Int)]) -> Bool {
-  ring_of(cell) < ring or cells.has(cell)
+spec fn is_on_ring(cell: (Int, Int), ring: Int) -> Bool {
+  opaque
+  ring * ring <= cell.0 * cell.0 + cell.1 * cell.1 < (ring + 1) * (ring + 1)
 }
 
-// Like `is_nearest`, but only among the places inside this ring, and these cells of it.
-spec fn Drill.is_nearest_tried(
-  self,
-  ring: Int,
-  cells: [(Int, Int)],
-  position: Position,
-  search: Search,
-) -> Bool {
+// The square of the distance at which a ring begins.
+spec fn start_of(ring: Int, search: Search) -> Int {
   opaque
-  @is_ranked(position.cue, search.count)
-    and (every spot in @spots {
-      suits(spot.center, @access, position, search)
-        and is_tried(cell_of(spot.center, position, search), ring, cells)
-    })
-    and every center: Point {
-      if suits(center, @access, position, search)
-          and is_tried(cell_of(center, position, search), ring, cells) {
-        @accounts_for(center, position.cue, search.count)
-      }
-    }
+  (ring * search.step) * (ring * search.step)
+}
+
+spec fn are_distinct(cells: [(Int, Int)]) -> Bool {
+  opaque
+  every j in 0..cells.size {
+    every i in 0..j { cells[i] != cells[j] }
+  }
 }
 
 // Each cell of the ring is there once.
 spec fn is_ring(cells: [(Int, Int)], ring: Int) -> Bool {
   opaque
-  (every j in 0..cells.size {
-    ring_of(cells[j]) == ring and every i in 0..j { cells[i] != cells[j] }
-  })
-    and every across in -ring..=ring {
-      every up in -ring..=ring {
-        if ring_of((across, up)) == ring { cells.has((across, up)) }
-      }
-    }
+  are_distinct(cells) and every cell: (Int, Int) { cells.has(cell) == is_on_ring(cell, ring) }
 }
 
-spec fn ring_cell(ring: Int, at: Int) -> (Int, Int) {
-  i = at / 4 - ring
-  if at % 4 == 0 {
-    (i, -ring)
-  } else if at % 4 == 1 {
-    (ring, i)
-  } else if at % 4 == 2 {
-    (-i, ring)
-  } else {
-    (-ring, -i)
+// Where quarter turns take the cell, so that it's right of the middle and not below it.
+spec fn turned(cell: (Int, Int)) -> (Int, Int) {
+  (x, y) = cell
+  if x > 0 and y >= 0 { return (x, y) }
+  if y > 0 { return (y, -x) }
+  if x < 0 { (-x, -y) } else { (-y, x) }
+}
+
+// Like `is_ring`, but only for the cells that turn to an earlier column, or to lower in this one.
+spec fn is_ring_before(cells: [(Int, Int)], ring: Int, across: Int, up: Int) -> Bool {
+  opaque
+  are_distinct(cells) and every cell: (Int, Int) {
+    cells.has(cell)
+      == (is_on_ring(turned(cell), ring) and 0 < turned(cell).0 and turned(cell) < (across, up))
   }
 }
 
-spec fn ring_index(ring: Int, across: Int, up: Int) -> Int {
-  if up == -ring and across < ring { return 4 * (across + ring) }
-  if across == ring and up < ring { return 4 * (up + ring) + 1 }
-  if up == ring and across > -ring { 4 * (ring - across) + 2 } else { 4 * (ring - up) + 3 }
+proof fn cell_is_added(cells: [(Int, Int)], ring: Int, across: Int, up: Int) {
+  spec turns = [(across, up), (-up, across), (-across, -up), (up, -across)]
+
+  require across > 0,
+    up >= 0,
+    is_on_ring((across, up), ring),
+    is_ring_before(cells, ring, across, up)
+
+  claim is_ring_before(cells + turns, ring, across, up + 1)
+
+  unfold is_ring_before(cells, ring, across, up)
+  prove every cell: (Int, Int) { turns.has(cell) == (turned(cell) == (across, up)) }
+  prove every cell in turns { not cells.has(cell) }
+  prove are_distinct(turns)
+  new_cells_are_distinct(cells, turns)
 }
 
-proof fn cells_make_ring(cells: [(Int, Int)], ring: Int) {
-  require ring > 0, cells.size == 8 * ring, every at, cell in cells { cell == ring_cell(ring, at) }
+proof fn new_cells_are_distinct(cells: [(Int, Int)], added: [(Int, Int)]) {
+  require are_distinct(cells), are_distinct(added), every cell in added { not cells.has(cell) }
+  claim are_distinct(cells + added)
+}
+
+// None of the column is on the ring below `inner`, or from `outer` on.
+proof fn gap_is_skipped(cells: [(Int, Int)], ring: Int, across: Int, inner: Int, outer: Int) {
+  require inner >= 0,
+    every up: Int {
+      is_on_ring((across, up), ring) == (inner <= up.abs() < outer)
+    }
+
+  claim if is_ring_before(cells, ring, across, 0) { is_ring_before(cells, ring, across, inner) }
+  claim if is_ring_before(cells, ring, across, outer) { is_ring_before(cells, ring, across + 1, 0) }
+}
+
+proof fn columns_make_ring(cells: [(Int, Int)], ring: Int) {
+  require ring > 0, is_ring_before(cells, ring, ring + 1, 0)
   claim is_ring(cells, ring)
 
-  prove every across in -ring..=ring {
-    every up in -ring..=ring {
-      if ring_of((across, up)) == ring { cells[ring_index(ring, across, up)] == (across, up) }
-    }
+  ring_is_bounded(ring)
+  prove every cell: (Int, Int) { is_on_ring(turned(cell), ring) == is_on_ring(cell, ring) }
+}
+
+spec fn is_least_root(root: Int, square: Int) -> Bool {
+  root >= 0 and square <= root * root and (root == 0 or (root - 1) * (root - 1) < square)
+}
+
+proof fn root_divides_numbers(root: Int, square: Int, n: Int) {
+  require is_least_root(root, square)
+  claim (n * n >= square) == (n.abs() >= root)
+}
+
+proof fn column_of_ring(ring: Int, across: Int, inner: Int, outer: Int) {
+  require ring > 0, is_least_root(inner, ring * ring - across * across)
+  require is_least_root(outer, (ring + 1) * (ring + 1) - across * across)
+  claim inner <= outer
+  claim every up: Int {
+    is_on_ring((across, up), ring) == (inner <= up.abs() < outer)
+  } by {
+    root_divides_numbers(inner, ring * ring - across * across, up)
+    root_divides_numbers(outer, (ring + 1) * (ring + 1) - across * across, up)
+  }
+}
+
+proof fn ring_is_bounded(ring: Int) {
+  require ring > 0
+  claim every cell: (Int, Int) {
+    if is_on_ring(cell, ring) { cell.0 <= ring and cell != (0, 0) }
   }
 }
 
@@ -107,7 +146,7 @@ spec fn is_outcome(tried: Spot?, cell: (Int, Int), position: Position, search: S
 }
 
 proof fn outcome_of_trying(tried: Spot?, across: Int, up: Int, position: Position, search: Search) {
-  require ring_of((across, up)) > 0
+  require across != 0 or up != 0
   require is_spot_at(tried, across * search.step, up * search.step, position, search.within)
   claim is_outcome(tried, (across, up), position, search)
 
@@ -124,49 +163,107 @@ proof fn whole_steps(count: Int, step: Int) {
   claim if count != 0 { (count * step) * (count * step) > 0 }
 }
 
-proof fn suitable_place_is_on_a_ring(
+proof fn ring_goes_by_distance(
   center: Point,
   access: Access,
+  ring: Int,
   position: Position,
   search: Search,
 ) {
   require suits(center, access, position, search)
 
   spec cell = cell_of(center, position, search)
-  spec least = ring_of(cell) * search.step
-  claim center.x == position.cue.x + cell.0 * search.step
-    and center.y == position.cue.y + cell.1 * search.step
-  claim 1 <= ring_of(cell) <= search.within / search.step
-  claim least * least <= center.distance_squared(position.cue)
+  claim is_on_ring(cell, ring)
+    == (start_of(ring, search)
+      <= center.distance_squared(position.cue)
+      < start_of(ring + 1, search))
 
   unfold suits(center, access, position, search)
-  prove least * least <= center.distance_squared(position.cue)
-  exact.signed_squares(least, -search.within)
+  prove center.x == position.cue.x + cell.0 * search.step
+    and center.y == position.cue.y + cell.1 * search.step
+  spec (size, area) = (cell.0 * cell.0 + cell.1 * cell.1, search.step * search.step)
+  prove center.distance_squared(position.cue) == size * area
+  prove start_of(ring, search) == (ring * ring) * area
+  prove start_of(ring + 1, search) == ((ring + 1) * (ring + 1)) * area
+  scaling_keeps_order(size, ring * ring, area)
+  scaling_keeps_order(size, (ring + 1) * (ring + 1), area)
 }
 
-spec fn are_nearest_tried(
-  found: [Drill],
-  ring: Int,
+proof fn scaling_keeps_order(a: Int, b: Int, factor: Int) {
+  require factor > 0
+  claim (a * factor < b * factor) == (a < b)
+}
+
+spec fn have_own_places(spots: [Spot]) -> Bool {
+  every j in 0..spots.size {
+    every i in 0..j { spots[i].center != spots[j].center }
+  }
+}
+
+// The spots are the places in these cells that give a wanted access, once each.
+spec fn are_spots_in(
+  spots: [Spot],
   cells: [(Int, Int)],
+  wanted: [Access],
   position: Position,
   search: Search,
 ) -> Bool {
-  has_each_access(found)
-    and every drill in found { drill.is_nearest_tried(ring, cells, position, search) }
+  opaque
+  have_own_places(spots)
+    and (every spot in spots {
+      suits(spot.center, spot.seen.access(), position, search)
+        and cells.has(cell_of(spot.center, position, search))
+    })
+    and every center: Point, access: Access {
+      if suits(center, access, position, search)
+          and wanted.has(access)
+          and cells.has(cell_of(center, position, search)) {
+        spots.any(spot => spot.center == center and spot.seen.access() == access)
+      }
+    }
 }
 
-// Trying a cell settles it for every drill but the one that its spot belongs in.
+// The same for a whole ring, which is known by its distances.
+spec fn are_spots_on_ring(
+  spots: [Spot],
+  ring: Int,
+  wanted: [Access],
+  position: Position,
+  search: Search,
+) -> Bool {
+  opaque
+  (low, high) = (start_of(ring, search), start_of(ring + 1, search))
+  have_own_places(spots)
+    and (every spot in spots {
+      suits(spot.center, spot.seen.access(), position, search)
+        and low <= spot.center.distance_squared(position.cue) < high
+    })
+    and every center: Point, access: Access {
+      if suits(center, access, position, search)
+          and wanted.has(access)
+          and low <= center.distance_squared(position.cue) < high {
+        spots.any(spot => spot.center == center and spot.seen.access() == access)
+      }
+    }
+}
+
+proof fn cell_is_new(cells: [(Int, Int)], ring: Int, index: Int) {
+  require is_ring(cells, ring), 0 <= index < cells.size
+  claim is_on_ring(cells[index], ring) and not cells[..index].has(cells[index])
+}
+
 proof fn cell_is_tried(
-  found: [Drill],
+  spots: [Spot],
   tried: Spot?,
   ring: Int,
   cells: [(Int, Int)],
   index: Int,
+  wanted: [Access],
   position: Position,
   search: Search,
 ) {
   require ring > 0, is_ring(cells, ring), 0 <= index < cells.size
-  require are_nearest_tried(found, ring, cells[..index], position, search)
+  require are_spots_in(spots, cells[..index], wanted, position, search)
   require is_spot_at(
     tried,
     cells[index].0 * search.step,
@@ -174,139 +271,151 @@ proof fn cell_is_tried(
     position,
     search.within,
   )
-  claim is_outcome(tried, cells[index], position, search)
-  claim every drill in found {
-    if tried is some(spot) and spot.seen.access() == drill.access {
-      drill.is_ranked(position.cue, search.count)
-        and not drill.spots.any(kept => kept.center == spot.center)
-    } else {
-      drill.is_nearest_tried(ring, cells[..index + 1], position, search)
-    }
-  } by {
-    if tried is some(spot) and spot.seen.access() == drill.access {
-      spot_is_new(drill, spot, ring, cells, index, position, search)
-    } else {
-      other_drill_is_unchanged(drill, tried, ring, cells, index, position, search)
-    }
+  claim if tried is some(spot) and wanted.has(spot.seen.access()) {
+    are_spots_in(spots + [spot], cells[..index + 1], wanted, position, search)
+  } else {
+    are_spots_in(spots, cells[..index + 1], wanted, position, search)
   }
 
+  ring_is_bounded(ring)
+  cell_is_new(cells, ring, index)
   outcome_of_trying(tried, cells[index].0, cells[index].1, position, search)
 }
 
-proof fn other_drill_is_unchanged(
-  drill: Drill,
-  tried: Spot?,
+proof fn ring_is_tried(
+  spots: [Spot],
   ring: Int,
   cells: [(Int, Int)],
-  index: Int,
+  wanted: [Access],
   position: Position,
   search: Search,
 ) {
-  require 0 <= index < cells.size, drill.is_nearest_tried(ring, cells[..index], position, search)
-  require is_outcome(tried, cells[index], position, search)
-  require if tried is some(spot) { spot.seen.access() != drill.access }
-  claim drill.is_nearest_tried(ring, cells[..index + 1], position, search)
+  require is_ring(cells, ring), are_spots_in(spots, cells, wanted, position, search)
+  claim are_spots_on_ring(spots, ring, wanted, position, search)
+
+  prove every center: Point, access: Access {
+    if suits(center, access, position, search) {
+      cells.has(cell_of(center, position, search))
+        == (start_of(ring, search)
+          <= center.distance_squared(position.cue)
+          < start_of(ring + 1, search))
+    }
+  } by {
+    ring_goes_by_distance(center, access, ring, position, search)
+  }
 }
 
-proof fn spot_is_new(
-  drill: Drill,
-  spot: Spot,
-  ring: Int,
-  cells: [(Int, Int)],
-  index: Int,
+// Like `is_nearest`, but only among the places inside this ring.
+spec fn Drill.is_nearest_inside(self, ring: Int, position: Position, search: Search) -> Bool {
+  opaque
+  @is_ranked(position.cue, search.count)
+    and (every spot in @spots {
+      suits(spot.center, @access, position, search)
+        and spot.center.distance_squared(position.cue) < start_of(ring, search)
+    })
+    and every center: Point {
+      if suits(center, @access, position, search)
+          and center.distance_squared(position.cue) < start_of(ring, search) {
+        @accounts_for(center, position.cue, search.count)
+      }
+    }
+}
+
+// No two are in one place, and each is farther away than all of those that are kept.
+spec fn are_beyond(farther: [Spot], kept: [Spot], origin: Point) -> Bool {
+  have_own_places(farther) and every far in farther {
+    every near in kept {
+      near.center.distance_squared(origin) < far.center.distance_squared(origin)
+    }
+  }
+}
+
+proof fn suitable_place_is_on_a_ring(
+  center: Point,
+  access: Access,
   position: Position,
   search: Search,
 ) {
-  require 0 <= index < cells.size, drill.is_nearest_tried(ring, cells[..index], position, search)
-  require is_ring(cells, ring), is_outcome(spot, cells[index], position, search)
-  claim drill.is_ranked(position.cue, search.count)
-    and not drill.spots.any(kept => kept.center == spot.center)
+  require suits(center, access, position, search)
+  claim start_of(1, search) <= center.distance_squared(position.cue)
+  claim center.distance_squared(position.cue) < start_of(search.within / search.step + 1, search)
+
+  unfold suits(center, access, position, search)
+  ring_goes_by_distance(center, access, 0, position, search)
+  spec cell = cell_of(center, position, search)
+  prove cell.0 != 0 or cell.1 != 0
+  prove not is_on_ring(cell, 0)
+  prove search.within < (search.within / search.step + 1) * search.step
+  exact.signed_squares((search.within / search.step + 1) * search.step, -search.within)
 }
 
-proof fn offered_drill_is_nearest(
+proof fn search_starts_empty(found: [Drill], position: Position, search: Search) {
+  require every drill in found { drill.spots.is_empty() }
+  claim every drill in found { drill.is_nearest_inside(1, position, search) }
+
+  prove every center: Point, access: Access {
+    if suits(center, access, position, search) {
+      start_of(1, search) <= center.distance_squared(position.cue)
+    }
+  } by {
+    suitable_place_is_on_a_ring(center, access, position, search)
+  }
+}
+
+proof fn filled_drill_is_nearest(
   before: Drill,
   after: Drill,
-  spot: Spot,
+  spots: [Spot],
   ring: Int,
-  cells: [(Int, Int)],
-  index: Int,
+  wanted: [Access],
   position: Position,
   search: Search,
 ) {
   spec (cue, count) = (position.cue, search.count)
 
-  require 0 <= index < cells.size, before.is_nearest_tried(ring, cells[..index], position, search)
-  require is_outcome(spot, cells[index], position, search)
-  require after.access == before.access, after.access == spot.seen.access()
-  require every kept in after.spots { kept == spot or before.spots.has(kept) }
-  require after.is_ranked(cue, count), after.accounts_for(spot.center, cue, count)
-  require every center: Point {
-    if before.accounts_for(center, cue, count) { after.accounts_for(center, cue, count) }
+  require ring > 0, before.is_nearest_inside(ring, position, search)
+  require are_spots_on_ring(spots, ring, wanted, position, search)
+  require wanted.has(before.access) or before.spots.size >= count
+  require after.access == before.access
+  require every kept in after.spots {
+    before.spots.has(kept) or (spots.has(kept) and kept.seen.access() == after.access)
   }
 
-  claim after.is_nearest_tried(ring, cells[..index + 1], position, search)
+  require if before.is_ranked(cue, count) and are_beyond(spots, before.spots, cue) {
+    after.is_ranked(cue, count)
+      and (every spot in spots {
+        if spot.seen.access() == after.access { after.accounts_for(spot.center, cue, count) }
+      })
+      and every center: Point {
+        if before.accounts_for(center, cue, count) { after.accounts_for(center, cue, count) }
+      }
+  }
 
-  unfold before.is_nearest_tried(ring, cells[..index], position, search)
+  claim after.is_nearest_inside(ring + 1, position, search)
+
+  unfold before.is_nearest_inside(ring, position, search)
+  unfold are_spots_on_ring(spots, ring, wanted, position, search)
+  prove start_of(ring, search) <= start_of(ring + 1, search)
+  prove before.is_ranked(cue, count) and are_beyond(spots, before.spots, cue)
 }
 
-proof fn ring_is_tried(
-  drill: Drill,
-  ring: Int,
-  cells: [(Int, Int)],
-  position: Position,
-  search: Search,
-) {
-  require is_ring(cells, ring), drill.is_nearest_tried(ring, cells, position, search)
-  claim drill.is_nearest_tried(ring + 1, [], position, search)
-}
-
-proof fn settled_drill_is_nearest(drill: Drill, ring: Int, position: Position, search: Search) {
-  spec least = ring * search.step
-
-  require ring > 0,
-    drill.is_nearest_tried(ring, [], position, search),
-    drill.spots.size == search.count
-  require every spot in drill.spots { spot.center.distance_squared(position.cue) < least * least }
-
+proof fn full_drill_is_nearest(drill: Drill, ring: Int, position: Position, search: Search) {
+  require drill.is_nearest_inside(ring, position, search), drill.spots.size >= search.count
   claim drill.is_nearest(position, search)
-
-  prove every center: Point {
-    if suits(center, drill.access, position, search)
-        and ring_of(cell_of(center, position, search)) >= ring {
-      least * least <= center.distance_squared(position.cue)
-    }
-  } by {
-    suitable_place_is_on_a_ring(center, drill.access, position, search)
-  }
 }
 
 proof fn last_ring_is_far_enough(drill: Drill, position: Position, search: Search) {
   spec ring = search.within / search.step + 1
 
-  require drill.is_nearest_tried(ring, [], position, search)
+  require drill.is_nearest_inside(ring, position, search)
 
   claim drill.is_nearest(position, search)
 
   prove every center: Point {
     if suits(center, drill.access, position, search) {
-      ring_of(cell_of(center, position, search)) < ring
+      center.distance_squared(position.cue) < start_of(ring, search)
     }
   } by {
     suitable_place_is_on_a_ring(center, drill.access, position, search)
-  }
-}
-
-proof fn ring_is_tried_for_all(
-  found: [Drill],
-  ring: Int,
-  cells: [(Int, Int)],
-  position: Position,
-  search: Search,
-) {
-  require is_ring(cells, ring), are_nearest_tried(found, ring, cells, position, search)
-  claim are_nearest_tried(found, ring + 1, [], position, search)
-
-  prove every drill in found { drill.is_nearest_tried(ring + 1, [], position, search) } by {
-    ring_is_tried(drill, ring, cells, position, search)
   }
 }
