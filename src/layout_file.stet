@@ -1,7 +1,7 @@
 // Reads the file in which a coach records a position. README.md describes it.
 import unicode
 import ./layout {
-  Ball, Coordinate, Diameter, Layout, Length, Millimeters, Misplaced, Point, Position, Table,
+  Ball, Coordinate, Diameter, Layout, Length, Millimeters, Misplaced, Name, Point, Position, Table,
 }
 
 const snooker_diameter = 5250
@@ -90,6 +90,12 @@ fn misplaced(line: BallLine, reason: Misplaced) -> Refusal {
   Refusal { line_number: line.line_number, message }
 }
 
+fn has_unseen_character(word: Str, line_number: Int) -> Refusal {
+  unseen = word.chars.first_where(c => layout.is_unseen(c)) else panic("the word would be a Name")
+  code = Int(unseen).hex(4).upper_ascii()
+  Refusal { line_number, message: "a name can't have the unseen character U+{code}" }
+}
+
 fn Draft.add_line(edit self, line: Str, line_number: Int) {
   if pool_ball_number(line) is some(number) {
     fail Refusal {
@@ -115,11 +121,7 @@ fn Draft.add_line(edit self, line: Str, line_number: Int) {
     }
   }
 
-  if name.chars.first_where(c => layout.is_unseen(c)) is some(unseen) {
-    code = Int(unseen).hex(4).upper_ascii()
-    fail Refusal { line_number, message: "a name can't have the unseen character U+{code}" }
-  }
-
+  visible_name = Name.of(name) else fail has_unseen_character(name, line_number)
   if @first_words.has(name) {
     fail Refusal { line_number, message: "{name} is given twice" }
   }
@@ -141,7 +143,7 @@ fn Draft.add_line(edit self, line: Str, line_number: Int) {
         message: "expected `{name} X Y`, in whole millimeters from -1000000 to 1000000",
       }
 
-      entry = BallLine { line_number, ball: Ball { name, center } }
+      entry = BallLine { line_number, ball: Ball { name: visible_name, center } }
       if name == "cue" { @cue = entry } else { @balls.push(entry) }
     }
   }
