@@ -1,11 +1,5 @@
 # Notes
 
-## Open question
-What should `--round` do with a position that can't be rounded? Its ticket rounds every one, but the
-rounded place may be in a ball or a cushion, or give another access, and that would break rule 6.
-For now such a position is listed where it was found, unrounded, so each difficulty keeps the
-positions that were chosen for it. It could instead be left out, or give way to a farther one.
-
 ## Rules that must always hold
 Without `--any`, the target is the only ball on. With it, rules 1, 3, 4 and 8 hold for each ball on,
 as if the other balls on were off the table.
@@ -44,6 +38,7 @@ as if the other balls on were off the table.
 - A `table` line limits where balls and practice positions can be, and which shots are playable.
   Without one, the cloth has no end.
 - A search of a whole table at 1 mm may take minutes. With `--any`, each ball on adds to the time.
+  A long list adds time about in step with its length.
 - Every ball that isn't on can block. Without `--any`, that includes another red.
 - With `--any`, the words of TARGET are taken just as they're typed, so a space after a comma is
   part of the next word, and a name with a comma in it can't be put on. `cue` is refused even if
@@ -60,8 +55,9 @@ as if the other balls on were off the table.
 - Where balls share a character of the text drawing, the first of `C`, `T`, `B`, `t` and `o` shows.
 - Practice positions are listed nearest first, then by x and then by y, going by the places as
   they're listed. The cue ball's own position is never one of them.
-- `--round` moves a position's x and y together or not at all. One whose rounded place has a
-  coordinate beyond a million stays unrounded too, since a file couldn't hold it.
+- `--round` moves a position's x and y together or not at all. One that can't be rounded stays
+  listed, unrounded and unmarked. So does one whose rounded place has a coordinate beyond a million,
+  since a file couldn't hold it.
 - A line, and so a comment, ends at any of Unicode's line endings, such as a bare carriage return.
 - A line such as `#8 1000 900` is refused whatever the size or the sign of its numbers. As on any
   line, only spaces and tabs separate its words, so with a no-break space in it, it's a comment.
