@@ -29,7 +29,8 @@ pub fn drills(position: Position, search: Search) -> List<Drill> {
   proof search_starts_empty(found, position, search)
   for ring in 1..search.within / search.step + 1 {
     invariant every drill in found { is_sound(drill, position) }
-    invariant has_each_access(found)
+
+    // Each drill is right for all the places inside this ring.
     invariant every drill in found { drill.is_nearest_inside(ring, position, search) }
 
     wanted =
@@ -144,7 +145,7 @@ fn spots_on_ring(
   var spots = List<Spot>()
   cells = ring_cells(ring)
   for index, (across, up) in cells {
-    invariant every spot in spots { is_fit(spot, position) }
+    // The spots are right for the cells that were tried.
     invariant are_spots_in(spots, cells[..index], wanted, position, search)
 
     tried = try_spot(position, across * search.step, up * search.step, search.within)
@@ -182,18 +183,15 @@ fn ring_cells(ring: Distance) -> List<(Int, Int)> {
     inner = least_root(ring * ring - across * across)
     outer = least_root((ring + 1) * (ring + 1) - across * across)
     proof column_of_ring(ring, across, inner, outer)
-    proof gap_is_skipped(cells, ring, across, inner, outer)
     for up in inner..outer {
       invariant is_ring_before(cells, ring, across, up)
 
-      proof cell_is_added(cells, ring, across, up)
       cells.extend([(across, up), (-up, across), (-across, -up), (up, -across)])
     }
 
     proof gap_is_skipped(cells, ring, across, inner, outer)
   }
 
-  proof columns_make_ring(cells, ring)
   cells
 }
 

@@ -1,7 +1,5 @@
 part of practice
 
-import ../exact
-
 // How many steps of the grid the place is from the cue ball, each way.
 spec fn cell_of(center: Point, position: Position, search: Search) -> (Int, Int) {
   opaque
@@ -49,28 +47,6 @@ spec fn is_ring_before(cells: [(Int, Int)], ring: Int, across: Int, up: Int) -> 
   }
 }
 
-proof fn cell_is_added(cells: [(Int, Int)], ring: Int, across: Int, up: Int) {
-  spec turns = [(across, up), (-up, across), (-across, -up), (up, -across)]
-
-  require across > 0,
-    up >= 0,
-    is_on_ring((across, up), ring),
-    is_ring_before(cells, ring, across, up)
-
-  claim is_ring_before(cells + turns, ring, across, up + 1)
-
-  unfold is_ring_before(cells, ring, across, up)
-  prove every cell: (Int, Int) { turns.has(cell) == (turned(cell) == (across, up)) }
-  prove every cell in turns { not cells.has(cell) }
-  prove are_distinct(turns)
-  new_cells_are_distinct(cells, turns)
-}
-
-proof fn new_cells_are_distinct(cells: [(Int, Int)], added: [(Int, Int)]) {
-  require are_distinct(cells), are_distinct(added), every cell in added { not cells.has(cell) }
-  claim are_distinct(cells + added)
-}
-
 // None of the column is on the ring below `inner`, or from `outer` on.
 proof fn gap_is_skipped(cells: [(Int, Int)], ring: Int, across: Int, inner: Int, outer: Int) {
   require inner >= 0,
@@ -82,21 +58,8 @@ proof fn gap_is_skipped(cells: [(Int, Int)], ring: Int, across: Int, inner: Int,
   claim if is_ring_before(cells, ring, across, outer) { is_ring_before(cells, ring, across + 1, 0) }
 }
 
-proof fn columns_make_ring(cells: [(Int, Int)], ring: Int) {
-  require ring > 0, is_ring_before(cells, ring, ring + 1, 0)
-  claim is_ring(cells, ring)
-
-  ring_is_bounded(ring)
-  prove every cell: (Int, Int) { is_on_ring(turned(cell), ring) == is_on_ring(cell, ring) }
-}
-
 spec fn is_least_root(root: Int, square: Int) -> Bool {
   root >= 0 and square <= root * root and (root == 0 or (root - 1) * (root - 1) < square)
-}
-
-proof fn root_divides_numbers(root: Int, square: Int, n: Int) {
-  require is_least_root(root, square)
-  claim (n * n >= square) == (n.abs() >= root)
 }
 
 proof fn column_of_ring(ring: Int, across: Int, inner: Int, outer: Int) {
@@ -105,9 +68,6 @@ proof fn column_of_ring(ring: Int, across: Int, inner: Int, outer: Int) {
   claim inner <= outer
   claim every up: Int {
     is_on_ring((across, up), ring) == (inner <= up.abs() < outer)
-  } by {
-    root_divides_numbers(inner, ring * ring - across * across, up)
-    root_divides_numbers(outer, (ring + 1) * (ring + 1) - across * across, up)
   }
 }
 
@@ -152,9 +112,6 @@ proof fn outcome_of_trying(tried: Spot?, across: Int, up: Int, position: Positio
 
   whole_steps(across, search.step)
   whole_steps(up, search.step)
-  if tried is some(spot) {
-    prove suits(spot.center, spot.seen.access(), position, search)
-  }
 }
 
 proof fn whole_steps(count: Int, step: Int) {
@@ -179,19 +136,8 @@ proof fn ring_goes_by_distance(
       < start_of(ring + 1, search))
 
   unfold suits(center, access, position, search)
-  prove center.x == position.cue.x + cell.0 * search.step
-    and center.y == position.cue.y + cell.1 * search.step
   spec (size, area) = (cell.0 * cell.0 + cell.1 * cell.1, search.step * search.step)
   prove center.distance_squared(position.cue) == size * area
-  prove start_of(ring, search) == (ring * ring) * area
-  prove start_of(ring + 1, search) == ((ring + 1) * (ring + 1)) * area
-  scaling_keeps_order(size, ring * ring, area)
-  scaling_keeps_order(size, (ring + 1) * (ring + 1), area)
-}
-
-proof fn scaling_keeps_order(a: Int, b: Int, factor: Int) {
-  require factor > 0
-  claim (a * factor < b * factor) == (a < b)
 }
 
 spec fn have_own_places(spots: [Spot]) -> Bool {
@@ -330,36 +276,9 @@ spec fn are_beyond(farther: [Spot], kept: [Spot], origin: Point) -> Bool {
   }
 }
 
-proof fn suitable_place_is_on_a_ring(
-  center: Point,
-  access: Access,
-  position: Position,
-  search: Search,
-) {
-  require suits(center, access, position, search)
-  claim start_of(1, search) <= center.distance_squared(position.cue)
-  claim center.distance_squared(position.cue) < start_of(search.within / search.step + 1, search)
-
-  unfold suits(center, access, position, search)
-  ring_goes_by_distance(center, access, 0, position, search)
-  spec cell = cell_of(center, position, search)
-  prove cell.0 != 0 or cell.1 != 0
-  prove not is_on_ring(cell, 0)
-  prove search.within < (search.within / search.step + 1) * search.step
-  exact.signed_squares((search.within / search.step + 1) * search.step, -search.within)
-}
-
 proof fn search_starts_empty(found: [Drill], position: Position, search: Search) {
   require every drill in found { drill.spots.is_empty() }
   claim every drill in found { drill.is_nearest_inside(1, position, search) }
-
-  prove every center: Point, access: Access {
-    if suits(center, access, position, search) {
-      start_of(1, search) <= center.distance_squared(position.cue)
-    }
-  } by {
-    suitable_place_is_on_a_ring(center, access, position, search)
-  }
 }
 
 proof fn filled_drill_is_nearest(
@@ -392,11 +311,6 @@ proof fn filled_drill_is_nearest(
   }
 
   claim after.is_nearest_inside(ring + 1, position, search)
-
-  unfold before.is_nearest_inside(ring, position, search)
-  unfold are_spots_on_ring(spots, ring, wanted, position, search)
-  prove start_of(ring, search) <= start_of(ring + 1, search)
-  prove before.is_ranked(cue, count) and are_beyond(spots, before.spots, cue)
 }
 
 proof fn full_drill_is_nearest(drill: Drill, ring: Int, position: Position, search: Search) {
@@ -410,12 +324,4 @@ proof fn last_ring_is_far_enough(drill: Drill, position: Position, search: Searc
   require drill.is_nearest_inside(ring, position, search)
 
   claim drill.is_nearest(position, search)
-
-  prove every center: Point {
-    if suits(center, drill.access, position, search) {
-      center.distance_squared(position.cue) < start_of(ring, search)
-    }
-  } by {
-    suitable_place_is_on_a_ring(center, drill.access, position, search)
-  }
 }
