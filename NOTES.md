@@ -68,7 +68,7 @@ as if the other balls on were off the table.
 - A picture is 1200 pixels wide, unless it grows to hold a name. Then it gains pixels and keeps its
   scale, and the key moves down to stay below the names.
 - A name keeps off the practice marks and other names' lines if there's room nearby, but may be on a
-  lane. With more than 100 balls, each name just goes up and to the right of its ball.
+  lane. With more than 32 balls, each name just goes up and to the right of its ball.
 - A picture is known only by its first four bytes, `<svg`. If an `--svg` file has something in it
   that can't be read, it's left alone, and that counts as a failure to write.
 - `--svg /dev/stdout` prints the picture, wherever standard output leads, as do `/dev/fd/1` and

@@ -11,36 +11,35 @@ pub data Label {
   tie: Segment?,  // a line from the ball
 }
 
-// The room that a text needs around its baseline, in units of the font's size.
-data Extent { length: F64, margin: F64, above: F64, below: F64 }
+// A text, and the room that it needs around its baseline, in units of the font's size.
+pub type Measured { text: Text, length: F64, margin: F64, above: F64, below: F64 }
 
 // The text is level with the end of the tie, and runs away from its start. So however much narrower
 // the font is, the two stay together. `letter` is the font's size.
-pub fn Label.new(text: Str, tie: Segment, letter: F64) -> Label {
+pub fn Label.new(name: Measured, tie: Segment, letter: F64) -> Label {
   runs_left = tie.end.x < tie.start.x
   space = if runs_left { -0.15 } else { 0.15 }
   anchor = Place { x: tie.end.x + space * letter, y: tie.end.y + letter / 3.0 }
 
-  extent = extent_of(text)
-  start = if runs_left { anchor.x - extent.length * letter } else { anchor.x }
+  start = if runs_left { anchor.x - name.length * letter } else { anchor.x }
   frame = Frame {
-    left: start - extent.margin * letter,
-    top: anchor.y - extent.above * letter,
-    width: (extent.length + 2.0 * extent.margin) * letter,
-    height: (extent.above + extent.below) * letter,
+    left: start - name.margin * letter,
+    top: anchor.y - name.above * letter,
+    width: (name.length + 2.0 * name.margin) * letter,
+    height: (name.above + name.below) * letter,
   }
 
-  Label { text, anchor, runs_left, frame, tie }
+  Label { text: name.text, anchor, runs_left, frame, tie }
 }
 
-fn extent_of(text: Str) -> Extent {
+pub fn measure(text: Str) -> Measured {
   // Other scripts reach farther from their places, and combining marks pile up.
   marks = text.char_count() - unicode.grapheme_count(text)
   spill = if text.chars.all(c => is_common(c)) { 0.0 } else { 1.0 + 0.35 * F64(marks) }
 
   var length = 0.0
   for c in text.chars { length += greatest_width(c) }
-  Extent { length, margin: 0.25 + spill, above: 1.1 + spill, below: 0.4 + spill }
+  Measured { text, length, margin: 0.25 + spill, above: 1.1 + spill, below: 0.4 + spill }
 }
 
 // Everyday Latin, Greek or Cyrillic.

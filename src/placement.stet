@@ -1,12 +1,12 @@
 // Finds a place in the picture for each ball's name, one after another. A name tries places all
 // around its ball, farther and farther out, and takes the least awkward one that's clear.
 import math { tau }
-import ./label { Label }
+import ./label { Label, Measured }
 import ./shape { Circle, Frame, Place, Segment }
 
-// The search takes time as the square of the number of balls. With more, each name just goes up and
-// to the right.
-const max_searched_balls = 100
+// A snooker table has 22. The search slows down steeply in a larger pack, so beyond this each name
+// just goes up and to the right.
+const max_searched_balls = 32
 
 const direction_count = 48
 const round_count = 3
@@ -38,7 +38,9 @@ pub data Picture {
 // Returns a label for each ball.
 pub fn labels(picture: Picture) -> List<Label> {
   if picture.balls.size > max_searched_balls {
-    return picture.balls.map(ball => picture.label_at(ball, tau / 8.0, max_untied_gap))
+    return picture.balls.map(ball => {
+      picture.label_at(label.measure(ball.name), ball.disk, tau / 8.0, max_untied_gap)
+    })
   }
 
   // The middle of a pack goes first, while there's still a way out of it. In the later rounds, each
@@ -67,12 +69,13 @@ fn Picture.crowding_at(self, at: Place, ball: NamedBall) -> F64 {
 
 // There's always a clear place far enough out, so this ends.
 fn Picture.best_label(self, ball: NamedBall, placed: [Label]) -> Label {
+  name = label.measure(ball.name)
   var best: Label? = none, least = F64.infinity(), gap = 0.25
   while gap < least {
     for turn in 0..direction_count {
       // The first is up and to the right, and none is straight up or down.
       angle = tau / 8.0 + tau * (F64(turn) + 0.5) / F64(direction_count)
-      var tried = @label_at(ball, angle, gap)
+      var tried = @label_at(name, ball.disk, angle, gap)
       if not @is_clear(tried.frame, placed) { continue }
       if gap <= max_untied_gap and @is_plainly_own(tried.frame, ball) { tried.tie = none }
 
@@ -96,11 +99,11 @@ fn Picture.best_label(self, ball: NamedBall, placed: [Label]) -> Label {
 
 // The label is `gap` letters from the ball, and tied to it. The tie starts well inside the ball, so
 // that it can't be taken for a neighbor's.
-fn Picture.label_at(self, ball: NamedBall, angle: F64, gap: F64) -> Label {
-  Circle { center, radius } = ball.disk
+fn Picture.label_at(self, name: Measured, ball: Circle, angle: F64, gap: F64) -> Label {
+  Circle { center, radius } = ball
   start = center.moved(angle, radius / 3.0)
   end = center.moved(angle, radius + gap * @letter)
-  Label(ball.name, Segment { start, end }, @letter)
+  Label(name, Segment { start, end }, @letter)
 }
 
 fn Picture.is_clear(self, frame: Frame, placed: [Label]) -> Bool {
