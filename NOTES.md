@@ -63,8 +63,8 @@ as if the other balls on were off the table.
   line, only spaces and tabs separate its words, so with a no-break space in it, it's a comment.
 - `cue`, `table` and `diameter` can't name an object ball, and a word that differs from one only by
   capitals or hidden characters, such as `Table`, is refused.
-- The refusal of a name gives the code of its first unseen character. It gives none if the name has a
-  control character, or reads as one of those three words.
+- The refusal of a name gives the code of its first unseen character. It gives none if the name has
+  a control character, or reads as one of those three words.
 - A picture is 1200 pixels wide, unless it grows to hold a name. Then it gains pixels and keeps its
   scale, and the key moves down to stay below the names.
 - A name keeps off the practice marks and other names' lines if there's room nearby, but may be on a

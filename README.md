@@ -74,17 +74,18 @@ the drawings add a close-up: a bar from the target's left edge to its right, wit
 | `--within MM` | 300 | How far from the cue ball to look for them, up to 5000. |
 | `--step MM` | 25 | The spacing of the grid that they're on. Try a finer one after "none found". A whole table at 1 mm takes minutes. |
 | `--round MM` | | Rounds them to multiples of MM, which is from 1 up to the step. See [Round numbers](#round-numbers). |
-| `--svg FILE` | | Also draws the whole position to scale, with the practice positions. It replaces FILE only if that's empty or begins with `<svg`, and never if it holds the input. |
+| `--svg FILE` | | Also draws the whole position to scale, with the practice positions and [the balls' names](#names-in-the-picture). It replaces FILE only if that's empty or begins with `<svg`, and never if it holds the input. |
 
 It exits with 0 for any verdict, 1 if the position or TARGET is refused, 2 for a wrong command line,
 a file that can't be read or an `--svg` file that isn't a picture, and 3 if it can't write.
 
 ## Names in the picture
 Every ball's name is whole in the `--svg` picture, which grows if it has to. A name is white with a
-dark outline. It stands beside its own ball and nearest to it, or else a thin line ties it to a dot on
-that ball. With up to 22 balls, counting the cue ball, and names of up to eight characters, no name
-overlaps another, a ball, the key or the close-up. A more crowded position still gets every name, but
-they may overlap. The viewer picks the font, and there's room for one as wide as DejaVu Sans.
+dark outline. It stands beside its own ball and nearest to it, or else a thin line ties it to a dot
+on that ball. With up to 22 balls, counting the cue ball, and names of up to eight characters, no
+name overlaps another, a ball, the key or the close-up. A more crowded position still gets every
+name, but they may overlap. The viewer picks the font, and there's room for one as wide as
+DejaVu Sans.
 
 ## Round numbers
 With `--round MM`, the practice positions are chosen as usual, and then each one's x and y go to the
@@ -180,7 +181,8 @@ named `cue`. Balls may touch each other or a cushion, but overlaps are refused. 
 
 A name can be in any alphabet. It's refused if it has a Unicode space, or a character that Unicode
 ignores by default, such as U+00A0 or U+200B in pasted text. **Capitals and look-alike letters still
-make another name,** so `red` doesn't put on `Red1`, or a `red1` with a Cyrillic e, and either can block.
+make another name.** So `red` doesn't put on `Red1`, or a `red1` with a Cyrillic e, and either of
+those can block.
 
 A `#` starts a comment. But a line such as `#8 1000 900` is refused, since it may be meant as a pool
 ball. That's any line whose first word is `#` joined to digits, followed by just two whole numbers
@@ -234,7 +236,10 @@ Where the proofs stop:
 
 Only tested:
 - Reading the file and which balls TARGET puts on, by examples and on generated files, and the
-  command line and exit codes, by examples.
+  command line and exit codes, by examples. Every character beyond ASCII is tried in a name.
+- That the names in the picture are whole, clear and tied to the right balls, on generated packs and
+  scattered positions, measured in DejaVu Sans (src/read_names.tests).
+- That the time grows about in step with the length of the practice list (test/growth.sh).
 - The check that lets `--svg` replace only an empty file or a picture, on generated files. It's
   proved that no file is saved without passing that check.
 - That no blocker or screen is named twice.
@@ -250,4 +255,5 @@ Only tested:
   and at the ends of the ranges. So are the playable shots, on tables that barely hold the balls.
 
 Checked at run time: integer overflow outside the verdict, and that a percentage is a number. Either
-fault would stop the program.
+fault would stop the program. Each name is checked for unseen characters as it's read, and its type
+lets no ball be made without that check.
