@@ -60,7 +60,7 @@ as if the other balls on were off the table.
   since a file couldn't hold it.
 - A line, and so a comment, ends at any of Unicode's line endings, such as a bare carriage return.
 - A line such as `#8 1000 900` is refused whatever the size or the sign of its numbers. As on any
-  line, only spaces and tabs separate its words, so with a no-break space in it, it's a comment.
+  line, only spaces and tabs separate its words, so a no-break space among them leaves it a comment.
 - `cue`, `table` and `diameter` can't name an object ball, and a word that differs from one only by
   capitals or hidden characters, such as `Table`, is refused.
 - The refusal of a name gives the code of its first unseen character. It gives none if the name has

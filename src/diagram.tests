@@ -69,6 +69,7 @@ test "only the most open ball gets a close-up" {
 }
 
 test "every name is whole and stands out, however long it is and however crowded" (seed: u64) {
+  set_time_limit(120s)
   (ball_count, longest_name) = each((2, 8), (22, 8), (6, 200), (30, 12))
   crowd = crowds.draw(seed, ball_count, longest_name)
   svg = diagram_of_file(crowd.file)
