@@ -85,8 +85,8 @@ pub fn ranked(position: Position) -> List<View> {
   // The first ball's access is the player's, however the shares are rounded.
   claim result[0].access() == true_access(position)
 
-  // Rule 10: a shot is in some ball's open lane exactly when it touches a ball on first, and the
-  // player is fully snookered exactly when no shot does.
+  // Rules 1 and 4: a shot is in some ball's open lane exactly when it touches a ball on first, and
+  // the player is fully snookered exactly when no shot does.
   claim every heading: Heading {
     is_in_some_lane(heading, result, position) == hits_ball_on_first(heading, position)
   } by {
@@ -98,8 +98,8 @@ pub fn ranked(position: Position) -> List<View> {
     no_access_means_no_shot(position)
   }
 
-  // Rule 11: a ball on is never a blocker, and the player isn't snookered exactly when some ball on
-  // has both edges clear.
+  // Rules 3 and 4: a ball on is never a blocker, and the player isn't snookered exactly when some
+  // ball on has both edges clear.
   claim every seen in result {
     every named in seen.blockers { not position.targets.has(named.ball) }
   }
