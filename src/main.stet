@@ -115,7 +115,7 @@ fn complain(exit_code: u8, message: Str) -> u8 {
   io.report(exit_code, "snookered: {system.unquoted_line(message)}")
 }
 
-fn main() -> u8 {
+pub fn main() -> u8 {
   options = cli.read<Options>("snookered") catch e { return cli.report(e) }
   run(options) catch failure {
     return match failure {

@@ -2,29 +2,19 @@
 import server/scenarios {
   CommandResult, main_host, read_file, read_file_bytes, run_command, write_file,
 }
+import ./command/tool { frame, report_on, with_tool }
 import ./read_diagram
 import ./read_names
 import ./read_report
 import ./read_sketch
 import ./referee { Scene }
 
-const frame = "diameter 50\ncue 0 0\nred 1000 0\nblue 500 50\n"
-
-fn with_tool(scene: fn()) {
-  scenarios.run(main, autostart: false, files: [("frame", frame)], scene)
-}
-
-// What's printed about the red, with the cue ball at (0, 0). Semicolons separate the lines.
-fn output_for(balls: Str, options: Str = "") -> Text {
-  input = "diameter 50\ncue 0 0\n{balls.replace(";", "\n")}"
-  outcome = run_command("- red {options}".trim(), input: input)
-  expect outcome.exit_code == 0 and outcome.stderr == ""
-  outcome.stdout
-}
+// The start of a file, to which a test adds the object balls.
+const at_origin = "diameter 50; cue 0 0"
 
 test "each kind of access is reported, with its edges, blockers and lane" with scenarios {
   with_tool(() => {
-    expect output_for("red 100 0").starts_with("""
+    expect report_on("{at_origin}; red 100 0", "red").starts_with("""
       red: full access, not snookered
 
       Left edge:   open
@@ -42,23 +32,20 @@ test "each kind of access is reported, with its edges, blockers and lane" with s
       Open lane:   center to 2.866° right, 50% of the target
       """)
 
-    expect output_for("red 1000 0; pink 700 -40; blue 300 0; black 1100 0").starts_with("""
-      red: no access, fully snookered
+    expect report_on("{at_origin}; red 1000 0; pink 700 -40; blue 300 0; black 1100 0", "red")
+      .starts_with("""
+        red: no access, fully snookered
 
-      Left edge:   blocked by blue
-      Right edge:  blocked by blue, pink
-      Blockers:    blue, pink
-      Open lane:   none
-      """)
+        Left edge:   blocked by blue
+        Right edge:  blocked by blue, pink
+        Blockers:    blue, pink
+        Open lane:   none
+        """)
   })
 }
 
-// The verdict's lines, from the open lane on. Semicolons separate the lines of the input.
-fn lane_lines(lines: Str) -> Text {
-  outcome = run_command("- red --count 0", input: lines.replace(";", "\n"))
-  expect outcome.exit_code == 0 and outcome.stderr == ""
-  outcome.stdout.cut_text("\n\n ").0.lines()[5..].join("\n")
-}
+// The verdict's lines, from the open lane on.
+fn from_open_lane(report: Str) -> Text { report.cut_text("\n\n ").0.lines()[5..].join("\n") }
 
 test "a lane that runs into a cushion is open, but isn't playable" with scenarios {
   with_tool(() => {
@@ -100,19 +87,23 @@ test "a lane that runs into a cushion is open, but isn't playable" with scenario
 
 test "cushions cut a lane from either side, and without a table there are none" with scenarios {
   with_tool(() => {
-    expect lane_lines("table 3569 1778; cue 500 27; red 1500 27") == """
+    along_cushion = report_on("table 3569 1778; cue 500 27; red 1500 27", "red --count 0")
+    expect from_open_lane(along_cushion) == """
       Open lane:   3.009° left to 3.009° right, 100% of the target
       Playable:    3.009° left to 0.045° right, 51% of the target, because of a cushion
       Table:       3569 by 1778 mm, with 52.5 mm balls
       """
 
-    expect lane_lines("table 3569 1778; cue 3100 1380; red 3530 1742") == """
+    in_corner = report_on("table 3569 1778; cue 3100 1380; red 3530 1742", "red --count 0")
+    expect from_open_lane(in_corner) == """
       Open lane:   5.359° left to 5.359° right, 100% of the target
       Playable:    4.398° left to 5.001° right, 88% of the target, because of a cushion
       Table:       3569 by 1778 mm, with 52.5 mm balls
       """
 
-    expect lane_lines("tabel 2540 1270; diameter 57.15; cue 500 29; red 1500 29") == """
+    misspelled =
+      report_on("tabel 2540 1270; diameter 57.15; cue 500 29; red 1500 29", "red --count 0")
+    expect from_open_lane(misspelled) == """
       Open lane:   3.276° left to 3.276° right, 100% of the target
       Table:       none given, with 57.15 mm balls
       """
@@ -121,13 +112,15 @@ test "cushions cut a lane from either side, and without a table there are none" 
 
 test "a single shot that a cushion stops is reported" with scenarios {
   with_tool(() => {
-    expect lane_lines("table 2000 1000; diameter 50; cue 500 25; red 1100 75") == """
+    grazing = report_on("table 2000 1000; diameter 50; cue 500 25; red 1100 75", "red --count 0")
+    expect from_open_lane(grazing) == """
       Open lane:   4.764° left to 4.764° right, 100% of the target
       Playable:    4.764° left to 4.764° right, over 99% of the target, because of a cushion
       Table:       2000 by 1000 mm, with 50 mm balls
       """
 
-    expect lane_lines("table 2000 1000; diameter 50; cue 500 25; red 1100 76") == """
+    clear = report_on("table 2000 1000; diameter 50; cue 500 25; red 1100 76", "red --count 0")
+    expect from_open_lane(clear) == """
       Open lane:   4.763° left to 4.763° right, 100% of the target
       Table:       2000 by 1000 mm, with 50 mm balls
       """
@@ -166,8 +159,10 @@ test "the lane is drawn below the verdict" with scenarios {
 
 test "partial access is never rounded to all or nothing" with scenarios {
   with_tool(() => {
-    expect output_for("red 1000 -50; blue 400 50").contains("over 99% of the target")
-    expect output_for("red 1000 0; blue 501 25").contains("under 1% of the target")
+    expect report_on("{at_origin}; red 1000 -50; blue 400 50", "red")
+      .contains("over 99% of the target")
+    expect report_on("{at_origin}; red 1000 0; blue 501 25", "red")
+      .contains("under 1% of the target")
   })
 }
 
@@ -184,8 +179,9 @@ test "practice positions are listed by difficulty" with scenarios {
 
       """)
 
-    expect output_for("red 1000 0").ends_with("Hard (no access)\n    none found\n")
-    expect not output_for("red 1000 0", "--count 0").contains("Practice")
+    expect report_on("{at_origin}; red 1000 0", "red")
+      .ends_with("Hard (no access)\n    none found\n")
+    expect not report_on("{at_origin}; red 1000 0", "red --count 0").contains("Practice")
   })
 }
 
@@ -352,13 +348,6 @@ test "a missing file or a wrong command line exits with 2" with scenarios {
 
     expect run_command("--help").stdout.contains("usage")
   })
-}
-
-// Semicolons separate the lines of the input.
-fn report_on(lines: Str, arguments: Str) -> Text {
-  outcome = run_command("- {arguments}", input: lines.replace(";", "\n"))
-  expect outcome.exit_code == 0 and outcome.stderr == ""
-  outcome.stdout
 }
 
 const three_reds =
@@ -961,9 +950,7 @@ test "--round changes nothing above the practice positions, and loses none of th
 
 // The report down to the end of its drawing, without the two lines that are about the table.
 fn snooker_lines(scene: Scene) -> List<Text> {
-  outcome = run_command("- red --count 0", input: scene.file())
-  expect outcome.exit_code == 0
-  outcome.stdout.lines().filter_map(line => {
+  report_on(scene.file(), "red --count 0").lines().filter_map(line => {
     if line.starts_with("Playable:") or line.starts_with("Table:") { none } else { Text(line) }
   })
 }
