@@ -1,4 +1,6 @@
-fn toward(ahead: Int, left: Int) -> Direction { Direction(Vector(ahead, left), Vector(0, 0), 0) }
+pub fn toward(ahead: Int, left: Int) -> Direction {
+  Direction(Vector(ahead, left), Vector(0, 0), 0)
+}
 
 test "directions are in order from hard right to hard left" {
   thirty_degrees = Direction(Vector(0, 1), Vector(1, 0), 3)

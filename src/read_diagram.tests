@@ -1,5 +1,6 @@
 // Measures the SVG's shapes, and checks them against the referee. Colors are taken from its own
 // key.
+import ./read_numbers { number }
 import ./referee { Disk, Scene, Span, blur }
 
 // The SVG gives lengths to a thousandth of a millimeter.
@@ -149,4 +150,3 @@ pub fn attribute(shape: Str, name: Str) -> Text {
 
 fn place(x: Str, y: Str) -> Place { Place { x: number(x), y: -number(y) } }
 fn center(ball: Disk) -> Place { Place { x: F64(ball.x), y: F64(ball.y) } }
-pub fn number(text: Str) -> F64 { text.to_float() else panic("expected a number") }

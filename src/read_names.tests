@@ -1,5 +1,6 @@
 // Measures the names in an SVG, as DejaVu Sans would set them. It shares no code with the program.
-import ./read_diagram { attribute, number, rounding }
+import ./read_diagram { attribute, rounding }
+import ./read_numbers { number }
 
 // In the SVG, where y runs down.
 data Area { left: F64, top: F64, right: F64, bottom: F64 }

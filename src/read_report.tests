@@ -1,4 +1,5 @@
 // Reads the report's words and numbers as a coach would, and checks them against the referee.
+import ./read_numbers { number, whole }
 import ./referee { Disk, Scene, Span, blur }
 
 pub fn check_verdict(scene: Scene, headline: Str, verdict: Str) {
@@ -178,5 +179,3 @@ fn edge_words(balls: [Disk]) -> Text {
 fn names(balls: [Disk]) -> Text { balls.map(ball => ball.name).join(", ") }
 fn after(text: Str, start: Str) -> Str { text.cut_text(start).1 else panic("a line is cut short") }
 fn before(text: Str, end: Str) -> Str { text.strip_suffix(end) else panic("a line is cut short") }
-fn number(text: Str) -> F64 { text.to_float() else panic("expected a number") }
-fn whole(text: Str) -> Int { text.to_int() else panic("expected a whole number") }

@@ -1,15 +1,11 @@
 import random
 import ./layout_file
-import ./practice { Search }
+import ./practice { Search, centers }
 import ./view { Access }
 
 expect [24, 25, 26, 30].map(x => nearest_multiple(x, 10)) == [20, 30, 30, 30]
 expect [-4, -5, -6, -25, -26].map(x => nearest_multiple(x, 10)) == [0, 0, -10, -20, -30]
 expect [-3, -2, 2, 3].map(x => nearest_multiple(x, 5)) == [-5, 0, 0, 5]
-
-fn centers(drill: Drill) -> List<(Int, Int)> {
-  drill.spots.map(spot => (spot.center.x, spot.center.y))
-}
 
 // The four places that are a step from the cue ball, rounded, from the easiest drill to the
 // hardest. Semicolons separate the lines of the file.

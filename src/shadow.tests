@@ -1,3 +1,4 @@
+import ./direction { toward }
 import ./layout { Coordinate }
 
 // The cue ball is at (0, 0), and the balls are 50 mm across.
@@ -16,8 +17,6 @@ fn shadow_of(
 fn is_same(a: Direction?, b: Direction) -> Bool {
   a is some(limit) and not limit.is_left_of(b) and not b.is_left_of(limit)
 }
-
-fn toward(ahead: Int, left: Int) -> Direction { Direction(Vector(ahead, left), Vector(0, 0), 0) }
 
 test "a nearer ball hides the target up to the shot that grazes it" {
   on_left = shadow_of((500, 50)) else panic("it's in the way")
