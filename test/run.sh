@@ -22,6 +22,28 @@ expect_places() {
   [ "$places" -eq "$1" ] || { echo "expected $1 different practice positions, but got $places"; exit 1; }
 }
 
+# Pastes each practice position in `out` into the file `break`, and runs the program again with this
+# target and any --any. It has to give the access and the most open ball that were listed. Leaves
+# the positions in `spots`, each after its access.
+paste_positions_back() {
+  awk '/access\)$/ { access = substr($2, 2) } /^    cue / { print access, $2, $3, $7 }' out > spots
+  while read -r access x y most_open; do
+    sed "s/^cue .*/cue $x $y/" break > moved
+    expect_exit 0 "$PROGRAM" - "$@" < moved
+    if [ "${2-}" = --any ]; then
+      expect_text out "any $1: $access access"
+      expect_text out "Most open:   $most_open"
+    else
+      expect_text out "$1: $access access"
+    fi
+  done < spots
+}
+
+expect_one_of_each_access() {
+  listed=$(cut -d ' ' -f 1 spots | paste -s -d ' ' -)
+  [ "$listed" = 'full partial no' ] || { echo "expected a position of each access, but got: $listed"; exit 1; }
+}
+
 # At the break in snooker, the brown, the blue and the pink are all in line with the first red.
 {
   echo 'table 3569 1778'
@@ -43,25 +65,14 @@ expect_exit 0 "$PROGRAM" break red5 --within 5000 --step 10
 
 # A practice position can be pasted into the file, and then has the access that it was listed with.
 expect_exit 0 "$PROGRAM" break blue --count 1
-grep '^    cue ' out | awk '{ print $1, $2, $3 }' > spots
-for access in full partial no; do
-  read -r spot
-  sed "s/^cue .*/$spot/" break > moved
-  expect_exit 0 "$PROGRAM" - blue < moved
-  expect_text out "blue: $access access"
-done < spots
+paste_positions_back blue
+expect_one_of_each_access
 
 # The same goes for any red, and the ball that was named is the most open from there.
 expect_exit 0 "$PROGRAM" break red --any --count 1
 [ "$(grep -c '^  red[0-9]*: ' out)" = 15 ]
-grep '^    cue ' out | awk '{ print $1, $2, $3, $7 }' > spots
-for access in full partial no; do
-  read -r cue x y most_open
-  sed "s/^cue .*/$cue $x $y/" break > moved
-  expect_exit 0 "$PROGRAM" - red --any < moved
-  expect_text out "any red: $access access"
-  expect_text out "Most open:   $most_open"
-done < spots
+paste_positions_back red --any
+expect_one_of_each_access
 
 # The same goes for rounded positions. Two of these would change their access, so they stay put.
 expect_exit 0 "$PROGRAM" break blue --count 12 --step 45
@@ -70,12 +81,7 @@ expect_exit 0 "$PROGRAM" break blue --count 12 --step 45 --round 40
 expect_places "$found"
 expect_text out 'cue 510 979 '
 expect_text out 'cue 600 619 '
-awk '/access\)$/ { access = substr($2, 2) } /^    cue / { print access, $2, $3 }' out > spots
-while read -r access x y; do
-  sed "s/^cue .*/cue $x $y/" break > moved
-  expect_exit 0 "$PROGRAM" - blue < moved
-  expect_text out "blue: $access access"
-done < spots
+paste_positions_back blue
 
 # Every place on the table is listed, and rounding neither loses one nor makes two the same.
 expect_exit 0 "$PROGRAM" break blue --within 5000 --step 11 --count 1000000
