@@ -63,3 +63,43 @@ test "every other comment is still one" with scenarios {
     expect report_on(lines, "9 --count 0") == report_on("cue 500 900;9 1500 900", "9 --count 0")
   })
 }
+
+test "a comment ends at a bare carriage return" with scenarios {
+  lines = "diameter 50\rcue 0 0\rred 1000 0 # the last one\rblue 501 25\r"
+  with_tool(() => {
+    expect report_on(lines, "red --count 0") == """
+      red: partial access, snookered
+
+      Left edge:   blocked by blue
+      Right edge:  open
+      Blockers:    blue
+      Open lane:   2.864° right to 2.866° right, under 1% of the target
+      Table:       none given, with 50 mm balls
+
+                                                                 ..........
+                                           BB............................
+            CC         ....................BB...........................  TT
+            CCC========................................................. TTT
+            CC         =====================............................  TT
+                                            =====================........
+                                                                 ==========
+
+        C cue ball   T target   B blocker   o other   = open lane   . blocked
+
+      """
+  })
+}
+
+test "a ball in a cushion, or a disguised table, is refused with its line" with scenarios {
+  (input, message) = each(
+    ("table 900 900\ncue 27 99\nred 500 874\n", "red isn't inside the cushions"),
+    (
+      "cue 99 99\nred 500 99\n\u{a0}table 900 900\n",
+      "expected `table`, in lower case and with no hidden characters",
+    ),
+  )
+  with_tool(() => {
+    expect run_command("- red", input: input)
+      == CommandResult { exit_code: 1, stderr: "snookered: line 3: {message}\n" }
+  })
+}

@@ -90,6 +90,47 @@ fn rounded_list(lines: Str, arguments: Str, unit: Int) -> Text {
   report[start..]
 }
 
+test "a position stays unrounded if the rounded place has another access" with scenarios {
+  lines = "table 3569 1778; cue 1900 620; red 2950 1010; blue 2380 850; pink 2790 860"
+  with_tool(() => {
+    expect report_on(lines, "red --count 2 --round 20") == """
+      red: partial access, snookered
+
+      Left edge:   blocked by blue
+      Right edge:  blocked by pink
+      Blockers:    blue, pink
+      Open lane:   0.435° right to 2.020° right, 29% of the target
+      Table:       3569 by 1778 mm, with 52.5 mm balls
+
+                                          B
+                                         BBB                     ..........
+                                         BB .............................
+            CC         .................................................  TT
+            CC==========================================================  TT
+            CC         ....=============================================  TT
+                                            ..........===================
+                                                                 ..........
+                                                               BB
+                                                               BB
+                                                               BB
+
+        C cue ball   T target   B blocker   o other   = open lane   . blocked
+
+      Practice positions within 300 mm, on a 25 mm grid, rounded to 20 mm:
+        Easy (full access)
+          cue 1900 880    260 mm away, 100% open
+          cue 1880 880    261 mm away, 100% open
+        Medium (partial access)
+          cue 1880 620     20 mm away, 24% open, blocked by blue, pink
+          cue 1900 600     20 mm away, 45% open, blocked by blue, pink
+        Hard (no access)
+          cue 1850 645     56 mm away, 0% open, blocked by blue, pink
+          cue 1900 680     60 mm away, 0% open, blocked by blue, pink
+
+      """
+  })
+}
+
 test "a half is rounded up, even beyond --within" with scenarios {
   balls = "cue 0 0; red 1000 0"
   with_tool(() => {

@@ -51,6 +51,89 @@ test "the lane is drawn below the verdict" with scenarios {
   with_tool(() => { expect run_command("frame red").stdout.contains("CCC=====") })
 }
 
+test "a gap of exactly one ball's width gives no access" with scenarios {
+  lines = "diameter 50; cue 0 0; red 1000 0; pink 600 -50; blue 300 50"
+  with_tool(() => {
+    expect report_on(lines, "red --count 0") == """
+      red: no access, fully snookered
+
+      Left edge:   blocked by blue
+      Right edge:  blocked by pink
+      Blockers:    blue, pink
+      Open lane:   none
+      Table:       none given, with 50 mm balls
+
+                               BB
+                              BBB                                ..........
+                               BB           .............................
+            CC         .................................................  TT
+            CCC......................................................... TTT
+            CC         .................................................  TT
+                                            .....BB......................
+                                                 BBB             ..........
+                                                 BB
+
+        C cue ball   T target   B blocker   o other   = open lane   . blocked
+
+      """
+  })
+}
+
+test "a ball beside the target can block, and balls behind either end don't" with scenarios {
+  lines = "diameter 50; cue 0 0; red 1000 0; black 1050 0; pink 1020 65; brown -30 40"
+  with_tool(() => {
+    expect report_on(lines, "red --count 0") == """
+      red: partial access, snookered
+
+      Left edge:   blocked by pink
+      Right edge:  open
+      Blockers:    pink
+      Open lane:   2.542° left to 2.866° right, 94% of the target
+      Table:       none given, with 50 mm balls
+
+                                                                           BB
+                                                                           BBB
+          ooo                                                    ......====BB
+          ooo                               ....=========================
+            CC         ..===============================================  TT oo
+            CCC========================================================= TTT oo
+            CC         =================================================  TT oo
+                                            =============================
+                                                                 ==========
+
+        C cue ball   T target   B blocker   o other   = open lane   . blocked
+
+      """
+  })
+}
+
+test "a close shot gets a close-up" with scenarios {
+  lines = "cue 0 0; red 60 0; blue 30 50"
+  with_tool(() => {
+    expect report_on(lines, "red --count 0") == """
+      red: partial access, snookered
+
+      Left edge:   blocked by blue
+      Right edge:  open
+      Blockers:    blue
+      Open lane:   18.546° left to 61.045° right, 65% of the target
+      Table:       none given, with 52.5 mm balls
+
+                   BBB
+                  BBBBBB
+                   BBBB
+                CCC   TTTT
+               CCCCC  TTTTT
+                CCC   TTTT
+
+        Close up:  left edge .............=========================== right edge
+
+        C cue ball   T target   B blocker   o other   = open lane   . blocked
+
+      """
+  })
+}
+
 // The verdict's lines, from the open lane on.
 fn from_open_lane(report: Str) -> Text { report.cut_text("\n\n ").0.lines()[5..].join("\n") }
 
