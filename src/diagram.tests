@@ -6,7 +6,7 @@ import ./ruling
 fn diagram_of(text: Str) -> Text { diagram_of_file("diameter 50\n{text}") }
 
 fn diagram_of_file(file: Str) -> Text {
-  position = layout_file.parse(file, "red", is_any: true)
+  position = layout_file.parse(file, :any_of("red"))
   search = practice.Search { within: 300, step: 70, count: 1 }
   draw(position, ruling.ranked(position), practice.drills(position, search))
 }

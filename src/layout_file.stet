@@ -1,10 +1,16 @@
-// Reads the file in which a coach records a position. README.md describes it.
+// Reads the file in which a coach records a position, and finds the balls that TARGET puts on.
+// README.md describes both.
 import unicode
 import ./layout {
   Ball, Coordinate, Diameter, Layout, Length, Millimeters, Misplaced, Name, Point, Position, Table,
 }
 
 const snooker_diameter = 5250
+
+// TARGET as it was typed.
+pub type Target =
+  | ball(name: Text)
+  | any_of(words: Text)  // with --any, and commas between the words
 
 pub data Refusal { line_number: Int?, message: Text }
 
@@ -19,15 +25,17 @@ data Draft {
   first_words: Set<Text> = Set(),
 }
 
-// `target` is one ball's name, or if `is_any`, words with commas between them.
-pub fn parse(text: Str, target: Str, is_any: Bool = false) -> Position {
+pub fn parse(text: Str, target: Target) -> Position {
   var draft = Draft {}
   lines = text.lines().flat_map(line => unicode.split_where(line, c => is_rare_line_end(c)))
   for index, line in lines { draft.add_line(line, index + 1) }
 
   cue = draft.cue else fail Refusal { line_number: none, message: "no ball is named cue" }
   names = draft.balls.map(line => line.ball.name)
-  names_on = if is_any { names_put_on(target, names) } else { only_name(target, names) }
+  names_on = match target {
+    :ball(name) => only_name(name, names)
+    :any_of(words) => names_put_on(words, names)
+  }
 
   var objects = Layout(draft.diameter, draft.bounds)
   for line in draft.balls {

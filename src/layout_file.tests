@@ -1,7 +1,7 @@
 import random
 
 fn refusal(text: Str, target: Str = "red") -> Text {
-  _ = parse(text, target) catch e {
+  _ = parse(text, :ball(target)) catch e {
     return if e.line_number is some(number) { "{number}: {e.message}" } else { e.message }
   }
 
@@ -11,7 +11,7 @@ fn refusal(text: Str, target: Str = "red") -> Text {
 test "lines come in any order, with comments and blank lines between them" {
   position = parse(
     "\u{feff}# Frame 2\r\nblue 900 500\n\n  cue\t100 200 # in hand\nred 700 300\ndiameter 57.15\ntable 2540 1270",
-    "red",
+    :ball("red"),
   )
 
   expect position.layout.diameter == 5715
@@ -23,7 +23,7 @@ test "lines come in any order, with comments and blank lines between them" {
 
 test "a comment doesn't swallow the ball on the next line" {
   line_end = each("\r", "\u{2028}")
-  position = parse("cue 0 0\nred 1000 0 # the last one{line_end}blue 500 0\n", "red")
+  position = parse("cue 0 0\nred 1000 0 # the last one{line_end}blue 500 0\n", :ball("red"))
   expect position.others == [Ball { name: "blue", center: Point { x: 500, y: 0 } }]
 }
 
@@ -40,7 +40,7 @@ test "comments and the way that lines end change nothing" (seed: u64) {
     text.add("{line}{comments[rng.below(comments.size)]}{line_ends[rng.below(line_ends.size)]}")
   }
 
-  expect parse(text, "red") == parse(lines.join("\n"), "red")
+  expect parse(text, :ball("red")) == parse(lines.join("\n"), :ball("red"))
   expect refusal("{text}pink 300 100") == "6: pink overlaps blue"
 }
 
@@ -76,12 +76,12 @@ test "a line that starts with # is refused just if it reads as a numbered ball" 
     expect refusal(text)
       == "{at + 1}: `#{label}` is unclear: write `{label}` for a ball, or `# {label}` for a comment"
   } else {
-    expect parse(text, "red") == parse("cue 0 0\nred 500 0", "red")
+    expect parse(text, :ball("red")) == parse("cue 0 0\nred 500 0", :ball("red"))
   }
 }
 
 test "the default is snooker balls with no cushions" {
-  position = parse("cue -1000000 0\nred 1000000 0", "red")
+  position = parse("cue -1000000 0\nred 1000000 0", :ball("red"))
   expect position.layout.diameter == 5250
   expect position.layout.bounds is none
 }
@@ -116,7 +116,7 @@ test "a file is refused just if a ball has no room, and otherwise every ball is 
 
   expect (refusal(lines.join("\n")) == "accepted") == has_room
   if not has_room { return }
-  position = parse(lines.join("\n"), "red")
+  position = parse(lines.join("\n"), :ball("red"))
   expect position.layout.diameter == diameter
   expect position.cue == balls[0].center and position.targets == [balls[1]]
   expect position.others.sorted_by(ball => ball.name[..]) == balls[2..]
@@ -192,7 +192,7 @@ test "any other word names a ball, just as it's spelled, unless some of it is un
   }
 
   name = unicode.split_where(word, c => is_listed_as_unseen(Int(c))).join("")
-  expect parse("cue 0 0\n{name} 500 0", name).targets.map(ball => ball.name) == [name]
+  expect parse("cue 0 0\n{name} 500 0", :ball(name)).targets.map(ball => ball.name) == [name]
 }
 
 // White_Space and Default_Ignorable_Code_Point, as Unicode lists them.
@@ -238,7 +238,7 @@ test "damaged input is read or refused, and never panics" (place: u8, piece: Tex
 fn put_on(words: Str, names: Str) -> Text {
   var text = "cue 0 0"
   for index, name in names.words().list() { text.add("\n{name} {100 * (index + 1)} 0") }
-  position = parse(text, words, is_any: true) catch e { return e.message }
+  position = parse(text, :any_of(words)) catch e { return e.message }
   position.targets.map(ball => ball.name).join(" ")
 }
 
@@ -270,7 +270,7 @@ test "an empty word, cue, and a word that puts no ball on are refused" {
 test "a single target is a whole name, even with a comma in it" {
   text = "cue 0 0\nred1 100 0\na,b 200 0"
   expect refusal(text, "red") == "no ball is named red"
-  expect parse(text, "a,b").targets.map(ball => ball.name) == ["a,b"]
+  expect parse(text, :ball("a,b")).targets.map(ball => ball.name) == ["a,b"]
 }
 
 test "the balls on are those whose names are words, with or without their last digits" (seed: u64) {
@@ -294,12 +294,12 @@ test "the balls on are those whose names are words, with or without their last d
 }
 
 test "balls on are refused if they overlap" {
-  expect parse("cue 0 0\nred1 500 0\nred2 500 52", "red", is_any: true) fails Refusal {
+  expect parse("cue 0 0\nred1 500 0\nred2 500 52", :any_of("red")) fails Refusal {
     line_number: 3,
     message: "red2 overlaps red1",
   }
 
-  expect parse("cue 0 0\nred1 500 0\nred2 0 52", "red", is_any: true) fails Refusal {
+  expect parse("cue 0 0\nred1 500 0\nred2 0 52", :any_of("red")) fails Refusal {
     line_number: 1,
     message: "cue overlaps red2",
   }

@@ -3,12 +3,11 @@ import cli
 import io
 import system
 import ./diagram
-import ./layout_file { Refusal }
+import ./layout_file { Refusal, Target }
 import ./practice
 import ./report
 import ./rounding
 import ./ruling
-import ./sketch
 
 const picture_start = "<svg"
 
@@ -52,9 +51,8 @@ fn run(options: Options) {
   input = io.reader_or_stdin(options.file.path()).read_all() catch e { fail Failure.read_failed(e) }
   text = input.utf8()
     else fail Failure.refused(Refusal { line_number: none, message: "the input isn't UTF-8 text" })
-  position = layout_file.parse(text, options.target, options.is_any) catch e {
-    fail Failure.refused(e)
-  }
+  target: Target = if options.is_any { :any_of(options.target) } else { :ball(options.target) }
+  position = layout_file.parse(text, target) catch e { fail Failure.refused(e) }
 
   if options.svg is some(file) { check_replaceable(file.path(), input) }
 
@@ -74,17 +72,7 @@ fn run(options: Options) {
     io.save_or_print(path, add => add(picture)) catch e { fail Failure.write_failed(e) }
   }
 
-  var output = if options.is_any {
-    report.verdict_on_any(options.target, position, ranked)
-  } else {
-    report.verdict(position, ranked[0])
-  }
-
-  output.add("\n{sketch.draw(position, ranked[0], options.is_any)}")
-  if search.count > 0 {
-    output.add("\n{report.practice_list(drills, position, search, options.round, options.is_any)}")
-  }
-
+  output = report.of(target, position, ranked, drills, search, options.round)
   io.with_stdout(add => add(output)) catch e { fail Failure.write_failed(e) }
 }
 

@@ -64,7 +64,7 @@ fn aims(scene: Scene, bounds: Lane?) -> List<(Int, Int)> {
 }
 
 fn check_against_models(scene: Scene) {
-  position = layout_file.parse(scene.file(), "red")
+  position = layout_file.parse(scene.file(), :ball("red"))
   seen = view.of(position, position.targets[0])
   for aim in aims(scene, seen.open) {
     expect is_called_open(scene, seen, aim) == scene.is_open(aim)
@@ -114,7 +114,7 @@ test "the largest balls, from one corner of the range to the other" (seed: u64) 
 }
 
 fn check_cushions(scene: Scene) {
-  position = layout_file.parse(scene.file(), "red")
+  position = layout_file.parse(scene.file(), :ball("red"))
   seen = view.of(position, position.targets[0])
   shots = playable.of(position, seen)
   expect (shots is not :all) == scene.loses_a_shot()
@@ -152,7 +152,7 @@ test "a shot is in the lane of some red just if it touches a red before any othe
 ) {
   drawn = each(referee.tiny_crowd(seed), referee.close_shot(seed), referee.real_shot(seed))
   scene = drawn.with_more_reds(seed)
-  views = ruling.ranked(layout_file.parse(scene.file(), "red", is_any: true))
+  views = ruling.ranked(layout_file.parse(scene.file(), :any_of("red")))
   shots = scene.reds().map(red => {
     seen = views.first_where(each_one => each_one.target.name == red.name) else panic("a red is on")
     (scene.alone(red), seen)

@@ -3,7 +3,7 @@ import ./layout_file
 // The balls are 50 mm across, and semicolons separate the lines. Gives the playable lane's bounds
 // in degrees to the left, each in a square bracket if its own shot is playable.
 fn shots(lines: Str) -> Text {
-  position = layout_file.parse("diameter 50\n{lines.replace(";", "\n")}", "red")
+  position = layout_file.parse("diameter 50\n{lines.replace(";", "\n")}", :ball("red"))
   match of(position, view.of(position, position.targets[0])) {
     :all => "all"
     :nothing => "nothing"

@@ -6,7 +6,7 @@ pub fn centers(drill: Drill) -> List<(Int, Int)> {
 }
 
 test "each drill has its nearest spots, and never the cue ball's own" {
-  position = layout_file.parse("diameter 50\ncue 0 0\nred 1000 0\nblue 500 50", "red")
+  position = layout_file.parse("diameter 50\ncue 0 0\nred 1000 0\nblue 500 50", :ball("red"))
   found = drills(position, Search { within: 300, step: 30, count: 1 })
 
   // The blue is halfway, so it clears an edge at about y = -50, and covers both at about y = 50.
@@ -14,7 +14,7 @@ test "each drill has its nearest spots, and never the cue ball's own" {
 }
 
 test "the search stays inside the range of coordinates" {
-  position = layout_file.parse("cue 1000000 1000000\nred 0 0", "red")
+  position = layout_file.parse("cue 1000000 1000000\nred 0 0", :ball("red"))
   expect centers(drills(position, Search { within: 1, step: 1, count: 9 })[0])
     == [(999_999, 1_000_000), (1_000_000, 999_999)]
 }
@@ -22,7 +22,7 @@ test "the search stays inside the range of coordinates" {
 // The best of the balls on, each in a file without the others.
 fn best_access(reds: [Text], rest: Str) -> Access {
   found = reds.map(red => {
-    position = layout_file.parse("{rest}\nred {red}", "red")
+    position = layout_file.parse("{rest}\nred {red}", :ball("red"))
     view.of(position, position.targets[0]).access()
   })
 
@@ -43,13 +43,13 @@ fn check_against_grid(reds: [Text], rest: Str, cue: (Int, Int), search: Search) 
       (x, y) = (cue.0 + across * search.step, cue.1 + up * search.step)
 
       // A ball on takes up room, as any other does.
-      _ = layout_file.parse("{balls}\ncue {x} {y}", "blue") catch _ { continue }
+      _ = layout_file.parse("{balls}\ncue {x} {y}", :ball("blue")) catch _ { continue }
       expected.push((best_access(reds, "{rest}\ncue {x} {y}"), distance_squared, x, y))
     }
   }
 
   expected.sort_by(row => (row.1, row.2, row.3))
-  found = drills(layout_file.parse("{balls}\ncue {cue.0} {cue.1}", "red", is_any: true), search)
+  found = drills(layout_file.parse("{balls}\ncue {cue.0} {cue.1}", :any_of("red")), search)
   expect found.map(drill => drill.access) == [Access.full, Access.partial, Access.hidden]
   for drill in found {
     rows = expected.filter(row => row.0 == drill.access)

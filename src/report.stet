@@ -1,10 +1,13 @@
-// Puts a view into words. The numbers here are rounded, but the verdicts were settled exactly.
+// Writes all that the command prints. The numbers here are rounded, but the verdicts were settled
+// exactly.
 import ./direction { Direction }
 import ./layout { Layout, Millimeters, Position }
+import ./layout_file { Target }
 import ./playable
 import ./practice { Distance, Drill, Search }
 import ./ruling
 import ./share { Share }
+import ./sketch
 import ./view { Access, Blocker, Lane, View }
 
 table headline(access: Access) -> Str {
@@ -19,14 +22,50 @@ table difficulty(access: Access) -> Str {
   :hidden  => "Hard (no access)"
 }
 
-pub fn verdict(position: Position, seen: View) -> Text {
+// The parts of the report that `--any` changes. The rest is the same with it or without.
+data Wording { verdict: Text, extra_key: Text, names_ball_at_spots: Bool }
+
+// `ranked` has a view of each ball on, with the most open first.
+pub fn of(
+  target: Target,
+  position: Position,
+  ranked: [View],
+  drills: [Drill],
+  search: Search,
+  rounded_to: Distance?,
+) -> Text {
+  proved require ranked.size > 0 and every seen in ranked { seen.is_true_of(position) }
+  proved require every drill in drills { practice.is_sound(drill, position) }
+
+  wording = match target {
+    :ball(_) => Wording {
+      verdict: verdict(position, ranked[0]),
+      extra_key: "",
+      names_ball_at_spots: false,
+    }
+    :any_of(words) => Wording {
+      verdict: verdict_on_any(words, position, ranked),
+      extra_key: sketch.key_to_balls_on,
+      names_ball_at_spots: true,
+    }
+  }
+
+  var text = "{wording.verdict}\n{sketch.draw(position, ranked[0])}{wording.extra_key}"
+  if search.count > 0 {
+    text.add("\n{practice_list(drills, position, search, rounded_to, wording)}")
+  }
+
+  text
+}
+
+fn verdict(position: Position, seen: View) -> Text {
   proved require seen.is_true_of(position)
 
   "{seen.target.name}: {headline(seen.access())}\n\n{details(position, seen)}"
 }
 
 // `words` is TARGET as it was typed.
-pub fn verdict_on_any(words: Str, position: Position, ranked: [View]) -> Text {
+fn verdict_on_any(words: Str, position: Position, ranked: [View]) -> Text {
   proved require ranked.size > 0 and every seen in ranked { seen.is_true_of(position) }
 
   most_open = ranked[0]
@@ -61,12 +100,12 @@ fn details(position: Position, seen: View) -> Text {
   text
 }
 
-pub fn practice_list(
+fn practice_list(
   drills: [Drill],
   position: Position,
   search: Search,
   rounded_to: Distance?,
-  is_any: Bool,
+  wording: Wording,
 ) -> Text {
   proved require every drill in drills { practice.is_sound(drill, position) }
 
@@ -81,7 +120,7 @@ pub fn practice_list(
       distance = F64(spot.center.distance_squared(position.cue)).sqrt().to_fixed(0)
       moved = position.with_cue_at(spot.center) else panic("a spot has room for the cue ball")
       text.add("    {line.pad_end(14)} {distance.pad_start(4)} mm away, ")
-      if is_any { text.add("{spot.seen.target.name} ") }
+      if wording.names_ball_at_spots { text.add("{spot.seen.target.name} ") }
       text.add("{summary(moved, spot.seen)}\n")
     }
   }

@@ -1,5 +1,5 @@
 import random
-import ./layout_file
+import ./layout_file { Target }
 import ./practice { Search, centers }
 import ./view { Access }
 
@@ -10,7 +10,7 @@ expect [-3, -2, 2, 3].map(x => nearest_multiple(x, 5)) == [-5, 0, 0, 5]
 // The four places that are a step from the cue ball, rounded, from the easiest drill to the
 // hardest. Semicolons separate the lines of the file.
 fn neighbors(lines: Str, step: Distance, unit: Distance) -> List<List<(Int, Int)>> {
-  position = layout_file.parse(lines.replace(";", "\n"), "red")
+  position = layout_file.parse(lines.replace(";", "\n"), :ball("red"))
   found = practice.drills(position, Search { within: step, step, count: 4 })
   found.map(drill => centers(of(drill, position, unit)))
 }
@@ -54,15 +54,8 @@ fn slow_nearest_multiple(value: Int, unit: Int) -> Int {
 }
 
 // Returns none if a file with the cue ball there is refused.
-fn access_from(balls: Str, x: Int, y: Int, is_any: Bool) -> Access? {
-  position = layout_file.parse(
-    "{balls}\ncue {x} {y}",
-    if is_any { "red" } else { "red1" },
-    is_any,
-  ) catch _ {
-    return none
-  }
-
+fn access_from(balls: Str, x: Int, y: Int, target: Target) -> Access? {
+  position = layout_file.parse("{balls}\ncue {x} {y}", target) catch _ { return none }
   ruling.ranked(position)[0].access()
 }
 
@@ -79,12 +72,12 @@ test "matches trying each rounded place in a file of its own" (seed: u64, is_any
   search = Search { within: 100 + rng.below(250), step: 25 + rng.below(40), count: rng.below(30) }
   unit = 1 + rng.below(search.step)
 
-  target = if is_any { "red" } else { "red1" }
-  position = layout_file.parse("{balls}\ncue {cue_x} {cue_y}", target, is_any)
+  target: Target = if is_any { :any_of("red") } else { :ball("red1") }
+  position = layout_file.parse("{balls}\ncue {cue_x} {cue_y}", target)
   for drill in practice.drills(position, search) {
     var expected = centers(drill).map(((x, y)) => {
       place = (slow_nearest_multiple(x, unit), slow_nearest_multiple(y, unit))
-      if access_from(balls, place.0, place.1, is_any) == drill.access { place } else { (x, y) }
+      if access_from(balls, place.0, place.1, target) == drill.access { place } else { (x, y) }
     })
 
     expected.sort_by(((x, y)) => ((x - cue_x).pow(2) + (y - cue_y).pow(2), x, y))

@@ -2,7 +2,7 @@ import ./layout_file
 
 // The balls are 50 mm across, the cue ball is at (0, 0), and semicolons separate the lines.
 fn any_red(balls: Str) -> Position {
-  layout_file.parse("diameter 50\ncue 0 0\n{balls.replace(";", "\n")}", "red", is_any: true)
+  layout_file.parse("diameter 50\ncue 0 0\n{balls.replace(";", "\n")}", :any_of("red"))
 }
 
 fn ranking(balls: Str) -> List<Text> {

@@ -9,11 +9,14 @@ const rows_each_side = 7
 const row_height = 1.0 / 3.0
 const bar_columns = 40
 
+// A drawing ends with its key. This line can follow it, if several balls may be on.
+pub const key_to_balls_on = "  t another ball on\n"
+
 // From the cue ball, along the line of centers and to the left of it.
 data Place { ahead: F64, left: F64 }
 data Disk { center: Place, mark: Char }
 
-pub fn draw(position: Position, seen: View, is_any: Bool) -> Text {
+pub fn draw(position: Position, seen: View) -> Text {
   distance = place_of(seen.target.center, position, seen).ahead
 
   // A character is about twice as tall as it's wide, so a short shot is drawn to scale.
@@ -40,7 +43,6 @@ pub fn draw(position: Position, seen: View, is_any: Bool) -> Text {
   }
 
   picture.add("\n\n  C cue ball   T target   B blocker   o other   = open lane   . blocked\n")
-  if is_any { picture.add("  t another ball on\n") }
   picture
 }
 

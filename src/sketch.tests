@@ -1,8 +1,8 @@
 import ./layout_file
 
 fn sketch_of(text: Str) -> Text {
-  position = layout_file.parse(text, "red")
-  draw(position, view.of(position, position.targets[0]), is_any: false)
+  position = layout_file.parse(text, :ball("red"))
+  draw(position, view.of(position, position.targets[0]))
 }
 
 // Leaves out the key, which has every mark.
@@ -46,10 +46,10 @@ test "a lane is drawn when the cue ball is close to the target" {
 
 test "another ball on is marked t, even where it shares a character with an idle ball" {
   position =
-    layout_file.parse("cue 0 0\nred1 100000 0\npink 50000 105\nred2 50053 105", "red", is_any: true)
+    layout_file.parse("cue 0 0\nred1 100000 0\npink 50000 105\nred2 50053 105", :any_of("red"))
 
-  (picture, key) =
-    draw(position, view.of(position, position.targets[0]), is_any: true).cut_text("\n\n  C")
+  (picture, key) = draw(position, view.of(position, position.targets[0])).cut_text("\n\n  C")
   expect picture.contains("t") and not picture.contains("o")
-  expect key is some(lines) and lines.ends_with(". blocked\n  t another ball on\n")
+  expect key is some(lines)
+    and "{lines}{key_to_balls_on}".ends_with(". blocked\n  t another ball on\n")
 }

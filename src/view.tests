@@ -1,7 +1,7 @@
 import ./layout_file
 
 fn view_of_red(text: Str) -> View {
-  position = layout_file.parse(text, "red")
+  position = layout_file.parse(text, :ball("red"))
   of(position, position.targets[0])
 }
 
