@@ -135,5 +135,12 @@ pub fn Position.with_cue_at(self, cue: Point) -> Position? {
   claim (result is not none) == @layout.has_room(cue)
   claim if result is some(moved) { moved == Position { ..self, cue } }
 
-  if @layout.obstacle(cue) is none { Position { ..self, cue } } else { none }
+  if @layout.obstacle(cue) is none { @moved_to(cue) } else { none }
+}
+
+// For a place that's already known to have room for the cue ball.
+pub fn Position.moved_to(self, cue: Point) -> Position {
+  proved require @layout.has_room(cue)
+
+  Position { ..self, cue }
 }

@@ -5,8 +5,8 @@ import system
 import ./diagram
 import ./layout_file { Refusal, Target }
 import ./practice
+import ./practice_list
 import ./report
-import ./rounding
 import ./ruling
 
 const picture_start = "<svg"
@@ -58,13 +58,9 @@ fn run(options: Options) {
 
   ranked = ruling.ranked(position)
   search = practice.Search { within: options.within, step: options.step, count: options.count }
-  var drills = practice.drills(position, search)
-  if options.round is some(unit) {
-    drills = drills.map(drill => rounding.of(drill, position, unit))
-  }
-
+  list = practice_list.of(position, search, options.round)
   if options.svg is some(file) {
-    picture = diagram.draw(position, ranked, drills)
+    picture = diagram.draw(position, ranked, list.drills)
 
     // The search can take minutes, and something may have been saved there since.
     path = file.path()
@@ -72,7 +68,7 @@ fn run(options: Options) {
     io.save_or_print(path, add => add(picture)) catch e { fail Failure.write_failed(e) }
   }
 
-  output = report.of(target, position, ranked, drills, search, options.round)
+  output = report.of(target, position, ranked, list)
   io.with_stdout(add => add(output)) catch e { fail Failure.write_failed(e) }
 }
 

@@ -4,7 +4,7 @@ import ./direction { Direction }
 import ./layout { Layout, Millimeters, Position }
 import ./layout_file { Target }
 import ./playable
-import ./practice { Distance, Drill, Search }
+import ./practice_list { PracticeList }
 import ./ruling
 import ./share { Share }
 import ./sketch
@@ -26,16 +26,9 @@ table difficulty(access: Access) -> Str {
 data Wording { verdict: Text, extra_key: Text, names_ball_at_spots: Bool }
 
 // `ranked` has a view of each ball on, with the most open first.
-pub fn of(
-  target: Target,
-  position: Position,
-  ranked: [View],
-  drills: [Drill],
-  search: Search,
-  rounded_to: Distance?,
-) -> Text {
+pub fn of(target: Target, position: Position, ranked: [View], list: PracticeList) -> Text {
   proved require ranked.size > 0 and every seen in ranked { seen.is_true_of(position) }
-  proved require every drill in drills { practice.is_sound(drill, position) }
+  proved require list.is_sound(position)
 
   wording = match target {
     :ball(_) => Wording {
@@ -51,10 +44,7 @@ pub fn of(
   }
 
   var text = "{wording.verdict}\n{sketch.draw(position, ranked[0])}{wording.extra_key}"
-  if search.count > 0 {
-    text.add("\n{practice_list(drills, position, search, rounded_to, wording)}")
-  }
-
+  if list.search.count > 0 { text.add("\n{practice_lines(list, position, wording)}") }
   text
 }
 
@@ -100,28 +90,21 @@ fn details(position: Position, seen: View) -> Text {
   text
 }
 
-fn practice_list(
-  drills: [Drill],
-  position: Position,
-  search: Search,
-  rounded_to: Distance?,
-  wording: Wording,
-) -> Text {
-  proved require every drill in drills { practice.is_sound(drill, position) }
+fn practice_lines(list: PracticeList, position: Position, wording: Wording) -> Text {
+  proved require list.is_sound(position)
 
-  var text = "Practice positions within {search.within} mm, on a {search.step} mm grid"
-  if rounded_to is some(unit) { text.add(", rounded to {unit} mm") }
+  var text = "Practice positions within {list.search.within} mm, on a {list.search.step} mm grid"
+  if list.rounded_to is some(unit) { text.add(", rounded to {unit} mm") }
   text.add(":\n")
-  for drill in drills {
+  for drill in list.drills {
     text.add("  {difficulty(drill.access)}\n")
     if drill.spots.is_empty() { text.add("    none found\n") }
     for spot in drill.spots {
       line = "cue {spot.center.x} {spot.center.y}"
       distance = F64(spot.center.distance_squared(position.cue)).sqrt().to_fixed(0)
-      moved = position.with_cue_at(spot.center) else panic("a spot has room for the cue ball")
       text.add("    {line.pad_end(14)} {distance.pad_start(4)} mm away, ")
       if wording.names_ball_at_spots { text.add("{spot.seen.target.name} ") }
-      text.add("{summary(moved, spot.seen)}\n")
+      text.add("{summary(position.moved_to(spot.center), spot.seen)}\n")
     }
   }
 
