@@ -3,8 +3,9 @@ import cli
 import io
 import system
 import ./diagram
+import ./layout { Position }
 import ./layout_file { Refusal, Target }
-import ./practice
+import ./practice { Search }
 import ./practice_list
 import ./report
 import ./ruling
@@ -15,7 +16,7 @@ const picture_start = "<svg"
 // FILE has a line such as `red 1500 930` for each ball, in whole millimeters. One is named `cue`.
 data Options {
   file: cli.FileOrDash,  // the recorded positions, or - for standard input
-  target: Text,          // the name of the ball to hit
+  target_text: Text,     // the name of the ball to hit
   // TARGET lists the balls on, such as red,pink, where red gives red1, red2 and so on
   is_any: Bool,
   count: practice.Count = 3,        // how many practice positions to list at each difficulty
@@ -28,13 +29,19 @@ data Options {
 
 Options is cli.Cli {
   file as "FILE",
-  target as "TARGET",
+  target_text as "TARGET",
   is_any as "--any",
   count as "--count N",
   within as "--within MM",
   step as "--step MM",
   round as "--round MM"
 }
+
+fn Options.target(self) -> Target {
+  if @is_any { :any_of(@target_text) } else { :ball(@target_text) }
+}
+
+fn Options.search(self) -> Search { Search { within: @within, step: @step, count: @count } }
 
 type Failure =
   | refused(Refusal)
@@ -48,28 +55,40 @@ claim never uses files except [files.read, io.save_or_print]
 claim before io.save_or_print(out, _) { last check_replaceable(path, _) returned _ and out == path }
 
 fn run(options: Options) {
-  input = io.reader_or_stdin(options.file.path()).read_all() catch e { fail Failure.read_failed(e) }
-  text = input.utf8()
-    else fail Failure.refused(Refusal { line_number: none, message: "the input isn't UTF-8 text" })
-  target: Target = if options.is_any { :any_of(options.target) } else { :ball(options.target) }
-  position = layout_file.parse(text, target) catch e { fail Failure.refused(e) }
+  input = read_input(options.file)
+  target = options.target()
+  position = parse_position(input, target)
 
+  // The search can take minutes, so a file that can't be replaced is refused before it starts.
   if options.svg is some(file) { check_replaceable(file.path(), input) }
 
   ranked = ruling.ranked(position)
-  search = practice.Search { within: options.within, step: options.step, count: options.count }
-  list = practice_list.of(position, search, options.round)
+  list = practice_list.of(position, options.search(), options.round)
   if options.svg is some(file) {
-    picture = diagram.draw(position, ranked, list.drills)
-
-    // The search can take minutes, and something may have been saved there since.
-    path = file.path()
-    check_replaceable(path, input)
-    io.save_or_print(path, add => add(picture)) catch e { fail Failure.write_failed(e) }
+    save_picture(file.path(), diagram.draw(position, ranked, list.drills), input)
   }
 
-  output = report.of(target, position, ranked, list)
-  io.with_stdout(add => add(output)) catch e { fail Failure.write_failed(e) }
+  print_report(report.of(target, position, ranked, list))
+}
+
+fn read_input(file: cli.FileOrDash) -> List<u8> {
+  io.reader_or_stdin(file.path()).read_all() catch e { fail Failure.read_failed(e) }
+}
+
+fn parse_position(input: [u8], target: Target) -> Position {
+  text = input.utf8()
+    else fail Failure.refused(Refusal { line_number: none, message: "the input isn't UTF-8 text" })
+  layout_file.parse(text, target) catch e { fail Failure.refused(e) }
+}
+
+fn print_report(text: Str) {
+  io.with_stdout(add => add(text)) catch e { fail Failure.write_failed(e) }
+}
+
+fn save_picture(path: Path, picture: Str, input: [u8]) {
+  // Something may have been saved there during the search.
+  check_replaceable(path, input)
+  io.save_or_print(path, add => add(picture)) catch e { fail Failure.write_failed(e) }
 }
 
 fn check_replaceable(path: Path, input: [u8]) {
