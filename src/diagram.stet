@@ -4,24 +4,19 @@ import markup
 import ./close_up
 import ./label { Label }
 import ./layout { Ball, Point, Position }
-import ./placement { NamedBall, Picture }
+import ./palette
+import ./placement { NamedBall, Obstacles }
 import ./practice { Drill }
 import ./shape { Circle, Frame, Place, Segment }
 import ./view { Access, Lane, View }
 
-const target_color = "#ffd400"
-const blocker_color = "#e5352b"
-const open_color = "#f5eeb0"
-const blocked_color = "#0b3a21"
-const outline_color = "#101010"
-
 // The page's width, before it grows to hold the names.
 const usual_pixels = 1200.0
 
-table drill_style(access: Access) -> (Str, Str) {
-  :full    => ("easy", "#7ee0ff")
-  :partial => ("medium", "#ffb347")
-  :hidden  => ("hard", "#ff7ad9")
+table difficulty(access: Access) -> Str {
+  :full    => "easy"
+  :partial => "medium"
+  :hidden  => "hard"
 }
 
 // `ranked` has a view of each ball on, with the most open first.
@@ -33,13 +28,15 @@ pub fn draw(position: Position, ranked: [View], drills: [Drill]) -> Text {
   letter = max(cloth.width, cloth.height) / 80.0
 
   // One ball's blocked shots may be open to another, so all the open lanes go on top.
-  var parts: List<Html> = [rectangle(cloth, "#17633a")]
+  var parts: List<Html> = [rectangle(cloth, palette.cloth)]
   for seen in ranked {
-    parts.push(wedge(position, seen.target, seen.whole, blocked_color))
+    parts.push(wedge(position, seen.target, seen.whole, palette.blocked_shots))
   }
 
   for seen in ranked {
-    if seen.open is some(lane) { parts.push(wedge(position, seen.target, lane, open_color)) }
+    if seen.open is some(lane) {
+      parts.push(wedge(position, seen.target, lane, palette.open_lane))
+    }
   }
 
   balls = (position.layout.balls + [Ball { name: "cue", center: position.cue }]).map(ball => {
@@ -54,7 +51,7 @@ pub fn draw(position: Position, ranked: [View], drills: [Drill]) -> Text {
   for drill in drills {
     for spot in drill.spots {
       mark = Circle { center: place_of(spot.center), radius: diameter / 7.0 }
-      parts.push(disk(mark, drill_style(drill.access).1))
+      parts.push(disk(mark, palette.mark(drill.access)))
       marks.push(mark)
     }
   }
@@ -69,10 +66,10 @@ pub fn draw(position: Position, ranked: [View], drills: [Drill]) -> Text {
   }
 
   // The font's size is written to a thousandth, which in a tiny picture can add several percent.
-  labels = placement.labels(Picture { balls, marks, page, letter: letter + 0.0005 })
+  labels = placement.labels(Obstacles { balls, marks, page, letter: letter + 0.0005 })
   parts.extend(names(labels, letter, diameter))
   pixel = page.width / usual_pixels
-  page = grown(page, labels.map(name => name.frame), pixel)
+  page = grown(page, labels.map(label => label.frame), pixel)
 
   // The key and the close-up go below all the names.
   key_start = Place { x: cloth.left + letter, y: page.bottom() + letter }
@@ -86,7 +83,7 @@ pub fn draw(position: Position, ranked: [View], drills: [Drill]) -> Text {
   (width, height) = ((page.width / pixel).round(), (page.height / pixel).round())
   svg: Html = """
     <svg xmlns="http://www.w3.org/2000/svg" width="{width}" height="{height}" viewBox="{mm(page.left)} {mm(page.top)} {mm(page.width)} {mm(page.height)}" font-family="sans-serif" font-size="{mm(letter)}">
-    {rectangle(page, "#6b4226")}{parts}</svg>
+    {rectangle(page, palette.rail)}{parts}</svg>
 
     """
   svg.text()
@@ -143,13 +140,13 @@ fn colored_balls(balls: [NamedBall], position: Position, ranked: [View]) -> List
 
   balls.map(ball => {
     color = if ball.name == "cue" {
-      "#ffffff"
+      palette.cue_ball
     } else if targets.has(ball.name) {
-      target_color
+      palette.target
     } else if blockers.has(ball.name) {
-      blocker_color
+      palette.blocker
     } else {
-      "#9aa8a0"
+      palette.other_ball
     }
 
     disk(ball.disk, color)
@@ -158,17 +155,17 @@ fn colored_balls(balls: [NamedBall], position: Position, ranked: [View]) -> List
 
 // Names and their ties are white with a dark outline, so they show on the cloth and on a lane.
 fn names(labels: [Label], letter: F64, diameter: F64) -> List<Html> {
-  ties = labels.filter_map(name => name.tie)
-  var parts = ties.map(tie => line(tie, outline_color, letter / 8.0))
-  parts.extend(ties.map(tie => line(tie, "#ffffff", letter / 16.0)))
+  ties = labels.filter_map(label => label.tie)
+  var parts = ties.map(tie => line(tie, palette.outline, letter / 8.0))
+  parts.extend(ties.map(tie => line(tie, palette.ink, letter / 16.0)))
 
   // A tie may pass over other balls, so a dot shows where it starts.
   radius = min(letter / 6.0, diameter / 7.0)
-  parts.extend(ties.map(tie => disk(Circle { center: tie.start, radius }, outline_color)))
-  for name in labels {
-    anchor = if name.runs_left { "end" } else { "start" }
+  parts.extend(ties.map(tie => disk(Circle { center: tie.start, radius }, palette.outline)))
+  for label in labels {
+    anchor = if label.runs_left { "end" } else { "start" }
     parts.push("""
-      <text x="{mm(name.anchor.x)}" y="{mm(name.anchor.y)}" text-anchor="{anchor}" fill="#ffffff" stroke="{outline_color}" stroke-width="{mm(letter / 4.0)}" stroke-linejoin="round" paint-order="stroke">{name.text}</text>
+      <text x="{mm(label.anchor.x)}" y="{mm(label.anchor.y)}" text-anchor="{anchor}" fill="{palette.ink}" stroke="{palette.outline}" stroke-width="{mm(letter / 4.0)}" stroke-linejoin="round" paint-order="stroke">{label.text}</text>
 
       """)
   }
@@ -182,7 +179,7 @@ fn wedge(position: Position, ball: Ball, lane: Lane, color: Str) -> Html {
   target = place_of(ball.center)
   distance = (target.x - cue.x).hypot(target.y - cue.y)
   bearing = (target.y - cue.y).atan2(target.x - cue.x)
-  reach = F64(position.layout.diameter) / 100.0
+  diameter = F64(position.layout.diameter) / 100.0
   (right, left) = (lane.right.degrees(), lane.left.degrees())
 
   var points = "{mm(cue.x)},{mm(cue.y)}"
@@ -190,26 +187,28 @@ fn wedge(position: Position, ball: Ball, lane: Lane, color: Str) -> Html {
     turn = (right + (left - right) * F64(step) / 32.0).to_radians()
 
     // At an edge, rounding can take what's under the root just below 0.
-    roll = distance * turn.cos() - max(reach * reach - (distance * turn.sin()).powi(2), 0.0).sqrt()
+    roll =
+      distance * turn.cos() - max(diameter * diameter - (distance * turn.sin()).powi(2), 0.0).sqrt()
     x = cue.x + roll * (bearing - turn).cos()
     y = cue.y + roll * (bearing - turn).sin()
     points.add(" {mm(x)},{mm(y)}")
   }
 
   // The outline keeps the thinnest lane visible.
-  "<polygon points=\"{points}\" fill=\"{color}\" stroke=\"{color}\" stroke-width=\"{mm(reach / 30.0)}\"/>\n"
+  "<polygon points=\"{points}\" fill=\"{color}\" stroke=\"{color}\" stroke-width=\"{mm(diameter / 30.0)}\"/>\n"
 }
 
 fn key(start: Place, letter: F64) -> List<Html> {
   fixed: List<(Str, Str)> = [
-    ("target", target_color),
-    ("blocker", blocker_color),
-    ("open lane", open_color),
-    ("blocked", blocked_color),
+    ("target", palette.target),
+    ("blocker", palette.blocker),
+    ("open lane", palette.open_lane),
+    ("blocked", palette.blocked_shots),
   ]
 
   var parts = List<Html>()
-  for index, (name, color) in fixed + Access.all.map(access => drill_style(access)) {
+  for index, (name, color) in fixed
+      + Access.all.map(access => (difficulty(access), palette.mark(access))) {
     x = start.x + F64(index) * 8.0 * letter
     parts.push(disk(Circle { center: Place { x, y: start.y }, radius: letter / 2.0 }, color))
     parts.push(caption(Place { x: x + letter, y: start.y + letter / 3.0 }, name))
@@ -230,14 +229,14 @@ fn bar(seen: View, start: Place, letter: F64) -> List<Html> {
   var parts: List<Html> = [
     caption(Place { x: start.x - letter / 2.0, y: baseline }, "Close up: left edge"),
     caption(Place { x: whole.left + whole.width + letter, y: baseline }, "right edge"),
-    rectangle(whole, blocked_color),
+    rectangle(whole, palette.blocked_shots),
   ]
 
   if close_up.open_stretch(seen) is some(open) {
     // The least width keeps the thinnest lane visible.
     width = max((open.end - open.start) * whole.width, letter / 15.0)
     left = whole.left + open.start * whole.width
-    parts.push(rectangle(Frame { ..whole, left, width }, open_color))
+    parts.push(rectangle(Frame { ..whole, left, width }, palette.open_lane))
   }
 
   parts
@@ -258,7 +257,7 @@ fn line(segment: Segment, color: Str, width: F64) -> Html {
 }
 
 fn caption(at: Place, text: Str) -> Html {
-  "<text x=\"{mm(at.x)}\" y=\"{mm(at.y)}\" fill=\"#ffffff\">{text}</text>\n"
+  "<text x=\"{mm(at.x)}\" y=\"{mm(at.y)}\" fill=\"{palette.ink}\">{text}</text>\n"
 }
 
 fn place_of(point: Point) -> Place { Place { x: F64(point.x), y: F64(-point.y) } }

@@ -15,19 +15,17 @@ test "balls and spots are to scale, with y up, and colored by their part in the 
   svg = diagram_of("table 2000 1000\ncue 100 200\nred 1100 200\nblue 600 250\npink 900 900")
   expect svg.contains(`<rect x="0" y="-1000" width="2000" height="1000"`)
   expect svg.contains(`<circle cx="100" cy="-200" r="25" fill="#ffffff"/>`)
-  expect svg.contains("<circle cx=\"1100\" cy=\"-200\" r=\"25\" fill=\"{target_color}\"/>")
-  expect svg.contains("<circle cx=\"600\" cy=\"-250\" r=\"25\" fill=\"{blocker_color}\"/>")
+  expect svg.contains("<circle cx=\"1100\" cy=\"-200\" r=\"25\" fill=\"{palette.target}\"/>")
+  expect svg.contains("<circle cx=\"600\" cy=\"-250\" r=\"25\" fill=\"{palette.blocker}\"/>")
   expect svg.contains(`<circle cx="900" cy="-900" r="25" fill="#9aa8a0"/>`)
-  expect svg.contains(
-    "<circle cx=\"100\" cy=\"-130\" r=\"7.143\" fill=\"{drill_style(:full).1}\"/>"
-  )
+  expect svg.contains("<circle cx=\"100\" cy=\"-130\" r=\"7.143\" fill=\"{palette.mark(:full)}\"/>")
 }
 
 test "the open lane runs from the contact at the right edge to the one at the center" {
   svg = diagram_of("cue 0 0\nred 1000 0\nblue 500 50")
   lane = svg.lines().filter(line => line.starts_with("<polygon"))[1]
   expect lane.starts_with(`<polygon points="0,0 997.5,49.937 `)
-  expect lane.contains(" 950,0\" fill=\"{open_color}\"")
+  expect lane.contains(" 950,0\" fill=\"{palette.open_lane}\"")
 }
 
 test "with no access, only the blocked shots are drawn" {
@@ -50,17 +48,17 @@ test "no character that XML forbids gets into the picture" {
 test "every ball on is a target, and whatever blocks any of them is a blocker" {
   svg = diagram_of("cue 0 0\nred1 1000 0\nred2 500 10\nred3 0 900\nblue 0 400\npink -300 0")
   for place in [`"1000" cy="0"`, `"500" cy="-10"`, `"0" cy="-900"`] {
-    expect svg.contains("<circle cx={place} r=\"25\" fill=\"{target_color}\"/>")
+    expect svg.contains("<circle cx={place} r=\"25\" fill=\"{palette.target}\"/>")
   }
 
-  expect svg.contains("<circle cx=\"0\" cy=\"-400\" r=\"25\" fill=\"{blocker_color}\"/>")
+  expect svg.contains("<circle cx=\"0\" cy=\"-400\" r=\"25\" fill=\"{palette.blocker}\"/>")
   expect svg.contains(`<circle cx="-300" cy="0" r="25" fill="#9aa8a0"/>`)
 }
 
 test "the blocked shots at one ball on never cover the open lane to another" {
   svg = diagram_of("cue 0 0\nred1 500 0\nblue 750 0\nred2 1000 0")
   wedges = svg.lines().filter(line => line.starts_with("<polygon"))
-  expect wedges.map(line => line.contains(open_color)) == [false, false, true]
+  expect wedges.map(line => line.contains(palette.open_lane)) == [false, false, true]
 }
 
 test "only the most open ball gets a close-up" {

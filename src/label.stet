@@ -16,20 +16,20 @@ pub type Measured { text: Text, length: F64, margin: F64, above: F64, below: F64
 
 // The text is level with the end of the tie, and runs away from its start. So however much narrower
 // the font is, the two stay together. `letter` is the font's size.
-pub fn Label.new(name: Measured, tie: Segment, letter: F64) -> Label {
+pub fn Label.new(measured: Measured, tie: Segment, letter: F64) -> Label {
   runs_left = tie.end.x < tie.start.x
   space = if runs_left { -0.15 } else { 0.15 }
   anchor = Place { x: tie.end.x + space * letter, y: tie.end.y + letter / 3.0 }
 
-  start = if runs_left { anchor.x - name.length * letter } else { anchor.x }
+  start = if runs_left { anchor.x - measured.length * letter } else { anchor.x }
   frame = Frame {
-    left: start - name.margin * letter,
-    top: anchor.y - name.above * letter,
-    width: (name.length + 2.0 * name.margin) * letter,
-    height: (name.above + name.below) * letter,
+    left: start - measured.margin * letter,
+    top: anchor.y - measured.above * letter,
+    width: (measured.length + 2.0 * measured.margin) * letter,
+    height: (measured.above + measured.below) * letter,
   }
 
-  Label { text: name.text, anchor, runs_left, frame, tie }
+  Label { text: measured.text, anchor, runs_left, frame, tie }
 }
 
 pub fn measure(text: Str) -> Measured {

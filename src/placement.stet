@@ -27,8 +27,8 @@ const cost_of_tie_through_name = 100.0
 
 pub data NamedBall { name: Text, disk: Circle }
 
-// All that the names have to fit around. `letter` is the font's size.
-pub data Picture {
+// What the names have to avoid, and the page that they should stay on. `letter` is the font's size.
+pub data Obstacles {
   balls: List<NamedBall>,
   marks: List<Circle>,  // the practice positions
   page: Frame,          // before it grows
@@ -36,21 +36,21 @@ pub data Picture {
 }
 
 // Returns a label for each ball.
-pub fn labels(picture: Picture) -> List<Label> {
-  if picture.balls.size > max_searched_balls {
-    return picture.balls.map(ball => {
-      picture.label_at(label.measure(ball.name), ball.disk, tau / 8.0, max_untied_gap)
+pub fn labels(obstacles: Obstacles) -> List<Label> {
+  if obstacles.balls.size > max_searched_balls {
+    return obstacles.balls.map(ball => {
+      obstacles.label_at(label.measure(ball.name), ball.disk, tau / 8.0, max_untied_gap)
     })
   }
 
   // The middle of a pack goes first, while there's still a way out of it. In the later rounds, each
   // name is lifted and placed again, now that it can see all the others.
-  balls = picture.balls.sorted_by(ball => -picture.crowding_at(ball.disk.center, ball))
+  balls = obstacles.balls.sorted_by(ball => -obstacles.crowding_at(ball.disk.center, ball))
   var placed = List<Label>()
   for round in 0..round_count {
     for ball in balls {
       if round > 0 { _ = placed.remove(0) }
-      placed.push(picture.best_label(ball, placed))
+      placed.push(obstacles.best_label(ball, placed))
     }
   }
 
@@ -58,7 +58,7 @@ pub fn labels(picture: Picture) -> List<Label> {
 }
 
 // It's larger the nearer the other balls are to this place.
-fn Picture.crowding_at(self, at: Place, ball: NamedBall) -> F64 {
+fn Obstacles.crowding_at(self, at: Place, ball: NamedBall) -> F64 {
   var total = 0.0
   for other in @balls {
     if other.name != ball.name { total += 1.0 / at.distance_to(other.disk.center) }
@@ -68,14 +68,14 @@ fn Picture.crowding_at(self, at: Place, ball: NamedBall) -> F64 {
 }
 
 // There's always a clear place far enough out, so this ends.
-fn Picture.best_label(self, ball: NamedBall, placed: [Label]) -> Label {
-  name = label.measure(ball.name)
+fn Obstacles.best_label(self, ball: NamedBall, placed: [Label]) -> Label {
+  measured = label.measure(ball.name)
   var best: Label? = none, least = F64.infinity(), gap = 0.25
   while gap < least {
     for turn in 0..direction_count {
       // The first is up and to the right, and none is straight up or down.
       angle = tau / 8.0 + tau * (F64(turn) + 0.5) / F64(direction_count)
-      var tried = @label_at(name, ball.disk, angle, gap)
+      var tried = @label_at(measured, ball.disk, angle, gap)
       if not @is_clear(tried.frame, placed) { continue }
       if gap <= max_untied_gap and @is_plainly_own(tried.frame, ball) { tried.tie = none }
 
@@ -99,27 +99,27 @@ fn Picture.best_label(self, ball: NamedBall, placed: [Label]) -> Label {
 
 // The label is `gap` letters from the ball, and tied to it. The tie starts well inside the ball, so
 // that it can't be taken for a neighbor's.
-fn Picture.label_at(self, name: Measured, ball: Circle, angle: F64, gap: F64) -> Label {
+fn Obstacles.label_at(self, measured: Measured, ball: Circle, angle: F64, gap: F64) -> Label {
   Circle { center, radius } = ball
   start = center.moved(angle, radius / 3.0)
   end = center.moved(angle, radius + gap * @letter)
-  Label(name, Segment { start, end }, @letter)
+  Label(measured, Segment { start, end }, @letter)
 }
 
-fn Picture.is_clear(self, frame: Frame, placed: [Label]) -> Bool {
+fn Obstacles.is_clear(self, frame: Frame, placed: [Label]) -> Bool {
   @balls.all(ball => frame.gap_to(ball.disk) > 0.0)
     and not placed.any(other => other.frame.overlaps(frame))
 }
 
 // All of the frame is nearer to this ball than to any other.
-fn Picture.is_plainly_own(self, frame: Frame, ball: NamedBall) -> Bool {
+fn Obstacles.is_plainly_own(self, frame: Frame, ball: NamedBall) -> Bool {
   frame.corners().all(corner => {
     distance = corner.distance_to(ball.disk.center)
     @balls.all(other => other.name == ball.name or corner.distance_to(other.disk.center) > distance)
   })
 }
 
-fn Picture.cost_of_flaws(self, tried: Label, ball: NamedBall, placed: [Label]) -> F64 {
+fn Obstacles.cost_of_flaws(self, tried: Label, ball: NamedBall, placed: [Label]) -> F64 {
   var cost = 0.0
   if not tried.frame.corners().all(corner => @page.holds(corner)) { cost += cost_of_leaving_page }
   for other in placed {
