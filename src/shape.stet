@@ -17,6 +17,8 @@ pub fn Place.moved(self, angle: F64, distance: F64) -> Place {
 pub fn Frame.right(self) -> F64 { @left + @width }
 pub fn Frame.bottom(self) -> F64 { @top + @height }
 
+pub fn Frame.taller_by(self, length: F64) -> Frame { Frame { ..self, height: @height + length } }
+
 pub fn Frame.corners(self) -> [Place; 4] {
   [
     Place { x: @left, y: @top },
