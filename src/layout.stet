@@ -15,9 +15,11 @@ pub type Millimeters = Decimal(2)
 pub data Point { x: Coordinate, y: Coordinate }
 
 // Which balls are on goes by their names, so a name has nothing in it that a reader can't see.
-pub type Name = Text where not it.chars.any(c => is_unseen(c))
+pub type Name = Text where first_unseen(it) is none
 
-pub fn is_unseen(c: Char) -> Bool { c.is_space() or unicode.is_default_ignorable(c) }
+pub fn first_unseen(text: Str) -> Char? {
+  text.chars.first_where(c => c.is_space() or unicode.is_default_ignorable(c))
+}
 
 pub data Ball { name: Name, center: Point }
 

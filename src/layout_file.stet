@@ -14,6 +14,9 @@ pub type Target =
 
 pub data Refusal { line_number: Int?, message: Text }
 
+// Why a line is refused. `parse` adds its number.
+data BadLine { message: Text }
+
 data BallLine { line_number: Int, ball: Ball }
 
 // What the lines say. Nothing is placed until all are read, so they can come in any order.
@@ -28,7 +31,12 @@ data Draft {
 pub fn parse(text: Str, target: Target) -> Position {
   var draft = Draft {}
   lines = text.lines().flat_map(line => unicode.split_where(line, c => is_rare_line_end(c)))
-  for index, line in lines { draft.add_line(line, index + 1) }
+  for index, line in lines {
+    line_number = index + 1
+    draft.add_line(line, line_number) catch bad {
+      fail Refusal { line_number, message: bad.message }
+    }
+  }
 
   cue = draft.cue else fail Refusal { line_number: none, message: "no ball is named cue" }
   names = draft.balls.map(line => line.ball.name)
@@ -81,7 +89,7 @@ fn names_put_on(target: Str, names: [Text]) -> Set<Text> {
 fn puts_on(word: Str, name: Str) -> Bool {
   rest = name.strip_prefix(word) else return false
   ends_in_digit = word.bytes.last() is some(last) and last.is_digit()
-  rest.is_empty() or (not ends_in_digit and rest.bytes.all(byte => byte.is_digit()))
+  rest.is_empty() or (not ends_in_digit and is_digits(rest))
 }
 
 // Besides LF and CR LF, an editor may start a new line at these, so a comment has to stop there.
@@ -98,63 +106,63 @@ fn misplaced(line: BallLine, reason: Misplaced) -> Refusal {
   Refusal { line_number: line.line_number, message }
 }
 
-fn has_unseen_character(word: Str, line_number: Int) -> Refusal {
-  unseen = word.chars.first_where(c => layout.is_unseen(c)) else panic("the word would be a Name")
-  code = Int(unseen).hex(4).upper_ascii()
-  Refusal { line_number, message: "a name can't have the unseen character U+{code}" }
+fn Draft.add_line(edit self, line: Str, line_number: Int) {
+  words = words_of(line)
+  first_word = words.first() else return
+  name = parse_name(first_word)
+  if @first_words.has(first_word) { fail BadLine { message: "{name} is given twice" } }
+  @first_words.add(first_word)
+
+  match first_word {
+    "diameter" => @diameter = parse_diameter(words[1..]) else fail BadLine {
+      message: "expected `diameter MM`, from 0.01 to 1000 with at most two decimal places",
+    }
+    "table" => @bounds = parse_table(words[1..]) else fail BadLine {
+      message: "expected `table LENGTH WIDTH`, in whole millimeters from 1 to 1000000",
+    }
+    else => {
+      center = parse_point(words[1..]) else fail BadLine {
+        message: "expected `{name} X Y`, in whole millimeters from -1000000 to 1000000",
+      }
+
+      entry = BallLine { line_number, ball: Ball { name, center } }
+      if first_word == "cue" { @cue = entry } else { @balls.push(entry) }
+    }
+  }
 }
 
-fn Draft.add_line(edit self, line: Str, line_number: Int) {
+// The words before any comment. Fails if the comment may have been meant as a ball.
+fn words_of(line: Str) -> List<Str> {
   if pool_ball_number(line) is some(number) {
-    fail Refusal {
-      line_number,
+    fail BadLine {
       message: "`#{number}` is unclear: write `{number}` for a ball, or `# {number}` for a comment",
     }
   }
 
-  words = line.cut('#').0.words().list()
-  name = words.first() else return
+  line.cut('#').0.words().list()
+}
 
+// A word can have more than one of these faults, and then their order decides the message. A
+// control character comes first, even if it's also unseen, as U+202E is. A disguised keyword comes
+// next, so that `table` with a no-break space is known for a table line, and not called a name.
+fn parse_name(word: Str) -> Name {
   // A name goes to a terminal, and into an SVG, which has no way to write these two.
-  if name.chars.any(c => c.is_unsafe_to_print() or c is '\u{fffe}' | '\u{ffff}') {
-    fail Refusal { line_number, message: "a name can't have a control character" }
+  if word.chars.any(c => c.is_unsafe_to_print() or c is '\u{fffe}' | '\u{ffff}') {
+    fail BadLine { message: "a name can't have a control character" }
   }
 
   // Taken for a ball's name, it would quietly lose what the line was meant to set.
-  key = reading_of(name)
-  if key[..] is "cue" | "table" | "diameter" and name != key {
-    fail Refusal {
-      line_number,
-      message: "expected `{key}`, in lower case and with no hidden characters",
-    }
+  key = reading_of(word)
+  if key[..] is "cue" | "table" | "diameter" and word != key {
+    fail BadLine { message: "expected `{key}`, in lower case and with no hidden characters" }
   }
 
-  visible_name = Name.of(name) else fail has_unseen_character(name, line_number)
-  if @first_words.has(name) {
-    fail Refusal { line_number, message: "{name} is given twice" }
+  if layout.first_unseen(word) is some(unseen) {
+    code = Int(unseen).hex(4).upper_ascii()
+    fail BadLine { message: "a name can't have the unseen character U+{code}" }
   }
 
-  @first_words.add(name)
-
-  match name {
-    "diameter" => @diameter = parse_diameter(words[1..]) else fail Refusal {
-      line_number,
-      message: "expected `diameter MM`, from 0.01 to 1000 with at most two decimal places",
-    }
-    "table" => @bounds = parse_table(words[1..]) else fail Refusal {
-      line_number,
-      message: "expected `table LENGTH WIDTH`, in whole millimeters from 1 to 1000000",
-    }
-    else => {
-      center = parse_point(words[1..]) else fail Refusal {
-        line_number,
-        message: "expected `{name} X Y`, in whole millimeters from -1000000 to 1000000",
-      }
-
-      entry = BallLine { line_number, ball: Ball { name: visible_name, center } }
-      if name == "cue" { @cue = entry } else { @balls.push(entry) }
-    }
-  }
+  word
 }
 
 // Finds the 8 in `#8 1000 900`. Taken for a comment, such a line would quietly lose a ball.

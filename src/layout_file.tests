@@ -224,6 +224,13 @@ test "of all characters, a name is refused for just the unseen ones and the cont
   }
 }
 
+test "a name with several faults is refused for a control character, then for a keyword" {
+  expect refusal("{each("\u{200b}red\u{1b}", "Table\u{202e}")} 0 0")
+    == "1: a name can't have a control character"
+  expect refusal("cue 0 0\ncue\u{200b} 0 0")
+    == "2: expected `cue`, in lower case and with no hidden characters"
+}
+
 test "a name can't send commands to the terminal" {
   expect refusal("r\u{1b}[2J 0 0") == "1: a name can't have a control character"
 }
