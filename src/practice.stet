@@ -12,8 +12,8 @@ pub type Count = Int where 0 <= it
 // Tries a square grid around the cue ball, with lines `step` apart.
 pub data Search { within: Distance, step: Distance, count: Count }
 
-// The view is of the most open ball from there.
-pub data Spot { center: Point, seen: View }
+// The view is of the most open ball from there. Only `spot_at` makes one.
+pub type Spot { pub readonly center: Point, pub readonly seen: View }
 
 // The nearest spots with one kind of access, nearest first.
 pub data Drill { access: Access, spots: List<Spot> }
@@ -132,6 +132,18 @@ pub spec fn is_fit(spot: Spot, position: Position) -> Bool {
     and spot.seen.access() == ruling.true_access(moved)
 }
 
+// Returns none if a file couldn't hold the place, or there's no room for the cue ball there.
+pub fn spot_at(position: Position, x: Int, y: Int) -> Spot? {
+  claim (result is not none)
+    == (max(x.abs(), y.abs()) <= 1_000_000 and position.layout.has_room(Point { x, y }))
+  claim if result is some(spot) {
+    spot.center.x == x and spot.center.y == y and is_fit(spot, position)
+  }
+
+  center = Point { x: try Coordinate.of(x), y: try Coordinate.of(y) }
+  Spot { center, seen: ruling.most_open(try position.with_cue_at(center)) }
+}
+
 // The spots on one ring of the grid that give a wanted access, in no order.
 fn spots_on_ring(
   ring: Distance,
@@ -161,13 +173,8 @@ fn try_spot(position: Position, across: Int, up: Int, within: Distance) -> Spot?
   claim if result is some(spot) { is_fit(spot, position) }
   claim is_spot_at(result, across, up, position, within)
 
-  center = Point {
-    x: try Coordinate.of(position.cue.x + across),
-    y: try Coordinate.of(position.cue.y + up),
-  }
-
-  if center.distance_squared(position.cue) > within * within { return none }
-  Spot { center, seen: ruling.most_open(try position.with_cue_at(center)) }
+  if across * across + up * up > within * within { return none }
+  spot_at(position, position.cue.x + across, position.cue.y + up)
 }
 
 // The grid points that are at least `ring` steps from the middle, and less than one step more.

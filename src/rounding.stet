@@ -79,13 +79,9 @@ fn try_rounding(spot: Spot, position: Position, unit: Distance) -> Spot? {
 
   claim is_listed_at((result else spot).center, spot, position, unit)
 
-  center = Point {
-    x: try Coordinate.of(nearest_multiple(spot.center.x, unit)),
-    y: try Coordinate.of(nearest_multiple(spot.center.y, unit)),
-  }
-
-  seen = ruling.most_open(try position.with_cue_at(center))
-  if seen.access() == spot.seen.access() { Spot { center, seen } } else { none }
+  (x, y) = (nearest_multiple(spot.center.x, unit), nearest_multiple(spot.center.y, unit))
+  rounded = try practice.spot_at(position, x, y)
+  if rounded.seen.access() == spot.seen.access() { rounded } else { none }
 }
 
 // A half goes to the larger number.
