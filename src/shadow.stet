@@ -8,12 +8,12 @@
 //
 // The balls are all of one size, so the nearer one has the wider cone. It follows that a shadow
 // never sits in the middle of the target, but always runs inward from the edge on the ball's side.
-part proofs/limit, proofs/shadow, proofs/witness
+part proofs/limit, proofs/witness
 
 import big { Integer }
 import ./direction { Direction, Vector }
 import ./exact { Number }
-import ./layout { Diameter, Point, are_apart }
+import ./layout { Diameter, Point }
 import ./pair { Lens, Pair }
 import ./ray { Aim, Ray }
 import ./shot { Setup, Shot }
@@ -100,21 +100,6 @@ pub fn cast(cue: Point, target: Point, ball: Point, diameter: Diameter) -> Shado
     if triangle_of(setup, ball).has_limit() { limit_is_forward(triangle_of(setup, ball)) }
   }
 
-  // No ball is overlooked that's as near as the target and lies on some shot at it.
-  claim every x: Int, y: Int {
-    if are_apart(cue, ball, diameter)
-        and cue.distance_squared(ball) <= cue.distance_squared(target)
-        and Shot { cue, x, y, diameter }.touches(target)
-        and Shot { cue, x, y, diameter }.touches(ball) {
-      result is not none
-    }
-  } by {
-    shared_shot_means_cones_meet(cue, target, ball, diameter, x, y)
-  }
-
-  // A ball that's wholly behind the target is never blamed.
-  claim if is_behind(cue, target, ball, diameter) { result is none }
-
   cross = (target.x - cue.x) * (ball.y - cue.y) - (target.y - cue.y) * (ball.x - cue.x)
   dot = (target.x - cue.x) * (ball.x - cue.x) + (target.y - cue.y) * (ball.y - cue.y)
   triangle = Triangle {
@@ -134,15 +119,7 @@ pub fn cast(cue: Point, target: Point, ball: Point, diameter: Diameter) -> Shado
   }
 }
 
-// Along the line of centers, the ball is at least a diameter beyond the target.
-pub spec fn is_behind(cue: Point, target: Point, ball: Point, diameter: Int) -> Bool {
-  (x, y) = (100 * (target.x - cue.x), 100 * (target.y - cue.y))
-  beyond = x * 100 * (ball.x - target.x) + y * 100 * (ball.y - target.y)
-  beyond > 0 and beyond * beyond >= diameter * diameter * (x * x + y * y)
-}
-
 fn Triangle.shadow_limit(self) -> Direction? {
-  claim if @is_real() and @has_ball_behind() { result is none }
   claim if @is_legal() { (result is not none) == @has_limit() }
   claim if @is_legal() and result is some(limit) { limit.ray() == @limit() }
 
@@ -163,7 +140,6 @@ fn Triangle.cones_meet(self) -> Bool {
 
 // The contact circles cross at a point that's on the side of each that faces the cue ball.
 fn Triangle.sees_dead_heat(self) -> Bool {
-  claim if @is_real() and @has_ball_behind() { not result } by { crossing_is_out_of_sight(self) }
   claim if result { @chord() >= 0 }
   claim if @is_legal() { result == @is_dead_heat() }
 

@@ -2,6 +2,14 @@ part of shadow
 
 // These lemmas show that a triangle's limit divides the shots that its ball stops from the rest.
 
+// The products come from actual vectors.
+spec fn Triangle.is_real(self) -> Bool {
+  @diameter > 0
+    and @target_squared >= 0
+    and @target_squared + @ball_squared >= 2 * @dot
+    and @cross * @cross + @dot * @dot == @target_squared * @ball_squared
+}
+
 // The products come from three balls that don't overlap.
 spec fn Triangle.is_legal(self) -> Bool {
   @is_real()
@@ -149,6 +157,33 @@ proof fn shared_shot_is_found(triangle: Triangle, seen: Pair, n: Int) {
     triangle.dot,
     triangle.reach(),
   )
+}
+
+// Splits t and b, which run from the cue ball to the target and the ball, into their parts along a
+// shot and aside from it. The aim's length squared is n, and r is a diameter squared.
+proof fn cones_meet_along_shot(
+  n: Int,
+  t_along: Int,
+  t_aside: Int,
+  b_along: Int,
+  b_aside: Int,
+  tt: Int,
+  bb: Int,
+  dot: Int,
+  r: Int,
+) {
+  require n > 0, t_along >= 0, b_along >= 0, r <= bb, r <= tt
+  require t_aside * t_aside <= r * n, b_aside * b_aside <= r * n
+  require t_along * t_along + t_aside * t_aside == n * tt
+  require b_along * b_along + b_aside * b_aside == n * bb
+  require t_along * b_along + t_aside * b_aside == n * dot
+  claim dot + r >= 0 and (dot + r) * (dot + r) >= (tt - r) * (bb - r)
+
+  // The parts aside can take at most n·r off the dot product.
+  prove t_along * b_along <= n * (dot + r)
+
+  exact.products_keep_order(t_along * b_along, n * (dot + r), t_along * b_along, n * (dot + r))
+  exact.products_keep_order(n * (tt - r), t_along * t_along, n * (bb - r), b_along * b_along)
 }
 
 proof fn crossing_is_ahead(triangle: Triangle) {
