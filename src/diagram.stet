@@ -42,7 +42,8 @@ pub fn draw(position: Position, ranked: [View], drills: [Drill]) -> Text {
   for drill in drills { parts.append(colored_marks(drill, position)) }
   parts.append(names(labels, letter, diameter_of(position)))
   parts.extend(footer.parts)
-  svg.document(footer.page, pixel, letter, parts)
+  document = svg.document(footer.page, pixel, letter, parts)
+  document.text()
 }
 
 // The cloth and its rails, down to where the legend begins, and wide enough for that.

@@ -4,14 +4,13 @@ import ./palette
 import ./shape { Circle, Frame, Place, Segment }
 
 // `pixel` is the length that one pixel shows, and `letter` is the font's size.
-pub fn document(page: Frame, pixel: F64, letter: F64, parts: [Html]) -> Text {
+pub fn document(page: Frame, pixel: F64, letter: F64, parts: [Html]) -> Html {
   (width, height) = ((page.width / pixel).round(), (page.height / pixel).round())
-  whole: Html = """
+  """
     <svg xmlns="http://www.w3.org/2000/svg" width="{width}" height="{height}" viewBox="{mm(page.left)} {mm(page.top)} {mm(page.width)} {mm(page.height)}" font-family="sans-serif" font-size="{mm(letter)}">
     {parts}</svg>
 
     """
-  whole.text()
 }
 
 pub fn rectangle(frame: Frame, color: Str) -> Html {
