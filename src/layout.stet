@@ -137,12 +137,13 @@ pub fn Position.with_cue_at(self, cue: Point) -> Position? {
   claim (result is not none) == @layout.has_room(cue)
   claim if result is some(moved) { moved == Position { ..self, cue } }
 
-  if @layout.obstacle(cue) is none { @moved_to(cue) } else { none }
+  if @layout.obstacle(cue) is none { Position { ..self, cue } } else { none }
 }
 
 // For a place that's already known to have room for the cue ball.
-pub fn Position.moved_to(self, cue: Point) -> Position {
+pub fn Position.move_cue(edit self, cue: Point) {
   proved require @layout.has_room(cue)
+  claim self == Position { ..old self, cue }
 
-  Position { ..self, cue }
+  @cue = cue
 }

@@ -96,6 +96,9 @@ fn practice_lines(list: PracticeList, position: Position, wording: Wording) -> T
   var text = "Practice positions within {list.search.within} mm, on a {list.search.step} mm grid"
   if list.rounded_to is some(unit) { text.add(", rounded to {unit} mm") }
   text.add(":\n")
+
+  // A spot's line is about the position with the cue ball there.
+  var moved = copy position
   for drill in list.drills {
     text.add("  {difficulty(drill.access)}\n")
     if drill.spots.is_empty() { text.add("    none found\n") }
@@ -104,7 +107,8 @@ fn practice_lines(list: PracticeList, position: Position, wording: Wording) -> T
       distance = F64(spot.center.distance_squared(position.cue)).sqrt().to_fixed(0)
       text.add("    {line.pad_end(14)} {distance.pad_start(4)} mm away, ")
       if wording.names_ball_at_spots { text.add("{spot.seen.target.name} ") }
-      text.add("{summary(position.moved_to(spot.center), spot.seen)}\n")
+      moved.move_cue(spot.center)
+      text.add("{summary(moved, spot.seen)}\n")
     }
   }
 
